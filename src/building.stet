@@ -1,0 +1,83 @@
+// What the association knows about a building: its floors, its parts, and the pipes between them.
+// A part's id is its position in `parts`.
+
+pub table Kind | noun: Str {
+  supply       | "supply"
+  junction     | "junction"
+  valve        | "valve"
+  stuck_valve  | "stuck valve"
+  apartment    | "apartment"
+}
+
+pub data Floor { number: Int, name: Text }
+
+// `level` is the position of the part's floor in the building's `floors`.
+pub data Part { name: Text, kind: Kind, level: Size }
+
+// Water runs through a pipe in either direction.
+pub data Pipe { from: Size, to: Size }
+
+pub type Building {
+  pub readonly name: Text,
+  pub readonly floors: List<Floor>,  // These go from the lowest to the highest.
+  pub readonly parts: List<Part>,
+  pub readonly pipes: List<Pipe>,
+  pub readonly neighbors: List<List<Size>>,
+}
+  claim every part in @parts { part.level < @floors.size }
+  claim every pipe in @pipes { pipe.from < @parts.size and pipe.to < @parts.size }
+  claim @neighbors.size == @parts.size
+  claim every id, others in @neighbors {
+    every other in others { joins(@pipes, id, other) }
+  }
+  claim every pipe in @pipes {
+    @neighbors[pipe.from].has(pipe.to) and @neighbors[pipe.to].has(pipe.from)
+  }
+
+// Whether one of the pipes runs between these two parts.
+pub spec fn joins(pipes: [Pipe], a: Int, b: Int) -> Bool {
+  any pipe in pipes {
+    (pipe.from == a and pipe.to == b) or (pipe.from == b and pipe.to == a)
+  }
+}
+
+pub fn Building.new(name: Str, floors: [Floor], parts: [Part], pipes: [Pipe]) -> Building {
+  require parts.all(part => part.level < floors.size)
+  require pipes.all(pipe => pipe.from < parts.size and pipe.to < parts.size)
+
+  var neighbors = List.filled(parts.size, List<Size>())
+  for at, pipe in pipes {
+    invariant neighbors.size == parts.size
+    invariant every id, others in neighbors {
+      every other in others { joins(pipes, id, other) }
+    }
+
+    invariant every done in pipes[..at] {
+      neighbors[done.from].has(done.to) and neighbors[done.to].has(done.from)
+    }
+
+    neighbors[pipe.from].push(pipe.to)
+    neighbors[pipe.to].push(pipe.from)
+  }
+
+  Building { name, floors, parts, pipes, neighbors }
+}
+
+// The ids of the parts of one kind, in the order that they were listed.
+pub fn Building.ids_of(self, kind: Kind) -> List<Size> {
+  claim every id in result { id < @parts.size and @parts[id].kind == kind }
+  claim every id, part in @parts {
+    if part.kind == kind { result.has(id) }
+  }
+
+  var ids = List<Size>()
+  for id, part in @parts {
+    if part.kind == kind { ids.push(id) }
+  }
+
+  ids
+}
+
+pub fn Building.floor_of(self, id: Size) -> read Floor { @floors[@parts[id].level] }
+
+pub fn Kind.is_valve(self) -> Bool { self is :valve | :stuck_valve }

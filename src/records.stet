@@ -1,0 +1,194 @@
+// Reads a building from the association's records, in the format that README.md describes.
+//
+// A slip in the records could send a plumber to the wrong valve, so whatever looks like one is
+// refused.
+import unicode
+import ./building { Building, Floor, Kind, Part, Pipe }
+
+pub type Problem =
+  | unknown_statement(Text)
+  | unprintable
+  | repeated_title
+  | bad_floor
+  | repeated_floor(Int)
+  | no_floor
+  | no_names
+  | repeated_name(Text)
+  | unknown_name(Text)
+  | short_pipe
+  | pipe_to_itself(Text)
+  | not_a_valve(Text)
+  | no_pipe(Kind, Text)
+  | branching_valve(Text)
+
+pub type Mistake = on_line(Int, Problem) | lacks(Kind)
+
+pub fn Mistake.message(self) -> Text {
+  match self {
+    :on_line(line, problem) => "line {line}: {problem.message()}"
+    :lacks(kind) => "the building has no {kind.noun}"
+  }
+}
+
+fn Problem.message(self) -> Text {
+  match self {
+    :unknown_statement(word) =>
+      "{word} isn't building, floor, supply, junction, valve, apartment, pipe or stuck"
+    :unprintable => "the line has a control character"
+    :repeated_title => "the building already has a name"
+    :bad_floor => "expected the floor's number, as in: floor -1 Basement"
+    :repeated_floor(number) => "floor {number} is already listed"
+    :no_floor => "a part has to come after the line for its floor"
+    :no_names => "expected a name"
+    :repeated_name(name) => "there's already a part called {name}"
+    :unknown_name(name) => "no floor has a part called {name}"
+    :short_pipe => "a pipe has to join at least two parts"
+    :pipe_to_itself(name) => "a pipe joins {name} to itself"
+    :not_a_valve(name) => "{name} isn't a valve, so it can't be stuck"
+    :no_pipe(kind, name) => "no pipe leads to the {kind.noun} called {name}"
+    :branching_valve(name) =>
+      "valve {name} has more than two pipes, so add a junction on the side where they branch"
+  }
+}
+
+data Statement { line: Int, keyword: Str, words: List<Str> }
+data Listing { name: Text, kind: Kind, floor: Int, line: Int }
+
+type Records {
+  title: Text? = none,
+  floors: Map<Int, Text> = Map(),
+  current_floor: Int? = none,
+  listings: List<Listing> = [],
+  ids: Map<Text, Size> = Map(),  // By `unicode.name_key`.
+  pipes: Set<Pipe> = Set(),
+}
+
+pub fn parse(text: Str) -> Building {
+  statements = split_statements(text)
+  var records = Records {}
+
+  // The parts are read first, so that a pipe may name one that's listed further down.
+  for statement in statements {
+    records.declare(statement) catch problem { fail Mistake.on_line(statement.line, problem) }
+  }
+
+  for statement in statements {
+    records.connect(statement) catch problem { fail Mistake.on_line(statement.line, problem) }
+  }
+
+  records.finish()
+}
+
+fn split_statements(text: Str) -> List<Statement> {
+  var statements = List<Statement>()
+  for index, line in text.trim_prefix("\u{feff}").lines() {
+    words = unicode.words(line)
+    keyword = words.first() else continue
+    if keyword.starts_with("#") { continue }
+
+    // Only a # by itself starts a comment here, since an apartment may well be called #12.
+    end = words.find("#") else words.size
+    if words[..end].any(word => word.char_list().any(c => c.is_unsafe_to_print())) {
+      fail Mistake.on_line(index + 1, :unprintable)
+    }
+
+    statements.push(Statement { line: index + 1, keyword, words: copy words[1..end] })
+  }
+
+  statements
+}
+
+fn Records.declare(edit self, statement: Statement) {
+  match statement.keyword {
+    "building" => @set_title(statement.words)
+    "floor" => @add_floor(statement.words)
+    "supply" => @add_parts(:supply, statement)
+    "junction" => @add_parts(:junction, statement)
+    "valve" => @add_parts(:valve, statement)
+    "apartment" => @add_parts(:apartment, statement)
+    "pipe" | "stuck" => {}
+    else => fail Problem.unknown_statement(statement.keyword)
+  }
+}
+
+fn Records.connect(edit self, statement: Statement) {
+  if statement.keyword == "pipe" { @add_pipes(statement.words) }
+  if statement.keyword == "stuck" { @mark_stuck(statement.words) }
+}
+
+fn Records.set_title(edit self, words: [Str]) {
+  if @title is not none { fail Problem.repeated_title }
+  if words.is_empty() { fail Problem.no_names }
+  @title = words.join(" ")
+}
+
+fn Records.add_floor(edit self, words: [Str]) {
+  number = words.first()?.to_int() else fail Problem.bad_floor
+  if @floors.has(number) { fail Problem.repeated_floor(number) }
+  @floors[number] = words[1..].join(" ")
+  @current_floor = number
+}
+
+fn Records.add_parts(edit self, kind: Kind, statement: Statement) {
+  floor = @current_floor else fail Problem.no_floor
+  if statement.words.is_empty() { fail Problem.no_names }
+  for name in statement.words {
+    key = unicode.name_key(name)
+    if @ids.has(key) { fail Problem.repeated_name(name) }
+    @ids[key] = @listings.size
+    @listings.push(Listing { name, kind, floor, line: statement.line })
+  }
+}
+
+fn Records.id(self, name: Str) -> Size {
+  @ids.get(unicode.name_key(name)) else fail Problem.unknown_name(name)
+}
+
+fn Records.add_pipes(edit self, names: [Str]) {
+  if names.size < 2 { fail Problem.short_pipe }
+  for at in 1..names.size {
+    (a, b) = (@id(names[at - 1]), @id(names[at]))
+    if a == b { fail Problem.pipe_to_itself(names[at]) }
+
+    // The ends are put in order, so that a pipe that's listed twice is still one pipe.
+    @pipes.add(Pipe { from: min(a, b), to: max(a, b) })
+  }
+}
+
+fn Records.mark_stuck(edit self, names: [Str]) {
+  if names.is_empty() { fail Problem.no_names }
+  for name in names {
+    id = @id(name)
+    if not @listings[id].kind.is_valve() { fail Problem.not_a_valve(name) }
+    @listings[id].kind = :stuck_valve
+  }
+}
+
+fn Records.finish(self) -> Building {
+  for kind in [Kind.supply, Kind.apartment] {
+    if not @listings.any(listing => listing.kind == kind) { fail Mistake.lacks(kind) }
+  }
+
+  floors = @floors.map((number, name) => Floor { number, name }).sorted_by(floor => floor.number)
+  parts = @listings.map(listing => Part {
+    name: listing.name,
+    kind: listing.kind,
+    level: floors.partition_point(floor => floor.number < listing.floor),
+  })
+
+  building = Building(@title else "Building", floors, parts, @pipes.keys())
+
+  for id, listing in @listings {
+    pipe_count = building.neighbors[id].size
+    if pipe_count == 0 {
+      fail Mistake.on_line(listing.line, :no_pipe(listing.kind, listing.name))
+    }
+
+    // With three pipes, nothing says which two stay joined when the valve is closed.
+    if listing.kind.is_valve() and pipe_count > 2 {
+      fail Mistake.on_line(listing.line, :branching_valve(listing.name))
+    }
+  }
+
+  building
+}

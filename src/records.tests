@@ -1,0 +1,77 @@
+const cottage = "floor 0\nsupply S\nvalve V\napartment A\npipe S V A\n"
+
+fn refusal(text: Str) -> Text {
+  _ = parse(text) catch mistake { return mistake.message() }
+  "accepted"
+}
+
+test "floors are sorted, and each part keeps its own" {
+  building = parse("""
+    # The pipes may come first.
+    pipe Street v1 #12   # from the road
+    stuck V1
+    building Rose  Court
+    floor 7
+      apartment #12
+    floor -1 Boiler room
+      supply Street
+      valve V1
+    """)
+  expect building.name == "Rose Court"
+  expect building.floors
+    == [Floor { number: -1, name: "Boiler room" }, Floor { number: 7, name: "" }]
+  expect building.parts == [
+    Part { name: "#12", kind: :apartment, level: 1 },
+    Part { name: "Street", kind: :supply, level: 0 },
+    Part { name: "V1", kind: :stuck_valve, level: 0 },
+  ]
+  expect building.pipes == [Pipe { from: 1, to: 2 }, Pipe { from: 0, to: 2 }]
+}
+
+test "a pipe that's listed twice is one pipe" {
+  expect parse(cottage + "pipe A V") == parse(cottage)
+}
+
+test "a byte-order mark and CR LF make no difference" {
+  expect parse("\u{feff}" + cottage.replace("\n", "\r\n")) == parse(cottage)
+}
+
+test "a slip is refused, with its line" {
+  for (line, message) in [
+    ("stuk V", "stuk isn't building, floor, supply, junction, valve, apartment, pipe or stuck"),
+    ("apartment B\u{1b}", "the line has a control character"),
+    ("floor one", "expected the floor's number, as in: floor -1 Basement"),
+    ("floor", "expected the floor's number, as in: floor -1 Basement"),
+    ("floor 0", "floor 0 is already listed"),
+    ("valve", "expected a name"),
+    ("stuck", "expected a name"),
+    ("building", "expected a name"),
+    ("junction a", "there's already a part called a"),
+    ("pipe A B", "no floor has a part called B"),
+    ("stuck W", "no floor has a part called W"),
+    ("pipe A", "a pipe has to join at least two parts"),
+    ("pipe A a", "a pipe joins a to itself"),
+    ("stuck A", "A isn't a valve, so it can't be stuck"),
+    ("valve W stuck\npipe A W", "no pipe leads to the valve called stuck"),
+    ("supply Well", "no pipe leads to the supply called Well"),
+  ] {
+    expect refusal(cottage + line) == "line 6: {message}"
+  }
+
+  expect refusal("building A\nbuilding B") == "line 2: the building already has a name"
+  expect refusal("supply S") == "line 1: a part has to come after the line for its floor"
+  expect refusal("") == "the building has no supply"
+  expect refusal("floor 0\nsupply S") == "the building has no apartment"
+}
+
+test "a valve can't be a tee" {
+  expect refusal(cottage + "apartment B\npipe V B")
+    == "line 3: valve V has more than two pipes, so add a junction on the side where they branch"
+}
+
+test "damaged records are read or refused, with no panic" (position: u8, new_byte: u8?) {
+  var bytes = copy "building B\n{cottage}stuck V # rusty\n".bytes
+  at = Int(position) % bytes.size
+  if new_byte is some(byte) { bytes[at] = byte } else { bytes.truncate(at) }
+  _ = refusal(bytes.utf8_lossy())
+}
