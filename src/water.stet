@@ -1,0 +1,161 @@
+// Where water can get to. The spec functions say what that means, in terms of the listed pipes.
+import ./building { Building, joins }
+
+pub spec data Route { parts: List<Size> }
+
+// Whether `route` follows pipes from one of `starts` to `end`, and meets nothing that's closed.
+pub spec fn is_open(
+  route: Route,
+  building: Building,
+  starts: [Size],
+  closed: [Size],
+  end: Size,
+) -> Bool {
+  parts = route.parts
+  parts.size > 0
+    and starts.has(parts[0])
+    and parts[parts.size - 1] == end
+    and every at in 0..parts.size { not closed.has(parts[at]) }
+    and every at in 1..parts.size { joins(building.pipes, parts[at - 1], parts[at]) }
+}
+
+pub spec fn reaches(building: Building, starts: [Size], closed: [Size], end: Size) -> Bool {
+  any route: Route { is_open(route, building, starts, closed, end) }
+}
+
+// For each part, whether water that's let in at `starts` gets to it. A closed valve counts as dry.
+pub fn flood(building: Building, starts: [Size], closed: [Size]) -> List<Bool> {
+  proved require every id in starts { id < building.parts.size }
+  proved require every id in closed { id < building.parts.size }
+  claim result.size == building.parts.size
+  claim every id in 0..result.size { result[id] == reaches(building, starts, closed, id) }
+
+  is_closed = flags(building.parts.size, closed)
+  var is_wet = List.filled(building.parts.size, false), pending = List<Size>()
+  for at, start in starts {
+    invariant is_wet.size == building.parts.size
+    invariant every id in 0..is_wet.size { is_wet[id] == pending.has(id) }
+    invariant every id in pending { starts.has(id) and not closed.has(id) }
+    invariant every id in starts[..at] { is_wet[id] or closed.has(id) }
+
+    if is_closed[start] { continue }
+    is_wet[start] = true
+    pending.push(start)
+  }
+
+  prove every id in pending { reaches(building, starts, closed, id) } by {
+    reaches_start(building, starts, closed, id)
+  }
+
+  var done = 0
+  while done < pending.size {
+    invariant is_wet.size == building.parts.size and 0 <= done <= pending.size
+    invariant every id in 0..is_wet.size { is_wet[id] == pending.has(id) }
+    invariant every id in pending { id < is_wet.size and reaches(building, starts, closed, id) }
+    invariant every id in starts { is_wet[id] or closed.has(id) }
+    invariant every id in pending[..done] { has_spread(building, closed, is_wet, id) }
+
+    part = pending[done]
+    for at, next in building.neighbors[part] {
+      invariant is_wet.size == building.parts.size and done < pending.size and pending[done] == part
+      invariant every id in 0..is_wet.size { is_wet[id] == pending.has(id) }
+      invariant every id in pending { id < is_wet.size and reaches(building, starts, closed, id) }
+      invariant every id in starts { is_wet[id] or closed.has(id) }
+      invariant every id in pending[..done] { has_spread(building, closed, is_wet, id) }
+      invariant every id in building.neighbors[part][..at] { is_wet[id] or closed.has(id) }
+
+      if is_wet[next] or is_closed[next] { continue }
+      proof reaches_next(building, starts, closed, part, next)
+      is_wet[next] = true
+      pending.push(next)
+    }
+
+    done += 1
+  }
+
+  proof stays_inside(building, starts, closed, is_wet)
+  is_wet
+}
+
+// For each of `count` ids, whether it's among `ids`.
+pub fn flags(count: Size, ids: [Size]) -> List<Bool> {
+  proved require every id in ids { id < count }
+  claim result.size == count
+  claim every id in 0..count { result[id] == ids.has(id) }
+
+  var is_listed = List.filled(count, false)
+  for id in ids { is_listed[id] = true }
+  is_listed
+}
+
+pub spec fn has_spread(building: Building, closed: [Size], is_wet: [Bool], id: Size) -> Bool {
+  id < building.neighbors.size and every next in building.neighbors[id] {
+    (next < is_wet.size and is_wet[next]) or closed.has(next)
+  }
+}
+
+pub proof fn reaches_start(building: Building, starts: [Size], closed: [Size], start: Size) {
+  require starts.has(start), not closed.has(start)
+  claim reaches(building, starts, closed, start)
+  prove is_open(Route { parts: [start] }, building, starts, closed, start)
+}
+
+pub proof fn reaches_next(
+  building: Building,
+  starts: [Size],
+  closed: [Size],
+  from: Size,
+  to: Size,
+) {
+  require reaches(building, starts, closed, from), joins(building.pipes, from, to)
+  require not closed.has(to)
+  claim reaches(building, starts, closed, to)
+  prove every route: Route {
+    if is_open(route, building, starts, closed, from) { reaches(building, starts, closed, to) }
+  } by {
+    prove is_open(Route { parts: route.parts + [to] }, building, starts, closed, to)
+  }
+}
+
+// Whether `inside` holds all the starts, and no open pipe leads out of it.
+pub spec fn is_sealed(building: Building, starts: [Size], closed: [Size], inside: [Bool]) -> Bool {
+  inside.size == building.parts.size
+    and (every id in starts { id < inside.size and (inside[id] or closed.has(id)) })
+    and every id in 0..inside.size {
+      if inside[id] { has_spread(building, closed, inside, id) }
+    }
+}
+
+pub proof fn stays_inside(building: Building, starts: [Size], closed: [Size], inside: [Bool]) {
+  require is_sealed(building, starts, closed, inside)
+  claim every id in 0..inside.size {
+    if reaches(building, starts, closed, id) { inside[id] }
+  }
+
+  prove every id in 0..inside.size {
+    every route: Route {
+      if is_open(route, building, starts, closed, id) { inside[id] }
+    }
+  } by {
+    route_stays_inside(building, starts, closed, inside, route, id, route.parts.size - 1)
+  }
+}
+
+proof fn route_stays_inside(
+  building: Building,
+  starts: [Size],
+  closed: [Size],
+  inside: [Bool],
+  route: Route,
+  end: Size,
+  at: Int,
+) {
+  require is_sealed(building, starts, closed, inside), is_open(route, building, starts, closed, end)
+  require 0 <= at < route.parts.size
+  claim route.parts[at] < inside.size and inside[route.parts[at]]
+  decreases at
+
+  if at > 0 {
+    route_stays_inside(building, starts, closed, inside, route, end, at - 1)
+  }
+}
