@@ -65,6 +65,7 @@ pub fn Building.new(name: Str, floors: [Floor], parts: [Part], pipes: [Pipe]) ->
 
 // The ids of the parts of one kind, in the order that they were listed.
 pub fn Building.ids_of(self, kind: Kind) -> List<Size> {
+  claim never panics
   claim every id in result { id < @parts.size and @parts[id].kind == kind }
   claim every id, part in @parts {
     if part.kind == kind { result.has(id) }

@@ -159,3 +159,41 @@ proof fn route_stays_inside(
     route_stays_inside(building, starts, closed, inside, route, end, at - 1)
   }
 }
+
+// What `flood` returns, for a proof to use.
+pub spec fn wet_parts(building: Building, starts: [Size], closed: [Size]) -> [Bool] {
+  claim result.size == building.parts.size
+  claim every id in 0..result.size { result[id] == reaches(building, starts, closed, id) }
+
+  range_list(0, building.parts.size).map(id => reaches(building, starts, closed, id))
+}
+
+pub proof fn flood_is_sealed(building: Building, starts: [Size], closed: [Size], wet: [Bool]) {
+  require wet.size == building.parts.size, every id in starts { id < wet.size }
+  require every id in 0..wet.size { wet[id] == reaches(building, starts, closed, id) }
+  claim is_sealed(building, starts, closed, wet)
+  claim every id in 0..wet.size {
+    if wet[id] { not closed.has(id) }
+  }
+
+  prove every id in starts {
+    if not closed.has(id) { wet[id] }
+  } by {
+    reaches_start(building, starts, closed, id)
+  }
+
+  prove every id in 0..wet.size {
+    every next in building.neighbors[id] {
+      if wet[id] and not closed.has(next) { wet[next] }
+    }
+  } by {
+    reaches_next(building, starts, closed, id, next)
+  }
+}
+
+pub proof fn opening_adds_water(building: Building, starts: [Size], closed: [Size], fewer: [Size]) {
+  require every id in fewer { closed.has(id) }
+  claim every id in 0..building.parts.size {
+    if reaches(building, starts, closed, id) { reaches(building, starts, fewer, id) }
+  }
+}

@@ -1,0 +1,119 @@
+// Chooses the valves that shut off an apartment, and finds who else loses water.
+part proofs/shutoff
+
+import ./building { Building, joins }
+import ./water { flood, reaches }
+
+pub data Shutoff { valves: List<Size>, also_dry: List<Size> }
+
+pub type Outcome =
+  | shutoff(Shutoff)
+  | unstoppable  // Water would still get in with every working valve closed.
+  | no_supply    // No pipes lead there from a supply, so the records must be missing one.
+
+pub spec fn has_water(building: Building, closed: [Size], id: Size) -> Bool {
+  reaches(building, building.ids_of(:supply), closed, id)
+}
+
+pub spec fn all_work(building: Building, valves: [Size]) -> Bool {
+  every id in valves {
+    id < building.parts.size and building.parts[id].kind == :valve
+  }
+}
+
+// Whether these are all working valves, and closing them leaves the apartment with no water.
+pub spec fn isolates(building: Building, valves: [Size], apartment: Size) -> Bool {
+  all_work(building, valves) and not has_water(building, valves, apartment)
+}
+
+pub spec fn loses_water(building: Building, valves: [Size], id: Size) -> Bool {
+  has_water(building, [], id) and not has_water(building, valves, id)
+}
+
+// Whether pipes lead from the apartment to the valve without passing another working valve.
+pub spec fn is_nearest(building: Building, valve: Size, apartment: Size) -> Bool {
+  any id in 0..building.parts.size {
+    joins(building.pipes, valve, id) and reaches(building, [apartment], building.ids_of(:valve), id)
+  }
+}
+
+pub fn plan(building: Building, apartment: Size) -> Outcome {
+  require apartment < building.parts.size, building.parts[apartment].kind == :apartment
+
+  claim (result is :no_supply) == not has_water(building, [], apartment)
+
+  // It only gives up if no choice of working valves would do.
+  claim if result is :unstoppable {
+    every valves: List<Size> { not isolates(building, valves, apartment) }
+  }
+
+  // The valves all work, and they cut every supply.
+  claim if result is :shutoff(found) { isolates(building, found.valves, apartment) }
+
+  // The notice lists exactly the other apartments that lose water.
+  claim if result is :shutoff(found) {
+    every id: Size {
+      found.also_dry.has(id)
+        == (id < building.parts.size
+          and building.parts[id].kind == :apartment
+          and id != apartment
+          and loses_water(building, found.valves, id))
+    }
+  }
+
+  // Each valve is a nearest one, and none can be left open.
+  claim if result is :shutoff(found) {
+    every valve in found.valves { is_nearest(building, valve, apartment) }
+  }
+
+  claim if result is :shutoff(found) {
+    every fewer: List<Size> {
+      if (every id in fewer { found.valves.has(id) }) and isolates(building, fewer, apartment) {
+        every valve in found.valves { fewer.has(valve) }
+      }
+    }
+  }
+
+  // Nobody loses water who could have kept it with some other choice of valves.
+  claim if result is :shutoff(found) {
+    every valves: List<Size> {
+      if isolates(building, valves, apartment) {
+        every id in found.also_dry { loses_water(building, valves, id) }
+      }
+    }
+  }
+
+  supplies = building.ids_of(:supply)
+  had_water = flood(building, supplies, [])
+  if not had_water[apartment] { return :no_supply }
+
+  // The zone is all that no working valve can separate from the apartment.
+  working = building.ids_of(:valve)
+  zone = flood(building, [apartment], working)
+  proof zone_shares_water(building, apartment, zone)
+  if supplies.first_where(id => zone[id]) is some(supply) {
+    proof supply_has_water(building, supply)
+    return :unstoppable
+  }
+
+  // Of the valves around the zone, those that only lead on to dry pipes can stay open.
+  border = touching(building, working, zone)
+  keeps_water = flood(building, supplies, border)
+  valves = touching(building, border, keeps_water)
+  also_dry = building.ids_of(:apartment)
+    .filter(id => id != apartment and had_water[id] and not keeps_water[id])
+
+  proof border_is_nearest(building, apartment, zone, border)
+  proof border_is_best(building, apartment, zone, border, keeps_water)
+  proof wet_border_is_enough(building, border, keeps_water, valves)
+  proof wet_border_is_needed(building, apartment, zone, border, keeps_water, valves)
+  :shutoff(Shutoff { valves, also_dry })
+}
+
+// Those of `valves` that have a pipe to a part of `region`.
+fn touching(building: Building, valves: [Size], region: [Bool]) -> List<Size> {
+  proved require region.size == building.parts.size, every id in valves { id < region.size }
+  claim are_touching(building, valves, region, result)
+
+  valves.filter(valve => building.neighbors[valve].any(id => region[id]))
+}
