@@ -82,3 +82,7 @@ pub fn Building.ids_of(self, kind: Kind) -> List<Size> {
 pub fn Building.floor_of(self, id: Size) -> read Floor { @floors[@parts[id].level] }
 
 pub fn Kind.is_valve(self) -> Bool { self is :valve | :stuck_valve }
+
+pub fn Floor.title(self) -> Text {
+  if @name.is_empty() { "Floor {@number}" } else { @name }
+}

@@ -3,9 +3,11 @@ import cli
 import io
 import system
 import ./building { Building }
+import ./notice
 import ./records
+import ./shutoff
 
-// Checks the records of a building's water pipes.
+// Says which valves shut off each apartment of a building, and who else loses water.
 data Options {
   records: cli.File,  // the building's floors, parts and pipes
 }
@@ -19,11 +21,23 @@ fn read_building(path: Path) -> Building {
   records.parse(text) catch mistake { fail Failure.bad_input(mistake.message()) }
 }
 
+fn print(text: Str) {
+  io.write_stdout(text) catch e { fail Failure.lost_output("{e}") }
+}
+
 fn run(options: Options) -> u8 {
   building = read_building(options.records.path())
-  apartments = building.ids_of(:apartment).size.with_noun("apartment", "apartments")
-  io.write_stdout("{building.name}: {apartments}\n") catch e { fail Failure.lost_output("{e}") }
-  0
+  print("{building.name}\n")
+
+  var without_shutoff = List<Str>()
+  for apartment in building.ids_of(:apartment) {
+    outcome = shutoff.plan(building, apartment)
+    print("\n{notice.write(building, apartment, outcome).text()}")
+    if outcome is not :shutoff(_) { without_shutoff.push(building.parts[apartment].name) }
+  }
+
+  if without_shutoff.is_empty() { return 0 }
+  report_error(1, "there's no shutoff for {without_shutoff.join(", ")}")
 }
 
 fn report_error(exit_code: u8, message: Str) -> u8 {

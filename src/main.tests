@@ -7,9 +7,26 @@ fn with_records(text: Str, scene: fn()) {
   scenarios.run(main, autostart: false, files: [("in", text)], scene)
 }
 
-test "good records are accepted" with scenarios {
+test "each apartment's notice is printed" with scenarios {
   with_records(cottage, () => {
-    expect run_command("in") == CommandResult { stdout: "Cottage: 1 apartment\n" }
+    expect run_command("in") == CommandResult {
+      stdout: """
+        Cottage
+
+        Shutoff for apartment A (Floor 0)
+          Close 1 valve: V (Floor 0)
+          No other apartment loses water.
+
+        """,
+    }
+  })
+}
+
+test "an apartment with no shutoff exits with 1, after all the notices" with scenarios {
+  with_records(cottage + "apartment B C\nvalve W\npipe B S W C", () => {
+    result = run_command("in")
+    expect result.exit_code == 1 and result.stderr == "risers: there's no shutoff for B\n"
+    expect result.stdout.contains("Shutoff for apartment C")
   })
 }
 

@@ -1,6 +1,7 @@
 // Chooses the valves that shut off an apartment, and finds who else loses water.
 part proofs/shutoff
 
+import graph
 import ./building { Building, joins }
 import ./water { flood, reaches }
 
@@ -116,4 +117,16 @@ fn touching(building: Building, valves: [Size], region: [Bool]) -> List<Size> {
   claim are_touching(building, valves, region, result)
 
   valves.filter(valve => building.neighbors[valve].any(id => region[id]))
+}
+
+// The shortest way from an apartment that's `unstoppable` to a supply, past no working valve.
+pub fn unvalved_route(building: Building, apartment: Size) -> List<Int> {
+  pipes = graph.Graph.of(building.neighbors, (edges, others) => {
+    for id in others {
+      if building.parts[id].kind != :valve { edges.add(id) }
+    }
+  })
+
+  pipes.shortest_path(apartment, id => building.parts[id].kind == :supply)
+    else panic("an unstoppable apartment has such a route")
 }

@@ -20,7 +20,7 @@ expect_text() {
 
 printf 'floor 0\nsupply S\nvalve V\napartment A\npipe S V A\n' > in
 expect_exit 0 "$PROGRAM" in
-expect_text out '1 apartment'
+expect_text out 'Close 1 valve: V'
 
 expect_exit 2 "$PROGRAM" missing
 expect_text err 'no such file or folder'

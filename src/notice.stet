@@ -1,0 +1,52 @@
+// Puts a shutoff into words.
+import ./building { Building }
+import ./shutoff { Outcome, Shutoff }
+
+pub data Notice { title: Text, lines: List<Text> }
+
+pub fn Notice.text(self) -> Text { "{@title}\n" + @lines.map(line => "  {line}\n").join("") }
+
+pub fn write(building: Building, apartment: Size, outcome: Outcome) -> Notice {
+  subject = "apartment {located(building, apartment)}"
+  match outcome {
+    :shutoff(found) => Notice {
+      title: "Shutoff for {subject}",
+      lines: [valves_line(building, found), others_line(building, found)],
+    }
+    :unstoppable => Notice {
+      title: "NO SHUTOFF for {subject}",
+      lines: unstoppable_lines(building, shutoff.unvalved_route(building, apartment)),
+    }
+    :no_supply => Notice {
+      title: "NO SHUTOFF for {subject}",
+      lines: ["The records show no pipe from a supply to it. Don't assume that it's dry."],
+    }
+  }
+}
+
+fn located(building: Building, id: Size) -> Text {
+  "{building.parts[id].name} ({building.floor_of(id).title()})"
+}
+
+fn valves_line(building: Building, found: Shutoff) -> Text {
+  valves = found.valves.map(id => located(building, id))
+  "Close {valves.size.with_noun("valve", "valves")}: {valves.join(", ")}"
+}
+
+fn others_line(building: Building, found: Shutoff) -> Text {
+  names = found.also_dry.map(id => building.parts[id].name)
+  if names.is_empty() { return "No other apartment loses water." }
+  count = names.size.with_noun("other apartment loses", "other apartments lose")
+  "{count} water: {names.join(", ")}"
+}
+
+fn unstoppable_lines(building: Building, route: [Int]) -> List<Text> {
+  supply = located(building, route[route.size - 1])
+  var lines: List<Text> = ["Water gets in from {supply} without passing a working valve."]
+  stuck = route.filter(id => building.parts[id].kind == :stuck_valve)
+  if not stuck.is_empty() {
+    lines.push("Stuck on the way: {stuck.map(id => located(building, id)).join(", ")}")
+  }
+
+  lines
+}

@@ -1,0 +1,58 @@
+import ./records
+import ./samples
+
+const house = """
+  floor -1 Cellar
+    supply Street
+    valve Main
+    junction J
+  floor 2
+    valve V W
+    apartment A B
+  pipe Street Main J V A
+  pipe J W B
+
+  """
+
+fn notice_for_a(text: Str) -> Text {
+  building = records.parse(text)
+  apartment = samples.id_of(building, "A")
+  write(building, apartment, shutoff.plan(building, apartment)).text()
+}
+
+test "a notice says where each valve is, and who else loses water" {
+  expect notice_for_a(house + "stuck V") == """
+    Shutoff for apartment A (Floor 2)
+      Close 1 valve: Main (Cellar)
+      1 other apartment loses water: B
+
+    """
+  expect notice_for_a(house + "apartment C\npipe B C A") == """
+    Shutoff for apartment A (Floor 2)
+      Close 2 valves: V (Floor 2), W (Floor 2)
+      2 other apartments lose water: B, C
+
+    """
+}
+
+test "with no shutoff, it names the supply and just the stuck valves on the way" {
+  expect notice_for_a(house + "stuck Main V W") == """
+    NO SHUTOFF for apartment A (Floor 2)
+      Water gets in from Street (Cellar) without passing a working valve.
+      Stuck on the way: V (Floor 2), Main (Cellar)
+
+    """
+  expect notice_for_a(house + "supply Tank\njunction K L M\npipe Tank K L M A") == """
+    NO SHUTOFF for apartment A (Floor 2)
+      Water gets in from Tank (Floor 2) without passing a working valve.
+
+    """
+}
+
+test "an apartment with no recorded supply isn't called safe" {
+  expect notice_for_a(house.replace("J V A", "J\npipe V A")) == """
+    NO SHUTOFF for apartment A (Floor 2)
+      The records show no pipe from a supply to it. Don't assume that it's dry.
+
+    """
+}
