@@ -5,6 +5,7 @@ import system
 import ./building { Building }
 import ./notice
 import ./records
+import ./risers
 import ./shutoff
 
 // Says which valves shut off each apartment of a building, and who else loses water.
@@ -27,7 +28,8 @@ fn print(text: Str) {
 
 fn run(options: Options) -> u8 {
   building = read_building(options.records.path())
-  print("{building.name}\n")
+  pipework = risers.identify(building)
+  print("{building.name}\n{pipework.summary(building)}")
 
   var without_shutoff = List<Str>()
   for apartment in building.ids_of(:apartment) {
