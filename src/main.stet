@@ -4,6 +4,7 @@ import io
 import system
 import ./building { Building }
 import ./notice
+import ./ordering
 import ./records
 import ./risers
 import ./shutoff
@@ -28,7 +29,7 @@ fn print(text: Str) {
 
 fn run(options: Options) -> u8 {
   building = read_building(options.records.path())
-  pipework = risers.identify(building)
+  pipework = ordering.arrange(risers.identify(building))
   print("{building.name}\n{pipework.summary(building)}")
 
   var without_shutoff = List<Str>()

@@ -21,6 +21,8 @@ pub data Point {
 // The points on a riser, from the bottom up.
 pub data Riser { stops: List<Size> }
 
+pub data Stop { riser: Size, point: Size }
+
 // The first points are the building's parts, with the same ids.
 pub data Pipework { points: List<Point>, risers: List<Riser> }
 
@@ -39,6 +41,27 @@ pub fn Pipework.owner_between(self, a: Size, b: Size) -> Owner {
 pub fn Pipework.bottom(self, riser: Riser) -> Size { @points[riser.stops[0]].level }
 
 pub fn Pipework.top(self, riser: Riser) -> Size { @points[riser.stops[riser.stops.size - 1]].level }
+
+// For each point, the stop that's closest to it along its floor, if pipes there lead to any.
+pub fn Pipework.nearest_stops(self) -> List<Stop?> {
+  var nearest = List<Stop?>.filled(@points.size, none), pending = Deque<Size>()
+  for index, riser in @risers {
+    for point in riser.stops {
+      nearest[point] = Stop { riser: index, point }
+      pending.push_back(point)
+    }
+  }
+
+  while pending.pop_front() is some(id) {
+    for next in @points[id].beside {
+      if nearest[next] is not none { continue }
+      nearest[next] = nearest[id]
+      pending.push_back(next)
+    }
+  }
+
+  nearest
+}
 
 // Adds an elbow partway along the line between two points of a floor, and returns it.
 pub fn Pipework.bend(edit self, a: Size, b: Size) -> Size {

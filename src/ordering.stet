@@ -1,0 +1,131 @@
+// Puts the risers in order from left to right, so that the pipes between them rarely cross one.
+//
+// Finding the best order is NP-hard, so this improves a few good guesses and takes the cheapest.
+import ./risers { Pipework }
+
+const crossing_cost = 1000  // One crossing is worse than many detours.
+const detour_cost = 1
+const max_guesses = 12
+
+// A connection along a floor to another riser.
+data Tie { other: Size, level: Size }
+
+// What the order needs to know about a riser.
+data Stack { bottom: Size, top: Size, ties: List<Tie> = [] }
+
+pub fn arrange(take work: Pipework) -> Pipework {
+  order = best_order(find_stacks(work))
+  work.risers = order.map(index => work.risers[index])
+  work
+}
+
+// Each point counts as part of its nearest riser, so a tie is a line whose ends have different
+// ones.
+fn find_stacks(work: Pipework) -> List<Stack> {
+  var stacks = work.risers.map(riser => Stack { bottom: work.bottom(riser), top: work.top(riser) })
+  nearest = work.nearest_stops()
+  for id, point in work.points {
+    here = nearest[id] else continue
+    for other in point.beside {
+      if nearest[other] is some(there) and there.riser != here.riser {
+        stacks[here.riser].ties.push(Tie { other: there.riser, level: point.level })
+      }
+    }
+  }
+
+  stacks
+}
+
+// What it costs for a tie on this level to go past the stack. It can go round a stack's end.
+fn Stack.toll(self, level: Size) -> Int {
+  if @bottom < level < @top { crossing_cost } else { detour_cost }
+}
+
+fn best_order(stacks: [Stack]) -> List<Size> {
+  listed = listed_order(stacks)
+  starts = listed.sorted_by(index => Set.of(stacks[index].ties.map(tie => tie.other)).size)
+  var best = improve(stacks, listed)
+  for start in starts.first_items(max_guesses) {
+    order = improve(stacks, follow_ties(stacks, start))
+    if cost(stacks, order) < cost(stacks, best) { best = order }
+  }
+
+  // A mirror image costs the same, so take the one that's closer to the order of the records.
+  if best.size > 1 and best[0] > best[best.size - 1] { best.reverse() }
+  best
+}
+
+fn listed_order(stacks: [Stack]) -> List<Size> { List.filled_by(stacks.size, index => index) }
+
+// The stacks in the order that a walk along the ties meets them.
+fn follow_ties(stacks: [Stack], start: Size) -> List<Size> {
+  var met = Set<Size>()
+  var pending = listed_order(stacks).reversed() + [start]
+  while pending.pop() is some(index) {
+    if not met.add(index) { continue }
+    for tie in reverse stacks[index].ties { pending.push(tie.other) }
+  }
+
+  met.keys()
+}
+
+fn positions(count: Size, order: [Size]) -> List<Size> {
+  var position = List<Size>.filled(count, 0)
+  for at, index in order { position[index] = at }
+  position
+}
+
+fn cost(stacks: [Stack], order: [Size]) -> Int {
+  position = positions(stacks.size, order)
+  var total = 0
+  for at, index in order {
+    for tie in stacks[index].ties {
+      for between in at + 1..position[tie.other] { total += stacks[order[between]].toll(tie.level) }
+    }
+  }
+
+  total
+}
+
+// Moves one stack at a time to its cheapest place, until no move helps.
+fn improve(stacks: [Stack], take order: List<Size>) -> List<Size> {
+  var has_moved = true
+  while has_moved {
+    has_moved = false
+    for index in 0..stacks.size {
+      was_at = order.find(index) else panic("an order has every stack")
+      _ = order.remove(was_at)
+      costs = insertion_costs(stacks, order, index)
+      cheapest = costs.find_min_by(total => total) else panic("there's always a place")
+      is_better = costs[cheapest] < costs[was_at]
+      order.insert(if is_better { cheapest } else { was_at }, index)
+      has_moved = has_moved or is_better
+    }
+  }
+
+  order
+}
+
+// For each place among `others`, how much more it costs to put `moving` there than on the left.
+fn insertion_costs(stacks: [Stack], others: [Size], moving: Size) -> List<Int> {
+  position = positions(stacks.size, others)
+  var costs: List<Int> = [0], total = 0
+  for at, passed in others {
+    // When the two change places, only their own ties come to span more or fewer stacks.
+    for tie in stacks[moving].ties {
+      if tie.other != passed {
+        total += (at - position[tie.other]).sign() * stacks[passed].toll(tie.level)
+      }
+    }
+
+    for tie in stacks[passed].ties {
+      if tie.other != moving {
+        total += (position[tie.other] - at).sign() * stacks[moving].toll(tie.level)
+      }
+    }
+
+    costs.push(total)
+  }
+
+  costs
+}
