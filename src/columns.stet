@@ -1,0 +1,276 @@
+// Decides how far across the page each point goes.
+//
+// A riser has one column on all its floors. Every other point has a column to itself on its floor,
+// so whichever heights the runs get, no upright line can go through a symbol or along another line.
+import ./building { Building }
+import ./runs { Run, Sketch }
+
+// The room that something needs on each side of its column.
+pub data Extent { left: Int, right: Int }
+
+pub data Columns { points: List<Int>, risers: List<Int>, width: Int }
+
+const smoothing_passes = 200
+
+// A dead-end part of a floor's pipework, as its points in order from where it's attached.
+type Branch = List<Size>
+
+// A riser on one of its floors, or a point on a ring or on the way between risers.
+type Core = riser(Size) | point(Size)
+
+// A core with the points that hang from it, which are listed outward.
+data Site {
+  level: Size,
+  position: F64,  // On a scale that has each riser at its index.
+  core: Core,
+  anchors: List<Size>,  // The points of the core.
+  left: List<Size> = [],
+  right: List<Size> = [],
+}
+
+// `extents` has one for each point, and `riser_extent` is the least that a riser needs.
+pub fn place(
+  building: Building,
+  sketch: Sketch,
+  extents: [Extent],
+  riser_extent: Extent,
+) -> Columns {
+  pruned = prune(building, sketch)
+  var sites = find_sites(sketch, pruned)
+  var site_of = Map<Size, Size>()
+  for index, site in sites {
+    for id in site.anchors { site_of[id] = index }
+  }
+
+  for index, edit site in sites {
+    is_tied_left =
+      site.anchors.any(id => pruned.ties[id].any(run => site_of[run.other_end(id)] < index))
+    site.hang(building, site.anchors.flat_map(id => pruned.branches[id]), is_tied_left)
+  }
+
+  // A valve between two sites goes next to the one with fewer ties, which it's likelier to be for.
+  for id, ties in pruned.ties {
+    for run in ties {
+      valve = run.valve else continue
+      other = run.other_end(id)
+      if (ties.size, other) > (pruned.ties[other].size, id) { continue }
+      edit site = sites[site_of[id]]
+      if site_of[other] < site_of[id] { site.left.push(valve) } else { site.right.push(valve) }
+    }
+  }
+
+  pack(sketch, sites, extents, riser_extent)
+}
+
+// For each point, the branches that hang from it, and its other runs.
+data Pruned { branches: List<List<Branch>>, ties: List<List<Run>>, is_core: List<Bool> }
+
+// Takes off the dead ends one by one, until only risers, rings and the ways between them are left.
+// Pipework that meets no riser keeps its supply, so that it's drawn from there.
+fn prune(building: Building, sketch: Sketch) -> Pruned {
+  points = sketch.work.points
+  var ties = List.filled(points.size, List<Run>())
+  for run in sketch.runs {
+    ties[run.from].push(run)
+    ties[run.to].push(run)
+  }
+
+  nearest = sketch.work.nearest_stops()
+  var branches = List.filled(points.size, List<Branch>())
+  var is_core = points.map(point => not runs.is_inline(point))
+  var pending: List<Size> = List.filled_by(points.size, id => id)
+  while pending.pop() is some(id) {
+    is_root = sketch.riser_of[id] is not none or (nearest[id] is none and is_supply(building, id))
+    if is_root or ties[id].size != 1 { continue }
+    run = ties[id].remove(0)
+    parent = run.other_end(id)
+    ties[parent].retain(other => other != run)
+    is_core[id] = false
+
+    // Short branches come first, so that a long one passes over them once.
+    var branch = Branch()
+    if run.valve is some(valve) { branch.push(valve) }
+    branch.push(id)
+    for child in branches[id].sorted_by(child => (child.size, last_point(child))) {
+      branch.extend(child)
+    }
+
+    branches[parent].push(branch)
+    pending.push(parent)
+  }
+
+  Pruned { branches, ties, is_core }
+}
+
+fn last_point(branch: [Size]) -> Size { branch[branch.size - 1] }
+
+fn is_supply(building: Building, id: Size) -> Bool {
+  building.parts.get(id) is some(part) and part.kind == :supply
+}
+
+// The sites of each floor in turn, from left to right.
+fn find_sites(sketch: Sketch, pruned: Pruned) -> List<Site> {
+  work = sketch.work
+  var sites = List<Site>()
+  for index, riser in work.risers {
+    for level in work.bottom(riser)..=work.top(riser) {
+      anchors = riser.stops.filter(id => work.points[id].level == level)
+      sites.push(Site { level, position: F64(index), core: :riser(index), anchors })
+    }
+  }
+
+  loose = loose_cores(sketch, pruned)
+  positions = smooth_positions(sketch, pruned, loose)
+  for id in loose {
+    sites.push(Site {
+      level: work.points[id].level,
+      position: positions[id],
+      core: :point(id),
+      anchors: [id],
+    })
+  }
+
+  sites.sorted_by(site => (site.level, site.position))
+}
+
+// The cores that aren't on a riser, in the order that a walk along their ties meets them.
+fn loose_cores(sketch: Sketch, pruned: Pruned) -> List<Size> {
+  var met = Set<Size>(), pending = List<Size>()
+  for id in reverse 0..pruned.is_core.size {
+    if pruned.is_core[id] { pending.push(id) }
+  }
+
+  for riser in sketch.work.risers { pending.extend(riser.stops) }
+  while pending.pop() is some(id) {
+    if met.add(id) {
+      pending.append(pruned.ties[id].map(run => run.other_end(id)))
+    }
+  }
+
+  met.keys().filter(id => sketch.riser_of[id] is none)
+}
+
+// Lets each loose core settle between its neighbors, as on a rubber band that's tied to the risers.
+// Those that aren't tied to any go on the far right.
+fn smooth_positions(sketch: Sketch, pruned: Pruned, loose: [Size]) -> List<F64> {
+  var positions =
+    sketch.work.nearest_stops().map(stop => F64(stop?.riser else sketch.work.risers.size))
+  for _ in 0..smoothing_passes {
+    for id in loose {
+      ties = pruned.ties[id]
+      if ties.is_empty() { continue }
+      positions[id] = ties.sum(run => positions[run.other_end(id)]) / F64(ties.size)
+    }
+  }
+
+  positions
+}
+
+// Shares the branches between the two sides, so that they read in the order of the records. One
+// with a supply goes where it won't be in the way of a header.
+fn Site.hang(edit self, building: Building, branches: [Branch], is_tied_left: Bool) {
+  var others = List<Branch>(), feeds = List<Size>()
+  for branch in branches.sorted_by(branch => last_point(branch)) {
+    if branch.any(id => is_supply(building, id)) {
+      feeds.extend(branch)
+    } else {
+      others.push(branch)
+    }
+  }
+
+  half = others.size / 2
+  for branch in reverse others[..half] { @left.extend(branch) }
+  for branch in others[half..] { @right.extend(branch) }
+  if is_tied_left { @right.extend(feeds) } else { @left.extend(feeds) }
+}
+
+// The points that keep close to a riser on one floor, from left to right.
+data Cluster { level: Size, before: List<Size>, stops: List<Size>, after: List<Size> }
+
+// Puts each riser as far left as all its floors allow.
+fn pack(sketch: Sketch, sites: [Site], extents: [Extent], riser_extent: Extent) -> Columns {
+  var clusters = List.filled(sketch.work.risers.size, List<Cluster>())
+  var columns = Columns { points: List.filled(extents.size, 0), risers: [], width: 0 }
+  for floor in sites.chunks_by(site => site.level) {
+    if floor.any(site => site.core is :riser(_)) {
+      gather(floor, edit clusters)
+    } else {
+      _ = columns.line_up(floor.flat_map(site => site.in_order()), extents, 0)
+    }
+  }
+
+  var used = Map<Size, Int>()
+  for floors in clusters {
+    var x = 0
+    for cluster in floors {
+      x = max(x, (used.get(cluster.level) else 0) + cluster.reach_left(extents, riser_extent))
+    }
+
+    columns.risers.push(x)
+    for cluster in floors {
+      _ = columns.line_up(cluster.before, extents, x - cluster.reach_left(extents, riser_extent))
+      for id in cluster.stops { columns.points[id] = x }
+      used[cluster.level] =
+        columns.line_up(cluster.after, extents, x + cluster.extent(extents, riser_extent).right)
+    }
+  }
+
+  columns
+}
+
+fn Site.in_order(self) -> List<Size> { @left.reversed() + @anchors + @right }
+
+// Gives each site of a floor to the cluster of the nearest riser.
+fn gather(floor: [Site], edit clusters: List<List<Cluster>>) {
+  var previous: Size? = none, waiting = List<Size>()
+  for at, site in floor {
+    if site.core is :riser(index) {
+      before = replace(edit waiting, []) + site.left.reversed()
+      clusters[index].push(Cluster {
+        level: site.level,
+        before,
+        stops: site.anchors,
+        after: site.right,
+      })
+
+      previous = index
+      continue
+    }
+
+    next = floor[at..].first_where(other => other.core is :riser(_))?.position else F64.infinity()
+    if previous is some(index) and site.position - F64(index) <= next - site.position {
+      clusters[index][clusters[index].size - 1].after.append(site.in_order())
+    } else {
+      waiting.append(site.in_order())
+    }
+  }
+}
+
+// The room that the riser itself needs on this floor.
+fn Cluster.extent(self, extents: [Extent], least: Extent) -> Extent {
+  var extent = least
+  for id in @stops {
+    extent = Extent {
+      left: max(extent.left, extents[id].left),
+      right: max(extent.right, extents[id].right),
+    }
+  }
+
+  extent
+}
+
+fn Cluster.reach_left(self, extents: [Extent], least: Extent) -> Int {
+  @extent(extents, least).left + @before.sum(id => extents[id].left + extents[id].right)
+}
+
+// Places points side by side from `start`, and returns where they end.
+fn Columns.line_up(edit self, ids: [Size], extents: [Extent], start: Int) -> Int {
+  var x = start
+  for id in ids {
+    @points[id] = x + extents[id].left
+    x += extents[id].left + extents[id].right
+  }
+
+  @width = max(@width, x)
+  x
+}
