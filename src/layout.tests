@@ -1,0 +1,167 @@
+// These look only at the geometry, as a reader of the picture would.
+import graph
+import random
+import ./building { Pipe }
+import ./ordering
+import ./records
+import ./samples
+
+fn layout_of(building: Building) -> Layout {
+  draw_up(building, ordering.arrange(risers.identify(building)))
+}
+
+fn Line.is_level(self) -> Bool { @from.y == @to.y }
+
+fn Line.is_near(self, at: Spot, x_room: Int, y_room: Int) -> Bool {
+  @from.x - x_room <= at.x <= @to.x + x_room and @from.y - y_room <= at.y <= @to.y + y_room
+}
+
+fn Line.has(self, at: Spot) -> Bool { @is_near(at, 0, 0) }
+
+// Where two lines touch, if they do. They must never run along each other.
+fn meeting(a: Line, b: Line) -> Spot? {
+  first = Spot { x: max(a.from.x, b.from.x), y: max(a.from.y, b.from.y) }
+  last = Spot { x: min(a.to.x, b.to.x), y: min(a.to.y, b.to.y) }
+  if first.x > last.x or first.y > last.y { return none }
+  expect first == last
+  first
+}
+
+fn is_hop(a: Line, b: Line, at: Spot) -> Bool { a.hops.has(at.x) or b.hops.has(at.x) }
+
+// The groups of parts that are joined without going through a valve, with the valves around them.
+fn groups_in_picture(building: Building, layout: Layout) -> Set<List<Size>> {
+  valve_spots = Set.of(
+    all_ids(building)
+      .filter(id => building.parts[id].kind.is_valve())
+      .map(id => layout.symbols[id].at)
+  )
+  var joined = graph.UnionFind.new()
+  for i, a in layout.lines {
+    for j, b in layout.lines[..i] {
+      if meeting(a, b) is some(at) and not is_hop(a, b, at) and not valve_spots.has(at) {
+        _ = joined.union(i, j)
+      }
+    }
+  }
+
+  var groups = Map<Size, Set<Size>>()
+  for index, line in layout.lines {
+    touched = all_ids(building).filter(id => line.has(layout.symbols[id].at))
+    groups.get_or_insert(joined.find(index), Set()).extend(touched)
+  }
+
+  Set.of(groups.map((_, ids) => ids.keys().sorted()))
+}
+
+fn groups_in_records(building: Building) -> Set<List<Size>> {
+  var joined = graph.UnionFind.new()
+  for i, a in building.pipes {
+    for j, b in building.pipes[..i] {
+      if [a.from, a.to].any(
+        id => (id == b.from or id == b.to) and not building.parts[id].kind.is_valve()
+      ) {
+        _ = joined.union(i, j)
+      }
+    }
+  }
+
+  var groups = Map<Size, Set<Size>>()
+  for index, pipe in building.pipes {
+    groups.get_or_insert(joined.find(index), Set()).extend([pipe.from, pipe.to])
+  }
+
+  Set.of(groups.map((_, ids) => ids.keys().sorted()))
+}
+
+fn all_ids(building: Building) -> List<Size> { List.filled_by(building.parts.size, id => id) }
+
+fn tangle(seed: u32) -> Building {
+  var rng = random.new(seed)
+  samples.tangle(edit rng, 30, 1 + Int(seed % 5), Int(seed % 13))
+}
+
+test "following the lines gives the same connections as the records" (seed: u32) {
+  building = tangle(seed)
+  layout = layout_of(building)
+  expect groups_in_picture(building, layout) == groups_in_records(building)
+
+  drawn = layout.lines.filter_map(line => if line.owner is :pipe(pipe) { pipe } else { none })
+  expect Set<Pipe>.of(drawn) == Set.of(building.pipes)
+}
+
+test "lines are level or upright, and a tee has a dot but a hop doesn't" (seed: u32) {
+  layout = layout_of(tangle(seed))
+  dots = Set.of(layout.tees.map(tee => tee.at))
+  for i, a in layout.lines {
+    expect if a.is_level() { a.from.x < a.to.x } else { a.from.x == a.to.x and a.from.y < a.to.y }
+    for b in layout.lines[..i] {
+      at = meeting(a, b) else continue
+      arms = layout.lines.sum(line => if line.from == at or line.to == at {
+        1
+      } else {
+        2 * Int(line.has(at))
+      })
+
+      expect dots.has(at) == (arms >= 3 and not is_hop(a, b, at))
+    }
+  }
+}
+
+test "a symbol has room, and only its own pipes come near it" (seed: u32) {
+  building = tangle(seed)
+  layout = layout_of(building)
+  for id, part in building.parts {
+    at = layout.symbols[id].at
+    half_width = match part.kind {
+      :apartment | :supply => box_width(part.name) / 2
+      :valve | :stuck_valve => valve_radius
+      :junction => 4
+    }
+
+    expect half_width <= at.x <= layout.width - half_width
+    for line in layout.lines.filter(line => line.is_near(at, half_width + 4, box_height)) {
+      expect line.owner == :part(id)
+        or (line.owner is :pipe(pipe) and (pipe.from == id or pipe.to == id))
+    }
+  }
+}
+
+test "a pipe along a floor stays on that floor" (seed: u32) {
+  building = tangle(seed)
+  layout = layout_of(building)
+  for line in layout.lines {
+    ends = match line.owner {
+      :part(id) => [id, id]
+      :pipe(pipe) => [pipe.from, pipe.to]
+    }
+
+    levels = ends.map(id => building.parts[id].level).sorted()
+    expect layout.bands[levels[1]].top < line.from.y and line.to.y < layout.bands[levels[0]].bottom
+  }
+}
+
+test "a manifold, a corridor and a ring main are drawn with no crossing" {
+  layout = layout_of(records.parse("""
+    floor 0
+      supply S
+      junction M
+      valve VA VB VC VD
+    floor 1
+      junction A1 B1 C1 D1 J K
+      apartment 1 2 3 4 5 6
+    floor 2
+      junction A2 B2 C2 D2
+    pipe S M
+    pipe M VA A1 A2 D2
+    pipe M VB B1 B2
+    pipe M VC C1 C2
+    pipe M VD D1 D2
+    pipe A1 J K 3
+    pipe J 1
+    pipe K 2
+    pipe 4 B1 5
+    pipe B1 6
+    """))
+  expect layout.lines.all(line => line.hops.is_empty())
+}
