@@ -3,18 +3,21 @@ import cli
 import io
 import system
 import ./building { Building }
+import ./layout
 import ./notice
 import ./ordering
 import ./records
 import ./risers
 import ./shutoff
+import ./svg
 
-// Says which valves shut off each apartment of a building, and who else loses water.
+// Draws a building's water pipes, and says which valves shut off each apartment.
 data Options {
   records: cli.File,  // the building's floors, parts and pipes
+  folder: cli.File,   // where the pictures are saved
 }
 
-Options is cli.Cli { records as "RECORDS" }
+Options is cli.Cli { records as "RECORDS", folder as "FOLDER" }
 
 type Failure = bad_input(Text) | lost_output(Text)
 
@@ -27,9 +30,19 @@ fn print(text: Str) {
   io.write_stdout(text) catch e { fail Failure.lost_output("{e}") }
 }
 
+fn save(folder: Path, name: Str, picture: Str) {
+  // A picture can be made again, so it isn't worth waiting for the disk.
+  io.save("{folder}/{name}", picture, durable: false) catch e { fail Failure.lost_output("{e}") }
+}
+
 fn run(options: Options) -> u8 {
   building = read_building(options.records.path())
   pipework = ordering.arrange(risers.identify(building))
+  plan = layout.draw_up(building, pipework)
+
+  folder = options.folder.path()
+  io.make_folders(folder) catch e { fail Failure.lost_output("{e}") }
+  save(folder, "building.svg", svg.building_picture(building, plan))
   print("{building.name}\n{pipework.summary(building)}")
 
   var without_shutoff = List<Str>()

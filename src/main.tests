@@ -1,5 +1,5 @@
 // These tests run the real main on a simulated machine.
-import server/scenarios { CommandResult, run_command }
+import server/scenarios { CommandResult, read_file, run_command }
 
 const cottage = "building Cottage\nfloor 0\nsupply S\nvalve V\napartment A\npipe S V A\n"
 
@@ -9,7 +9,7 @@ fn with_records(text: Str, scene: fn()) {
 
 test "each apartment's notice is printed" with scenarios {
   with_records(cottage, () => {
-    expect run_command("in") == CommandResult {
+    expect run_command("in out") == CommandResult {
       stdout: """
         Cottage
 
@@ -24,7 +24,7 @@ test "each apartment's notice is printed" with scenarios {
 
 test "an apartment with no shutoff exits with 1, after all the notices" with scenarios {
   with_records(cottage + "apartment B C\nvalve W\npipe B S W C", () => {
-    result = run_command("in")
+    result = run_command("in out")
     expect result.exit_code == 1 and result.stderr == "risers: there's no shutoff for B\n"
     expect result.stdout.contains("Shutoff for apartment C")
   })
@@ -32,9 +32,24 @@ test "an apartment with no shutoff exits with 1, after all the notices" with sce
 
 test "bad or missing records exit with 2" with scenarios {
   with_records(cottage + "stuck W", () => {
-    expect run_command("in")
+    expect run_command("in out")
       == CommandResult { exit_code: 2, stderr: "risers: line 7: no floor has a part called W\n" }
-    expect run_command("x")
+    expect run_command("x out")
       == CommandResult { exit_code: 2, stderr: "risers: \"x\": no such file or folder\n" }
+  })
+}
+
+test "the building is drawn, with its names escaped" with scenarios {
+  with_records(cottage.replace("Cottage", "Ash & <Elm>"), () => {
+    expect run_command("in out/today").exit_code == 0
+    expect read_file("out/today/building.svg") is some(picture)
+      and picture.contains(">Ash &amp; &lt;Elm&gt;</text>")
+  })
+}
+
+test "a folder that can't be made exits with 3" with scenarios {
+  with_records(cottage, () => {
+    result = run_command("in in")
+    expect result.exit_code == 3 and result.stdout == "" and read_file("in") == cottage
   })
 }

@@ -19,10 +19,10 @@ expect_text() {
 }
 
 printf 'floor 0\nsupply S\nvalve V\napartment A\npipe S V A\n' > in
-expect_exit 0 "$PROGRAM" in
+expect_exit 0 "$PROGRAM" in pictures
 expect_text out 'Close 1 valve: V'
 
-expect_exit 2 "$PROGRAM" missing
+expect_exit 2 "$PROGRAM" missing pictures
 expect_text err 'no such file or folder'
 
 expect_exit 0 "$PROGRAM" --help

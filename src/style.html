@@ -1,0 +1,20 @@
+<style>
+  text { font-family: "DejaVu Sans Mono", Menlo, Consolas, monospace; fill: #1f2933 }
+  .middle { text-anchor: middle }
+  .title { font-weight: bold }
+  .paper { fill: #fff }
+  .floor rect { fill: #fbfaf7 }
+  .floor.odd rect { fill: #f3f1eb }
+  .floor text { fill: #52606d; font-weight: bold }
+  .slab { fill: none; stroke: #c5c0b4; stroke-width: 2 }
+  .pipe { fill: none; stroke: #1d6fb8; stroke-width: 2.5; stroke-linecap: round }
+  .dot { fill: #1d6fb8 }
+  .riser rect { fill: #fff; stroke: #9aa5b1 }
+  .riser text, .junction text { fill: #616e7c }
+  .valve path, .stuck_valve path { fill: #fff; stroke: #1f2933; stroke-width: 1.5; stroke-linejoin: round }
+  .stuck_valve path { fill: #d9c7ee; stroke: #6b2fa8 }
+  .stuck_valve text { fill: #6b2fa8 }
+  .apartment rect { fill: #fff; stroke: #1f2933; stroke-width: 1.2 }
+  .supply rect { fill: #1d6fb8 }
+  .supply text { fill: #fff; font-weight: bold }
+</style>
