@@ -259,21 +259,26 @@ fn Survey.path_to_a_foot(self, start: Size) -> List<Size>? {
   none
 }
 
-fn Survey.finish(take self) -> Pipework {
+// Lists the risers' stops, and drops the elbows that have been straightened out.
+fn Survey.finish(self) -> Pipework {
+  var points = List<Point>(), new_ids = Map<Size, Size>()
+  for id, point in @work.points {
+    if point.shape is :elbow and point.beside.is_empty() { continue }
+    new_ids[id] = points.size
+    points.push(point)
+  }
+
+  for edit point in points { point.beside = point.beside.map(id => new_ids[id]) }
+
   var risers = List<Riser>()
   for foot in 0..@work.points.size {
     if not @is_end(foot, :down) { continue }
     var stops: List<Size> = [foot]
     while @next.get((stops[stops.size - 1], :up)) is some(above) { stops.push(above) }
-
-    // An elbow that has been straightened out needs no place in the drawing.
-    stops.retain(
-      id => @work.points[id].shape is not :elbow or not @work.points[id].beside.is_empty()
-    )
-    risers.push(Riser { stops })
+    risers.push(Riser { stops: stops.filter_map(id => new_ids.get(id)) })
   }
 
-  Pipework { points: take @work.points, risers }
+  Pipework { points, risers }
 }
 
 // One line for each riser, with its floors and the parts that are on it.

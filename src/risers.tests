@@ -55,6 +55,7 @@ test "no pipe is lost or added, and a riser never goes down" (seed: u32) {
   work = identify(building)
   var owners = Set<Owner>(), on_risers = Set<Size>()
   for id, point in work.points {
+    expect point.shape is not :elbow or not point.beside.is_empty()
     for other in point.beside {
       expect work.points[other].level == point.level
       owners.add(work.owner_between(id, other))
