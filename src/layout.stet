@@ -95,7 +95,7 @@ fn extent_of(building: Building, point: Point) -> Extent {
     // An upright valve has its name beside it, and a level one has it above.
     :valve if point.beside.is_empty() => Extent {
       left: 20,
-      right: text_width(name, name_size) + 28,
+      right: max(text_width(name, name_size), 28) + 26,
     }
     :valve => both_sides(max(text_width(name, name_size) / 2 + 4, 20))
   }
@@ -146,7 +146,7 @@ fn Joint.tee_depths(self) -> List<Size> {
     .keys()
 }
 
-fn Joint.symbol_depth(self) -> Size { @tee_depths().first() else @highest() }
+fn Joint.symbol_depth(self) -> Size { @tee_depths().last() else @lowest() }
 
 data Grid { sketch: Sketch, xs: List<Int>, joints: List<Joint>, bands: List<Band> }
 

@@ -2,7 +2,9 @@
 import cli
 import io
 import system
+import unicode
 import ./building { Building }
+import ./highlight
 import ./layout
 import ./notice
 import ./ordering
@@ -35,6 +37,16 @@ fn save(folder: Path, name: Str, picture: Str) {
   io.save("{folder}/{name}", picture, durable: false) catch e { fail Failure.lost_output("{e}") }
 }
 
+// Whatever a file system might not take is written as in a URL, so 2/1 is shutoff-2%2F1.svg.
+fn shutoff_file(apartment: Str) -> Text {
+  var name = "shutoff-"
+  for c in apartment.chars {
+    if unicode.is_letter(c) { name.push_char(c) } else { name.add("{c}".percent_encode()) }
+  }
+
+  name + ".svg"
+}
+
 fn run(options: Options) -> u8 {
   building = read_building(options.records.path())
   pipework = ordering.arrange(risers.identify(building))
@@ -42,14 +54,18 @@ fn run(options: Options) -> u8 {
 
   folder = options.folder.path()
   io.make_folders(folder) catch e { fail Failure.lost_output("{e}") }
-  save(folder, "building.svg", svg.building_picture(building, plan))
+  save(folder, "building.svg", svg.picture(building, plan, highlight.everyday(building), none))
   print("{building.name}\n{pipework.summary(building)}")
 
   var without_shutoff = List<Str>()
   for apartment in building.ids_of(:apartment) {
+    name = building.parts[apartment].name
     outcome = shutoff.plan(building, apartment)
-    print("\n{notice.write(building, apartment, outcome).text()}")
-    if outcome is not :shutoff(_) { without_shutoff.push(building.parts[apartment].name) }
+    words = notice.write(building, apartment, outcome)
+    marks = highlight.for_outcome(building, apartment, outcome)
+    save(folder, shutoff_file(name), svg.picture(building, plan, marks, words))
+    print("\n{words.text()}")
+    if outcome is not :shutoff(_) { without_shutoff.push(name) }
   }
 
   if without_shutoff.is_empty() { return 0 }

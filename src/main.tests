@@ -53,3 +53,15 @@ test "a folder that can't be made exits with 3" with scenarios {
     expect result.exit_code == 3 and result.stdout == "" and read_file("in") == cottage
   })
 }
+
+test "each apartment gets a highlighted copy, with its notice" with scenarios {
+  with_records(cottage + "apartment ../2 Ü\npipe A ../2 Ü", () => {
+    expect run_command("in out").exit_code == 0
+    for (file, others) in [("A", "../2, Ü"), ("..%2F2", "A, Ü"), ("Ü", "A, ../2")] {
+      picture = read_file("out/shutoff-{file}.svg") else panic("no picture for {file}")
+      expect picture.contains(">2 other apartments lose water: {others}</text>")
+      expect picture.count("'apartment chosen'") == 1 and picture.count("'apartment dry'") == 2
+      expect picture.count("'valve chosen'") == 1
+    }
+  })
+}

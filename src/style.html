@@ -17,4 +17,18 @@
   .apartment rect { fill: #fff; stroke: #1f2933; stroke-width: 1.2 }
   .supply rect { fill: #1d6fb8 }
   .supply text { fill: #fff; font-weight: bold }
+  .pipe.dry { stroke: #e8830c; stroke-dasharray: 5 5 }
+  .dot.dry { fill: #e8830c }
+  .apartment.dry rect { fill: #ffdf9e; stroke: #b45f00; stroke-dasharray: 5 2 }
+  .pipe.unvalved { stroke: #c81e1e; stroke-width: 4.5 }
+  .dot.unvalved { fill: #c81e1e }
+  .pipe.unsupplied { stroke: #9aa5b1; stroke-dasharray: 1 5 }
+  .dot.unsupplied { fill: #9aa5b1 }
+  .apartment.chosen rect { fill: #c81e1e; stroke: #7a0c0c }
+  .apartment.chosen text { fill: #fff; font-weight: bold }
+  .valve.chosen circle { fill: #ffe3e3; stroke: #c81e1e; stroke-width: 2 }
+  .valve.chosen path { fill: #c81e1e; stroke: #7a0c0c }
+  .valve.chosen text { fill: #c81e1e; font-weight: bold }
+  #notice rect { fill: #fff7f5; stroke: #c81e1e; stroke-width: 1.5 }
+  #notice .title { fill: #a61212 }
 </style>

@@ -1,33 +1,54 @@
 // Draws a layout as SVG. The colors are in style.html.
 import markup
+import unicode/wrapping
 import ./building { Building, Kind }
+import ./highlight { Flow, Highlight }
 import ./layout { Layout, Line, Spot, Symbol, box_height, name_size, text_width, valve_radius }
+import ./notice { Notice }
 import ./risers
 
 const style: Html = embed "style.html"
 
+const origin = Spot { x: 0, y: 0 }
 const margin = 24
 const title_size = 22
 const floor_name_size = 13
+const notice_size = 14
+const notice_row_height = 21
+const notice_padding = 16
 const hop_radius = 6
 const legend_height = 64
 
-pub fn building_picture(building: Building, plan: Layout) -> Text {
-  gutter =
-    36 + (building.floors.map(floor => text_width(floor.title(), floor_name_size)).max() else 0)
-  (legend, legend_width) = draw_legend()
-  width = max(max(gutter + plan.width + 12, legend_width), text_width(building.name, title_size))
-  top = margin + title_size + 16
+// The whole building, with the notice above it if there is one.
+pub fn picture(building: Building, plan: Layout, highlight: Highlight, notice: Notice?) -> Text {
+  floor_names = building.floors.map(floor => text_width(floor.title(), floor_name_size))
+  gutter = 36 + (floor_names.max() else 0)
+  (legend, legend_width) = draw_legend(highlight)
+  var width =
+    max(gutter + plan.width + 12, max(legend_width, text_width(building.name, title_size)))
+  var top = margin + title_size + 16, title = copy building.name, panel: Html = ""
+  if notice is some(words) {
+    rows = notice_rows(words, width - 2 * notice_padding)
+    for row in rows {
+      width = max(width, text_width(row.text, notice_size) + 2 * notice_padding)
+    }
+
+    height = rows.size * notice_row_height + 2 * notice_padding
+    panel = draw_notice(rows, top, width, height)
+    top += height + 16
+    title.add(": {words.title}")
+  }
+
   bottom = top + plan.bands[0].bottom
   (page_width, page_height) = (width + 2 * margin, bottom + legend_height)
   page: Html = """
     <svg xmlns="http://www.w3.org/2000/svg" width="{page_width}" height="{page_height}" viewBox="0 0 {page_width} {page_height}">
-    <title>{building.name}</title>
+    <title>{title}</title>
     {style}<rect class="paper" width="{page_width}" height="{page_height}"/>
     <text class="title" x="{margin}" y="{margin + title_size - 4}" font-size="{title_size}">{building.name}</text>
-    <g transform="translate({margin} {top})">
+    {panel}<g transform="translate({margin} {top})">
     {draw_floors(building, plan, width)}<g id="pipework" transform="translate({gutter} 0)">
-    {draw_pipework(building, plan)}</g>
+    {draw_pipework(building, plan, highlight)}</g>
     </g>
     <g id="legend" transform="translate({margin} {bottom + legend_height / 2})">
     {legend}</g>
@@ -35,6 +56,32 @@ pub fn building_picture(building: Building, plan: Layout) -> Text {
 
     """
   page.xml()
+}
+
+data NoticeRow { text: Text, is_title: Bool }
+
+fn notice_rows(notice: Notice, width: Int) -> List<NoticeRow> {
+  var rows = List<NoticeRow>()
+  for index, line in [notice.title] + notice.lines {
+    for text in wrapping.at_spaces(line, F64(width), word => F64(text_width(word, notice_size))) {
+      rows.push(NoticeRow { text, is_title: index == 0 })
+    }
+  }
+
+  rows
+}
+
+fn draw_notice(rows: [NoticeRow], top: Int, width: Int, height: Int) -> Html {
+  var shapes: List<Html> = ["<rect width='{width}' height='{height}' rx='4'/>\n"]
+  for index, row in rows {
+    y = notice_padding + index * notice_row_height + 15
+    role: Str = if row.is_title { "title" } else { "line" }
+    shapes.push(
+      "<text class='{role}' x='{notice_padding}' y='{y}' font-size='{notice_size}'>{row.text}</text>\n"
+    )
+  }
+
+  "<g id='notice' transform='translate({margin} {top})'>{shapes}</g>\n"
 }
 
 fn draw_floors(building: Building, plan: Layout, width: Int) -> List<Html> {
@@ -56,29 +103,32 @@ fn draw_floors(building: Building, plan: Layout, width: Int) -> List<Html> {
   shapes
 }
 
-fn draw_pipework(building: Building, plan: Layout) -> List<Html> {
+fn draw_pipework(building: Building, plan: Layout, highlight: Highlight) -> List<Html> {
   var shapes = List<Html>()
-  for line in plan.lines { shapes.push(draw_line(line)) }
-  for tee in plan.tees { shapes.push(draw_dot(tee.at)) }
+  for line in plan.lines { shapes.push(draw_line(line, highlight.flow_in(line.owner))) }
+  for tee in plan.tees { shapes.push(draw_dot(tee.at, highlight.flow_in(tee.owner))) }
   for index, at in plan.riser_labels { shapes.push(draw_riser_label(risers.label(index), at)) }
   for id, part in building.parts {
-    shapes.push(draw_part(part.kind, part.name, plan.symbols[id]))
+    is_chosen = highlight.apartment == id or highlight.valves.has(id)
+    shapes.push(draw_part(part.kind, part.name, plan.symbols[id], highlight.flows[id], is_chosen))
   }
 
   shapes
 }
 
-fn draw_line(line: Line) -> Html {
+fn draw_line(line: Line, flow: Flow) -> Html {
   var path = "M{line.from.x} {line.from.y}"
   for x in line.hops {
     path.add("H{x - hop_radius}a{hop_radius} {hop_radius} 0 0 1 {2 * hop_radius} 0")
   }
 
   path.add("L{line.to.x} {line.to.y}")
-  "<path class='pipe' d='{path}'/>\n"
+  "<path class='pipe {flow.name}' d='{path}'/>\n"
 }
 
-fn draw_dot(at: Spot) -> Html { "<circle class='dot' cx='{at.x}' cy='{at.y}' r='4'/>" }
+fn draw_dot(at: Spot, flow: Flow) -> Html {
+  "<circle class='dot {flow.name}' cx='{at.x}' cy='{at.y}' r='4'/>"
+}
 
 fn draw_riser_label(label: Str, at: Spot) -> Html {
   width = layout.riser_label_width
@@ -86,18 +136,20 @@ fn draw_riser_label(label: Str, at: Spot) -> Html {
   "<g class='riser'>{box}{centered(label, at.x, at.y + 3, 9)}</g>\n"
 }
 
-// Each part is a group that's moved to its place, with the symbol's middle at 0, 0.
-fn draw_part(kind: Kind, name: Str, symbol: Symbol) -> Html {
-  shape = match kind {
+// Each part is a group that's moved to its place, with the symbol's middle at 0, 0. The chosen ones
+// are the apartment that's being shut off, and the valves to close.
+fn draw_part(kind: Kind, name: Str, symbol: Symbol, flow: Flow, is_chosen: Bool) -> Html {
+  shape: Html = match kind {
     :supply => draw_box(name, box_height / 2)
     :apartment => draw_box(name, 2)
-    :junction =>
-      Html.join([draw_dot(Spot { x: 0, y: 0 }), starting(name, 6, -6, layout.junction_name_size)])
+    :junction => "{draw_dot(origin, flow)}{starting(name, 6, -6, layout.junction_name_size)}"
+    :valve if is_chosen => "<circle r='14'/>{draw_valve(name, "CLOSE", symbol.is_on_riser)}"
     :valve => draw_valve(name, "", symbol.is_on_riser)
     :stuck_valve => draw_valve(name, "stuck", symbol.is_on_riser)
   }
 
-  "<g class='{kind.name}' transform='translate({symbol.at.x} {symbol.at.y})'>{shape}</g>\n"
+  state: Str = if is_chosen { "chosen" } else { flow.name }
+  "<g class='{kind.name} {state}' transform='translate({symbol.at.x} {symbol.at.y})'>{shape}</g>\n"
 }
 
 fn draw_box(name: Str, corner: Int) -> Html {
@@ -128,9 +180,9 @@ fn starting(text: Str, x: Int, y: Int, size: Int) -> Html {
 }
 
 // Returns the legend and its width.
-fn draw_legend() -> (List<Html>, Int) {
+fn draw_legend(highlight: Highlight) -> (List<Html>, Int) {
   var shapes = List<Html>(), x = 0
-  for (sample, meaning) in legend_entries() {
+  for (sample, meaning) in legend_entries(highlight) {
     shapes.push(
       "<g transform='translate({x + 22} 0)'>{sample}{starting(meaning, 30, 4, name_size)}</g>\n"
     )
@@ -140,15 +192,30 @@ fn draw_legend() -> (List<Html>, Int) {
   (shapes, x)
 }
 
-fn legend_entries() -> List<(Html, Text)> {
-  middle = Symbol { at: Spot { x: 0, y: 0 }, is_on_riser: false }
+// The symbols, and the colors that this picture has.
+fn legend_entries(highlight: Highlight) -> List<(Html, Text)> {
+  middle = Symbol { at: origin, is_on_riser: false }
   level = Line { from: Spot { x: -20, y: 0 }, to: Spot { x: 20, y: 0 }, owner: :part(0) }
-  upright = draw_line(Line { ..level, from: Spot { x: 0, y: -14 }, to: Spot { x: 0, y: 12 } })
-  [
-    (draw_part(:supply, "", middle), "supply"),
-    (draw_part(:apartment, "", middle), "apartment"),
-    (draw_part(:valve, "", middle), "valve"),
-    (Html.join([draw_line(level), upright, draw_dot(middle.at)]), "joined"),
-    (Html.join([draw_line(Line { ..level, hops: [0] }), upright]), "not joined"),
+  upright = draw_line(Line { ..level, from: Spot { x: 0, y: -14 }, to: Spot { x: 0, y: 12 } }, :wet)
+  var entries: List<(Html, Text)> = [
+    (draw_part(:supply, "", middle, :wet, false), "supply"),
+    (draw_part(:apartment, "", middle, :wet, false), "apartment"),
+    (draw_part(:valve, "", middle, :wet, false), "valve"),
+    (Html.join([draw_line(level, :wet), upright, draw_dot(origin, :wet)]), "joined"),
+    (Html.join([draw_line(Line { ..level, hops: [0] }, :wet), upright]), "not joined"),
   ]
+  for flow in Flow.all {
+    if meaning_of(flow) is some(meaning) and highlight.flows.has(flow) {
+      entries.push((draw_line(level, flow), meaning))
+    }
+  }
+
+  entries
+}
+
+table meaning_of(flow: Flow) -> Str? {
+  :wet        => none
+  :dry        => "loses water"
+  :unvalved   => "no working valve"
+  :unsupplied => "no recorded supply"
 }

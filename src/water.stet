@@ -25,8 +25,8 @@ pub spec fn reaches(building: Building, starts: [Size], closed: [Size], end: Siz
 
 // For each part, whether water that's let in at `starts` gets to it. A closed valve counts as dry.
 pub fn flood(building: Building, starts: [Size], closed: [Size]) -> List<Bool> {
-  proved require every id in starts { id < building.parts.size }
-  proved require every id in closed { id < building.parts.size }
+  require every id in starts { id < building.parts.size }
+  require every id in closed { id < building.parts.size }
   claim result.size == building.parts.size
   claim every id in 0..result.size { result[id] == reaches(building, starts, closed, id) }
 
@@ -78,7 +78,7 @@ pub fn flood(building: Building, starts: [Size], closed: [Size]) -> List<Bool> {
 }
 
 // For each of `count` ids, whether it's among `ids`.
-pub fn flags(count: Size, ids: [Size]) -> List<Bool> {
+fn flags(count: Size, ids: [Size]) -> List<Bool> {
   proved require every id in ids { id < count }
   claim result.size == count
   claim every id in 0..count { result[id] == ids.has(id) }
