@@ -28,13 +28,9 @@ fn read_building(path: Path) -> Building {
   records.parse(text) catch mistake { fail Failure.bad_input(mistake.message()) }
 }
 
-fn print(text: Str) {
-  io.write_stdout(text) catch e { fail Failure.lost_output("{e}") }
-}
-
 fn save(folder: Path, name: Str, picture: Str) {
   // A picture can be made again, so it isn't worth waiting for the disk.
-  io.save("{folder}/{name}", picture, durable: false) catch e { fail Failure.lost_output("{e}") }
+  io.save("{folder}/{name}", picture, durable: false)
 }
 
 // Whatever a file system might not take is written as in a URL, so 2/1 is shutoff-2%2F1.svg.
@@ -47,29 +43,57 @@ fn shutoff_file(apartment: Str) -> Text {
   name + ".svg"
 }
 
-fn run(options: Options) -> u8 {
-  building = read_building(options.records.path())
+// A picture that this run didn't replace may show the wrong valves. It's only pointed out, since
+// the folder is the user's.
+fn warn_of_leftovers(building: Building, folder: Path) {
+  saved = building.ids_of(:apartment).map(id => shutoff_file(building.parts[id].name))
+  for name in io.list_names(folder) {
+    if not name.starts_with("shutoff-") or not name.ends_with(".svg") or saved.has(name) {
+      continue
+    }
+
+    // Where names ignore case, a replaced file may have kept its old spelling.
+    twin = saved.first_where(other => unicode.name_key(other) == unicode.name_key(name))
+    if twin is some(other) and io.is_same_file("{folder}/{name}", "{folder}/{other}") { continue }
+    Log.line("risers: warning: {name} isn't from these records, and may be out of date")
+  }
+}
+
+data Report { text: Text, without_shutoff: List<Text> = [] }
+
+fn save_pictures(building: Building, folder: Path) -> Report {
   pipework = ordering.arrange(risers.identify(building))
   plan = layout.draw_up(building, pipework)
-
-  folder = options.folder.path()
-  io.make_folders(folder) catch e { fail Failure.lost_output("{e}") }
+  io.make_folders(folder)
   save(folder, "building.svg", svg.picture(building, plan, highlight.everyday(building), none))
-  print("{building.name}\n{pipework.summary(building)}")
 
-  var without_shutoff = List<Str>()
+  var report = Report { text: "{building.name}\n{pipework.summary(building)}" }
   for apartment in building.ids_of(:apartment) {
     name = building.parts[apartment].name
     outcome = shutoff.plan(building, apartment)
     words = notice.write(building, apartment, outcome)
     marks = highlight.for_outcome(building, apartment, outcome)
     save(folder, shutoff_file(name), svg.picture(building, plan, marks, words))
-    print("\n{words.text()}")
-    if outcome is not :shutoff(_) { without_shutoff.push(name) }
+    report.text.add("\n{words.text()}")
+    if outcome is not :shutoff(_) { report.without_shutoff.push(name) }
   }
 
-  if without_shutoff.is_empty() { return 0 }
-  report_error(1, "there's no shutoff for {without_shutoff.join(", ")}")
+  warn_of_leftovers(building, folder)
+  report
+}
+
+fn run(options: Options) -> u8 {
+  building = read_building(options.records.path())
+
+  // Printing comes last, so that a closed pipe can't leave old pictures among the new.
+  report = save_pictures(building, options.folder.path()) catch e {
+    fail Failure.lost_output("{e}")
+  }
+
+  io.write_stdout(report.text) catch e { fail Failure.lost_output("{e}") }
+
+  if report.without_shutoff.is_empty() { return 0 }
+  report_error(1, "there's no shutoff for {report.without_shutoff.join(", ")}")
 }
 
 fn report_error(exit_code: u8, message: Str) -> u8 {

@@ -1,5 +1,5 @@
 // These tests run the real main on a simulated machine.
-import server/scenarios { CommandResult, read_file, run_command }
+import server/scenarios { CommandResult, read_file, run_command, start_command, write_file }
 
 const cottage = "building Cottage\nfloor 0\nsupply S\nvalve V\napartment A\npipe S V A\n"
 
@@ -63,5 +63,29 @@ test "each apartment gets a highlighted copy, with its notice" with scenarios {
       expect picture.count("'apartment chosen'") == 1 and picture.count("'apartment dry'") == 2
       expect picture.count("'valve chosen'") == 1
     }
+  })
+}
+
+test "the pictures are saved even if nobody reads the notices" with scenarios {
+  with_records(cottage, () => {
+    process = start_command("in out")
+    process.close_output()
+    expect process.wait_for_exit(1m) == 3
+    expect read_file("out/shutoff-A.svg") is not none
+  })
+}
+
+test "a second run replaces each shutoff, and points out those that it didn't" with scenarios {
+  with_records(cottage + "apartment B C\npipe A B C", () => {
+    expect run_command("in out").stderr == ""
+    write_file("in", cottage + "stuck V\napartment c\npipe A c")
+    expect run_command("in out").stderr == """
+      risers: warning: shutoff-B.svg isn't from these records, and may be out of date
+      risers: warning: shutoff-C.svg isn't from these records, and may be out of date
+      risers: there's no shutoff for A, c
+
+      """
+    expect read_file("out/shutoff-A.svg") is some(picture) and not picture.contains("CLOSE")
+    expect read_file("out/shutoff-B.svg") is not none
   })
 }
