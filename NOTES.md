@@ -21,3 +21,21 @@
 5. I'm told that an apartment can't be shut off only when no working valves would do it.
 6. Everything is drawn on its stated floor.
 7. Pipes meet in the picture only where they meet in the building.
+
+## Other rules
+- Names are compared without regard to case, and no two parts may share one.
+- A comment is a line that starts with `#`, or the rest of a line after a `#` that stands alone. So
+  `#12` can be a name.
+- The records are refused, and nothing is saved, if a part has no pipe, a valve has more than two, or
+  the building has no supply or no apartment.
+- A pipe that's listed twice is one pipe.
+- An apartment that no supply leads to gets no shutoff, and is on nobody else's notice.
+- A nearest valve is left open if the others already cut off all the water that could reach it.
+- Notices name valves and apartments in the order of the records.
+- Only the floors that are listed are drawn, even if their numbers have gaps.
+- A riser that ends on a floor, and is piped there to one that begins, is drawn as one straight riser.
+  Risers are numbered from the left, so the numbers can change when the records do.
+- In a file's name, whatever isn't a letter, a digit or one of `-._~` is written as in a URL, so
+  apartment 2/1 has `shutoff-2%2F1.svg`.
+- Pictures from an earlier run are replaced one at a time, so after exit code 3 some may be old. A
+  `shutoff-*.svg` for an apartment that's no longer listed gets a warning, and is never deleted.
