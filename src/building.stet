@@ -46,16 +46,7 @@ pub fn Building.new(name: Str, floors: [Floor], parts: [Part], pipes: [Pipe]) ->
   require pipes.all(pipe => pipe.from < parts.size and pipe.to < parts.size)
 
   var neighbors = List.filled(parts.size, List<Size>())
-  for at, pipe in pipes {
-    invariant neighbors.size == parts.size
-    invariant every id, others in neighbors {
-      every other in others { joins(pipes, id, other) }
-    }
-
-    invariant every done in pipes[..at] {
-      neighbors[done.from].has(done.to) and neighbors[done.to].has(done.from)
-    }
-
+  for pipe in pipes {
     neighbors[pipe.from].push(pipe.to)
     neighbors[pipe.to].push(pipe.from)
   }

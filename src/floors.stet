@@ -28,7 +28,6 @@ pub fn stack(floor_count: Size, marks: [Mark]) -> List<Band> {
 
   var deepest = List<Size>.filled(floor_count, 0)
   for at, mark in marks {
-    invariant deepest.size == floor_count
     invariant every done in marks[..at] { done.depth <= deepest[done.level] }
 
     deepest[mark.level] = max(deepest[mark.level], mark.depth)
@@ -36,12 +35,6 @@ pub fn stack(floor_count: Size, marks: [Mark]) -> List<Band> {
 
   var bands = List.filled(floor_count, Band { top: 0, bottom: 0 }), top = 0
   for level in reverse 0..floor_count {
-    invariant bands.size == floor_count
-    invariant every done in level..floor_count {
-      bands[done].bottom == bands[done].top + headroom + deepest[done] + footroom
-    }
-
-    invariant every done in level + 1..floor_count { bands[done].bottom == bands[done - 1].top }
     invariant level == floor_count or top == bands[level].bottom
 
     bottom = top + headroom + deepest[level] + footroom

@@ -33,9 +33,6 @@ pub fn flood(building: Building, starts: [Size], closed: [Size]) -> List<Bool> {
   is_closed = flags(building.parts.size, closed)
   var is_wet = List.filled(building.parts.size, false), pending = List<Size>()
   for at, start in starts {
-    invariant is_wet.size == building.parts.size
-    invariant every id in 0..is_wet.size { is_wet[id] == pending.has(id) }
-    invariant every id in pending { starts.has(id) and not closed.has(id) }
     invariant every id in starts[..at] { is_wet[id] or closed.has(id) }
 
     if is_closed[start] { continue }
@@ -49,18 +46,14 @@ pub fn flood(building: Building, starts: [Size], closed: [Size]) -> List<Bool> {
 
   var done = 0
   while done < pending.size {
-    invariant is_wet.size == building.parts.size and 0 <= done <= pending.size
     invariant every id in 0..is_wet.size { is_wet[id] == pending.has(id) }
     invariant every id in pending { id < is_wet.size and reaches(building, starts, closed, id) }
-    invariant every id in starts { is_wet[id] or closed.has(id) }
+
+    // Once every wet part is done, no open pipe leads out of them, so none has been missed.
     invariant every id in pending[..done] { has_spread(building, closed, is_wet, id) }
 
     part = pending[done]
     for at, next in building.neighbors[part] {
-      invariant is_wet.size == building.parts.size and done < pending.size and pending[done] == part
-      invariant every id in 0..is_wet.size { is_wet[id] == pending.has(id) }
-      invariant every id in pending { id < is_wet.size and reaches(building, starts, closed, id) }
-      invariant every id in starts { is_wet[id] or closed.has(id) }
       invariant every id in pending[..done] { has_spread(building, closed, is_wet, id) }
       invariant every id in building.neighbors[part][..at] { is_wet[id] or closed.has(id) }
 
@@ -130,33 +123,6 @@ pub proof fn stays_inside(building: Building, starts: [Size], closed: [Size], in
   require is_sealed(building, starts, closed, inside)
   claim every id in 0..inside.size {
     if reaches(building, starts, closed, id) { inside[id] }
-  }
-
-  prove every id in 0..inside.size {
-    every route: Route {
-      if is_open(route, building, starts, closed, id) { inside[id] }
-    }
-  } by {
-    route_stays_inside(building, starts, closed, inside, route, id, route.parts.size - 1)
-  }
-}
-
-proof fn route_stays_inside(
-  building: Building,
-  starts: [Size],
-  closed: [Size],
-  inside: [Bool],
-  route: Route,
-  end: Size,
-  at: Int,
-) {
-  require is_sealed(building, starts, closed, inside), is_open(route, building, starts, closed, end)
-  require 0 <= at < route.parts.size
-  claim route.parts[at] < inside.size and inside[route.parts[at]]
-  decreases at
-
-  if at > 0 {
-    route_stays_inside(building, starts, closed, inside, route, end, at - 1)
   }
 }
 

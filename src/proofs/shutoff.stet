@@ -103,7 +103,6 @@ proof fn border_is_best(
       }
     }
   } by {
-    zone_is_dry(building, apartment, zone, valves)
     border_is_dry(building, apartment, zone, border, valves)
     closing_dry_valves_is_harmless(building, valves, border, wet)
   }
@@ -117,13 +116,6 @@ proof fn border_dries_zone(building: Building, apartment: Size, zone: [Bool], bo
   }
 
   water.flood_is_sealed(building, [apartment], building.ids_of(:valve), zone)
-  prove every id in 0..zone.size {
-    every next in building.neighbors[id] {
-      if zone[next] { zone[id] or border.has(id) }
-    }
-  } by {
-    prove building.neighbors[next].has(id)
-  }
 
   spec outside = range_list(0, zone.size).map(id => not zone[id] and not border.has(id))
   water.stays_inside(building, building.ids_of(:supply), border, outside)
@@ -162,7 +154,6 @@ proof fn closing_dry_valves_is_harmless(
   spec supplies = building.ids_of(:supply)
   spec other = water.wet_parts(building, supplies, valves)
   water.flood_is_sealed(building, supplies, border, wet)
-  water.flood_is_sealed(building, supplies, valves, other)
   water.stays_inside(
     building,
     supplies,
@@ -180,7 +171,6 @@ proof fn wet_border_is_enough(building: Building, border: [Size], wet: [Bool], v
   spec supplies = building.ids_of(:supply)
   water.flood_is_sealed(building, supplies, border, wet)
   water.stays_inside(building, supplies, valves, wet)
-  water.opening_adds_water(building, supplies, border, valves)
 }
 
 // Each of the others has water on one side and the zone on the other.
