@@ -19,11 +19,15 @@ pub data Pipe { from: Size, to: Size }
 
 pub type Building {
   pub readonly name: Text,
-  pub readonly floors: List<Floor>,  // These go from the lowest to the highest.
+  pub readonly floors: List<Floor>,
   pub readonly parts: List<Part>,
   pub readonly pipes: List<Pipe>,
   pub readonly neighbors: List<List<Size>>,
 }
+  // The floors go from the lowest to the highest, and no two have the same number.
+  claim every high in 0..@floors.size {
+    every low in 0..high { @floors[low].number < @floors[high].number }
+  }
   claim every part in @parts { part.level < @floors.size }
   claim every pipe in @pipes { pipe.from < @parts.size and pipe.to < @parts.size }
   claim @neighbors.size == @parts.size
@@ -42,8 +46,10 @@ pub spec fn joins(pipes: [Pipe], a: Int, b: Int) -> Bool {
 }
 
 pub fn Building.new(name: Str, floors: [Floor], parts: [Part], pipes: [Pipe]) -> Building {
+  proved require every level in 1..floors.size { floors[level - 1].number < floors[level].number }
   require parts.all(part => part.level < floors.size)
   require pipes.all(pipe => pipe.from < parts.size and pipe.to < parts.size)
+  claim result.floors == floors and result.parts == parts and result.pipes == pipes
 
   var neighbors = List.filled(parts.size, List<Size>())
   for pipe in pipes {

@@ -1,3 +1,6 @@
+import random
+import ./samples
+
 const cottage = "floor 0\nsupply S\nvalve V\napartment A\npipe S V A\n"
 
 fn refusal(text: Str) -> Text {
@@ -26,6 +29,58 @@ test "floors are sorted, and each part keeps its own" {
     Part { name: "V1", kind: :stuck_valve, level: 0 },
   ]
   expect building.pipes == [Pipe { from: 1, to: 2 }, Pipe { from: 0, to: 2 }]
+}
+
+// The floors come in any order, with the pipes and stuck valves among them. Pipes may be listed
+// backward, twice or in capitals.
+fn shuffled_records(edit rng: random.Rng, building: Building) -> Text {
+  var blocks = List<Text>()
+  for level, floor in building.floors {
+    var block = "floor {floor.number}"
+    for part in building.parts.filter(part => part.level == level) {
+      block.add("\n  {if part.kind.is_valve() { "valve" } else { part.kind.noun }} {part.name}")
+    }
+
+    blocks.push(block)
+  }
+
+  for pipe in building.pipes {
+    (from, to) = (building.parts[pipe.from].name, building.parts[pipe.to].name)
+    for _ in 0..=rng.below(2) {
+      blocks.push(
+        if rng.below(2) == 0 { "pipe {from} {to}" } else { "pipe {to.upper_ascii()} {from}" }
+      )
+    }
+  }
+
+  for id in building.ids_of(:stuck_valve) { blocks.push("stuck {building.parts[id].name} # rusty") }
+  rng.shuffle(edit blocks)
+  blocks.join("\n")
+}
+
+// What's known of each part, by its name, since ids depend on the order of the records.
+fn facts(building: Building) -> Map<Text, (Kind, Int, List<Text>)> {
+  var known = Map<Text, (Kind, Int, List<Text>)>()
+  for id, part in building.parts {
+    neighbors = building.neighbors[id].map(other => building.parts[other].name).sorted()
+    known[part.name] = (part.kind, building.floor_of(id).number, neighbors)
+  }
+
+  known
+}
+
+test "any building that's written down is read back, unless it's incomplete" (seed: u32) {
+  var rng = random.new(seed)
+  building = samples.tangle(edit rng, 20, 1 + Int(seed % 12), Int(seed % 13))
+  text = shuffled_records(edit rng, building)
+  if building.ids_of(:apartment).is_empty() {
+    expect parse(text) fails :lacks(:apartment)
+  } else if building.neighbors.any(others => others.is_empty()) {
+    expect parse(text) fails :on_line(_, :no_pipe(_, _))
+  } else {
+    expect parse(text).floors == building.floors
+    expect facts(parse(text)) == facts(building)
+  }
 }
 
 test "a pipe that's listed twice is one pipe" {
