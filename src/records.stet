@@ -2,6 +2,8 @@
 //
 // A slip in the records could send a plumber to the wrong valve, so whatever looks like one is
 // refused.
+part proofs/records
+
 import unicode
 import ./building { Building, Floor, Kind, Part, Pipe }
 
@@ -62,17 +64,94 @@ type Records {
   ids: Map<Text, Size> = Map(),  // By `unicode.name_key`.
   pipes: Set<Pipe> = Set(),
 }
+  claim if @current_floor is some(number) { @floors.has(number) }
+  claim every listing in @listings { @floors.has(listing.floor) }
+
+spec data StatedPart { name: [u8], keyword: [u8], floor: Int? }
+
+// The number on the last of these that's a `floor` line.
+spec fn last_floor(statements: [Statement]) -> Int? {
+  last = statements.last() else return none
+  if last.keyword == "floor" {
+    floor_number(last)
+  } else {
+    last_floor(statements[..statements.size - 1])
+  }
+}
+
+spec fn floor_number(statement: Statement) -> Int? {
+  if statement.words.is_empty() { none } else { parsed_int(statement.words[0]) }
+}
+
+// Each name on a line of parts, in order, with the floor that's listed above it.
+spec fn stated_parts(statements: [Statement]) -> [StatedPart] {
+  last = statements.last() else return []
+  above = statements[..statements.size - 1]
+  if last.keyword is not "supply" | "junction" | "valve" | "apartment" {
+    return stated_parts(above)
+  }
+
+  stated_parts(above)
+    + last.words.map(name => StatedPart { name, keyword: last.keyword, floor: last_floor(above) })
+}
+
+spec fn keyword_for(kind: Kind) -> Str {
+  match kind {
+    :supply => "supply"
+    :junction => "junction"
+    :valve | :stuck_valve => "valve"
+    :apartment => "apartment"
+  }
+}
+
+// Whether the building has just the listed parts, in their order, each on its stated floor.
+spec fn has_stated_parts(building: Building, statements: [Statement]) -> Bool {
+  stated = stated_parts(statements)
+  building.parts.size == stated.size and every id, part in building.parts {
+    part.name == stated[id].name
+      and keyword_for(part.kind) == stated[id].keyword
+      and stated[id].floor == building.floors[part.level].number
+  }
+}
+
+spec fn states_floor(statement: Statement, number: Int, name: Str) -> Bool {
+  statement.keyword == "floor"
+    and floor_number(statement) == number
+    and name == statement.words[1..].join(" ")
+}
+
+// Whether the building has just the listed floors, with their names.
+spec fn has_stated_floors(building: Building, statements: [Statement]) -> Bool {
+  (every floor in building.floors {
+    any statement in statements { states_floor(statement, floor.number, floor.name) }
+  })
+    and every statement in statements {
+      if statement.keyword == "floor" {
+        any floor in building.floors { states_floor(statement, floor.number, floor.name) }
+      }
+    }
+}
 
 pub fn parse(text: Str) -> Building {
+  claim if succeeds { has_stated_floors(result, split_statements(text)) }
+  claim if succeeds { has_stated_parts(result, split_statements(text)) }
+
   statements = split_statements(text)
   var records = Records {}
 
   // The parts are read first, so that a pipe may name one that's listed further down.
-  for statement in statements {
+  for at, statement in statements {
+    invariant records.current_floor == last_floor(statements[..at])
+    invariant are_floors_of(records.floors, statements[..at])
+    invariant are_parts_of(records.listings, stated_parts(statements[..at]))
+
     records.declare(statement) catch problem { fail Mistake.on_line(statement.line, problem) }
   }
 
   for statement in statements {
+    invariant are_floors_of(records.floors, statements)
+    invariant are_parts_of(records.listings, stated_parts(statements))
+
     records.connect(statement) catch problem { fail Mistake.on_line(statement.line, problem) }
   }
 
@@ -130,6 +209,14 @@ fn Records.add_floor(edit self, words: [Str]) {
 }
 
 fn Records.add_parts(edit self, kind: Kind, statement: Statement) {
+  claim identical(self, Records { ..old self, listings: @listings, ids: @ids })
+  claim if succeeds {
+    @current_floor is some(floor)
+      and @listings
+        == old @listings
+          + statement.words.map(name => Listing { name, kind, floor, line: statement.line })
+  }
+
   floor = @current_floor else fail Problem.no_floor
   if statement.words.is_empty() { fail Problem.no_names }
   for name in statement.words {
@@ -156,6 +243,13 @@ fn Records.add_pipes(edit self, names: [Str]) {
 }
 
 fn Records.mark_stuck(edit self, names: [Str]) {
+  claim identical(self, Records { ..old self, listings: @listings })
+  claim @listings.size == old @listings.size
+  claim every id, before in old @listings {
+    @listings[id] == before
+      or (before.kind.is_valve() and @listings[id] == Listing { ..before, kind: :stuck_valve })
+  }
+
   if names.is_empty() { fail Problem.no_names }
   for name in names {
     id = @id(name)
@@ -165,6 +259,22 @@ fn Records.mark_stuck(edit self, names: [Str]) {
 }
 
 fn Records.finish(self) -> Building {
+  claim if succeeds {
+    every floor in result.floors { @floors.get(floor.number) == floor.name }
+  }
+
+  claim if succeeds {
+    every number, name in @floors { result.floors.has(Floor { number, name }) }
+  }
+
+  claim if succeeds {
+    result.parts.size == @listings.size and every id, part in result.parts {
+      part.name == @listings[id].name
+        and part.kind == @listings[id].kind
+        and result.floors[part.level].number == @listings[id].floor
+    }
+  }
+
   for kind in [Kind.supply, Kind.apartment] {
     if not @listings.any(listing => listing.kind == kind) { fail Mistake.lacks(kind) }
   }
