@@ -66,6 +66,10 @@ type Records {
 }
   claim if @current_floor is some(number) { @floors.has(number) }
   claim every listing in @listings { @floors.has(listing.floor) }
+  claim every key, id in @ids {
+    id < @listings.size and unicode.name_key(@listings[id].name) == key
+  }
+  claim every id, listing in @listings { @ids.get(unicode.name_key(listing.name)) == id }
 
 spec data StatedPart { name: [u8], keyword: [u8], floor: Int? }
 
@@ -132,7 +136,33 @@ spec fn has_stated_floors(building: Building, statements: [Statement]) -> Bool {
     }
 }
 
+spec fn is_same_name(a: Str, b: Str) -> Bool { unicode.name_key(a) == unicode.name_key(b) }
+
+spec fn is_among(name: Str, words: [Str]) -> Bool {
+  any word in words { is_same_name(word, name) }
+}
+
+spec fn is_stated_stuck(statements: [Statement], name: Str) -> Bool {
+  any statement in statements {
+    statement.keyword == "stuck" and is_among(name, statement.words)
+  }
+}
+
 pub fn parse(text: Str) -> Building {
+  // No two parts share a name, so a name on a `pipe` or `stuck` line means just one.
+  claim if succeeds {
+    every a in 0..result.parts.size {
+      every b in 0..a { not is_same_name(result.parts[a].name, result.parts[b].name) }
+    }
+  }
+
+  // The stuck valves are exactly the parts that are named on a `stuck` line.
+  claim if succeeds {
+    every part in result.parts {
+      (part.kind == :stuck_valve) == is_stated_stuck(split_statements(text), part.name)
+    }
+  }
+
   claim if succeeds { has_stated_floors(result, split_statements(text)) }
   claim if succeeds { has_stated_parts(result, split_statements(text)) }
 
@@ -144,13 +174,17 @@ pub fn parse(text: Str) -> Building {
     invariant records.current_floor == last_floor(statements[..at])
     invariant are_floors_of(records.floors, statements[..at])
     invariant are_parts_of(records.listings, stated_parts(statements[..at]))
+    invariant every listing in records.listings { listing.kind != :stuck_valve }
 
     records.declare(statement) catch problem { fail Mistake.on_line(statement.line, problem) }
   }
 
-  for statement in statements {
+  for at, statement in statements {
     invariant are_floors_of(records.floors, statements)
     invariant are_parts_of(records.listings, stated_parts(statements))
+    invariant every listing in records.listings {
+      (listing.kind == :stuck_valve) == is_stated_stuck(statements[..at], listing.name)
+    }
 
     records.connect(statement) catch problem { fail Mistake.on_line(statement.line, problem) }
   }
@@ -228,6 +262,11 @@ fn Records.add_parts(edit self, kind: Kind, statement: Statement) {
 }
 
 fn Records.id(self, name: Str) -> Size {
+  claim if succeeds {
+    result < @listings.size
+      and every id, listing in @listings { is_same_name(name, listing.name) == (id == result) }
+  }
+
   @ids.get(unicode.name_key(name)) else fail Problem.unknown_name(name)
 }
 
@@ -245,9 +284,14 @@ fn Records.add_pipes(edit self, names: [Str]) {
 fn Records.mark_stuck(edit self, names: [Str]) {
   claim identical(self, Records { ..old self, listings: @listings })
   claim @listings.size == old @listings.size
-  claim every id, before in old @listings {
-    @listings[id] == before
-      or (before.kind.is_valve() and @listings[id] == Listing { ..before, kind: :stuck_valve })
+  claim if succeeds {
+    every id, before in old @listings {
+      if is_among(before.name, names) {
+        before.kind.is_valve() and @listings[id] == Listing { ..before, kind: :stuck_valve }
+      } else {
+        @listings[id] == before
+      }
+    }
   }
 
   if names.is_empty() { fail Problem.no_names }
