@@ -5,7 +5,7 @@
 part proofs/records
 
 import unicode
-import ./building { Building, Floor, Kind, Part, Pipe }
+import ./building { Building, Floor, Kind, Part, Pipe, joins }
 
 pub type Problem =
   | unknown_statement(Text)
@@ -148,6 +148,31 @@ spec fn is_stated_stuck(statements: [Statement], name: Str) -> Bool {
   }
 }
 
+// Whether these two names come one after the other, in either order.
+spec fn are_adjacent(a: Str, b: Str, words: [Str]) -> Bool {
+  any at in 1..words.size {
+    (is_same_name(words[at - 1], a) and is_same_name(words[at], b))
+      or (is_same_name(words[at - 1], b) and is_same_name(words[at], a))
+  }
+}
+
+spec fn is_stated_pipe(statements: [Statement], a: Str, b: Str) -> Bool {
+  any statement in statements {
+    statement.keyword == "pipe" and are_adjacent(a, b, statement.words)
+  }
+}
+
+// Whether a part has each name that's on a `pipe` or `stuck` line.
+spec fn has_named_parts(building: Building, statements: [Statement]) -> Bool {
+  every statement in statements {
+    if statement.keyword is "pipe" | "stuck" {
+      every word in statement.words {
+        any part in building.parts { is_same_name(word, part.name) }
+      }
+    }
+  }
+}
+
 pub fn parse(text: Str) -> Building {
   // No two parts share a name, so a name on a `pipe` or `stuck` line means just one.
   claim if succeeds {
@@ -163,6 +188,16 @@ pub fn parse(text: Str) -> Building {
     }
   }
 
+  // A pipe joins two parts exactly if they're next to each other on a `pipe` line.
+  claim if succeeds {
+    every a, one in result.parts {
+      every b, other in result.parts {
+        joins(result.pipes, a, b) == is_stated_pipe(split_statements(text), one.name, other.name)
+      }
+    }
+  }
+
+  claim if succeeds { has_named_parts(result, split_statements(text)) }
   claim if succeeds { has_stated_floors(result, split_statements(text)) }
   claim if succeeds { has_stated_parts(result, split_statements(text)) }
 
@@ -175,6 +210,7 @@ pub fn parse(text: Str) -> Building {
     invariant are_floors_of(records.floors, statements[..at])
     invariant are_parts_of(records.listings, stated_parts(statements[..at]))
     invariant every listing in records.listings { listing.kind != :stuck_valve }
+    invariant records.pipes.is_empty()
 
     records.declare(statement) catch problem { fail Mistake.on_line(statement.line, problem) }
   }
@@ -185,6 +221,9 @@ pub fn parse(text: Str) -> Building {
     invariant every listing in records.listings {
       (listing.kind == :stuck_valve) == is_stated_stuck(statements[..at], listing.name)
     }
+
+    invariant are_pipes_of(records, statements[..at])
+    invariant are_names_known(records, statements[..at])
 
     records.connect(statement) catch problem { fail Mistake.on_line(statement.line, problem) }
   }
@@ -271,8 +310,29 @@ fn Records.id(self, name: Str) -> Size {
 }
 
 fn Records.add_pipes(edit self, names: [Str]) {
+  claim identical(self, Records { ..old self, pipes: @pipes })
+  claim if succeeds {
+    every name in names { @ids.has(unicode.name_key(name)) }
+  }
+
+  claim if succeeds {
+    every a, one in @listings {
+      every b, other in @listings {
+        has_pipe(@pipes, a, b)
+          == (has_pipe(old @pipes, a, b) or are_adjacent(one.name, other.name, names))
+      }
+    }
+  }
+
   if names.size < 2 { fail Problem.short_pipe }
   for at in 1..names.size {
+    invariant every a, one in @listings {
+      every b, other in @listings {
+        has_pipe(@pipes, a, b)
+          == (has_pipe(old @pipes, a, b) or are_adjacent(one.name, other.name, names[..at]))
+      }
+    }
+
     (a, b) = (@id(names[at - 1]), @id(names[at]))
     if a == b { fail Problem.pipe_to_itself(names[at]) }
 
@@ -284,6 +344,10 @@ fn Records.add_pipes(edit self, names: [Str]) {
 fn Records.mark_stuck(edit self, names: [Str]) {
   claim identical(self, Records { ..old self, listings: @listings })
   claim @listings.size == old @listings.size
+  claim if succeeds {
+    every name in names { @ids.has(unicode.name_key(name)) }
+  }
+
   claim if succeeds {
     every id, before in old @listings {
       if is_among(before.name, names) {
@@ -303,6 +367,12 @@ fn Records.mark_stuck(edit self, names: [Str]) {
 }
 
 fn Records.finish(self) -> Building {
+  claim if succeeds {
+    every a: Size {
+      every b: Size { joins(result.pipes, a, b) == has_pipe(@pipes, a, b) }
+    }
+  }
+
   claim if succeeds {
     every floor in result.floors { @floors.get(floor.number) == floor.name }
   }

@@ -21,3 +21,23 @@ spec fn are_parts_of(listings: [Listing], stated: [StatedPart]) -> Bool {
       and stated[id].floor == listing.floor
   }
 }
+
+spec fn has_pipe(pipes: Set<Pipe>, a: Size, b: Size) -> Bool {
+  pipes.has(Pipe { from: a, to: b }) or pipes.has(Pipe { from: b, to: a })
+}
+
+spec fn are_pipes_of(records: Records, statements: [Statement]) -> Bool {
+  every a, one in records.listings {
+    every b, other in records.listings {
+      has_pipe(records.pipes, a, b) == is_stated_pipe(statements, one.name, other.name)
+    }
+  }
+}
+
+spec fn are_names_known(records: Records, statements: [Statement]) -> Bool {
+  every statement in statements {
+    if statement.keyword is "pipe" | "stuck" {
+      every word in statement.words { records.ids.has(unicode.name_key(word)) }
+    }
+  }
+}
