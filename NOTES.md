@@ -26,6 +26,8 @@
 - Names are compared without regard to case, and no two parts may share one.
 - A comment is a line that starts with `#`, or the rest of a line after a `#` that stands alone. So
   `#12` can be a name.
+- A line ends with LF or CR LF. One that has another kind of line break in its middle, such as a bare
+  CR, is refused, even in a comment.
 - The records are refused, and nothing is saved, if a part has no pipe, a valve has more than two, or
   the building has no supply or no apartment.
 - A pipe that's listed twice is one pipe.

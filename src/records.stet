@@ -10,6 +10,7 @@ import ./building { Building, Floor, Kind, Part, Pipe, joins }
 pub type Problem =
   | unknown_statement(Text)
   | unprintable
+  | stray_line_break
   | repeated_title
   | bad_floor
   | repeated_floor(Int)
@@ -37,6 +38,7 @@ fn Problem.message(self) -> Text {
     :unknown_statement(word) =>
       "{word} isn't building, floor, supply, junction, valve, apartment, pipe or stuck"
     :unprintable => "the line has a control character"
+    :stray_line_break => "the line has a line break in it that isn't LF or CR LF"
     :repeated_title => "the building already has a name"
     :bad_floor => "expected the floor's number, as in: floor -1 Basement"
     :repeated_floor(number) => "floor {number} is already listed"
@@ -234,6 +236,7 @@ pub fn parse(text: Str) -> Building {
 fn split_statements(text: Str) -> List<Statement> {
   var statements = List<Statement>()
   for index, line in text.trim_prefix("\u{feff}").lines() {
+    if has_stray_break(line) { fail Mistake.on_line(index + 1, :stray_line_break) }
     words = unicode.words(line)
     keyword = words.first() else continue
     if keyword.starts_with("#") { continue }
@@ -248,6 +251,11 @@ fn split_statements(text: Str) -> List<Statement> {
   }
 
   statements
+}
+
+// An editor may show such a line as two, and a comment or a floor's name would swallow the second.
+fn has_stray_break(line: Str) -> Bool {
+  unicode.trim(line).char_list().any(c => c is '\u{b}'..='\r' | '\u{85}' | '\u{2028}' | '\u{2029}')
 }
 
 fn Records.declare(edit self, statement: Statement) {

@@ -119,6 +119,17 @@ test "a slip is refused, with its line" {
   expect refusal("floor 0\nsupply S") == "the building has no apartment"
 }
 
+test "a stray line break can't hide a stuck valve" {
+  line_break = each("\r", "\u{b}", "\u{c}", "\u{85}", "\u{2028}", "\u{2029}")
+  for line in ["# Checked in May", "pipe V A # copper", "floor 1 Attic", "building Cottage"] {
+    expect refusal("{cottage}{line}{line_break}stuck V")
+      == "line 6: the line has a line break in it that isn't LF or CR LF"
+  }
+
+  // At either end of a line, it hides nothing.
+  expect parse("{cottage}{line_break}stuck V{line_break}\r\n") == parse(cottage + "stuck V")
+}
+
 test "a valve can't be a tee" {
   expect refusal(cottage + "apartment B\npipe V B")
     == "line 3: valve V has more than two pipes, so add a junction on the side where they branch"
