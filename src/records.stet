@@ -2,7 +2,7 @@
 //
 // A slip in the records could send a plumber to the wrong valve, so whatever looks like one is
 // refused.
-part proofs/records
+part spec/records, proofs/records
 
 import unicode
 import ./building { Building, Floor, Kind, Part, Pipe, joins }
@@ -73,108 +73,6 @@ type Records {
   }
   claim every id, listing in @listings { @ids.get(unicode.name_key(listing.name)) == id }
 
-spec data StatedPart { name: [u8], keyword: [u8], floor: Int? }
-
-// The number on the last of these that's a `floor` line.
-spec fn last_floor(statements: [Statement]) -> Int? {
-  last = statements.last() else return none
-  if last.keyword == "floor" {
-    floor_number(last)
-  } else {
-    last_floor(statements[..statements.size - 1])
-  }
-}
-
-spec fn floor_number(statement: Statement) -> Int? {
-  if statement.words.is_empty() { none } else { parsed_int(statement.words[0]) }
-}
-
-// Each name on a line of parts, in order, with the floor that's listed above it.
-spec fn stated_parts(statements: [Statement]) -> [StatedPart] {
-  last = statements.last() else return []
-  above = statements[..statements.size - 1]
-  if last.keyword is not "supply" | "junction" | "valve" | "apartment" {
-    return stated_parts(above)
-  }
-
-  stated_parts(above)
-    + last.words.map(name => StatedPart { name, keyword: last.keyword, floor: last_floor(above) })
-}
-
-spec fn keyword_for(kind: Kind) -> Str {
-  match kind {
-    :supply => "supply"
-    :junction => "junction"
-    :valve | :stuck_valve => "valve"
-    :apartment => "apartment"
-  }
-}
-
-// Whether the building has just the listed parts, in their order, each on its stated floor.
-spec fn has_stated_parts(building: Building, statements: [Statement]) -> Bool {
-  stated = stated_parts(statements)
-  building.parts.size == stated.size and every id, part in building.parts {
-    part.name == stated[id].name
-      and keyword_for(part.kind) == stated[id].keyword
-      and stated[id].floor == building.floors[part.level].number
-  }
-}
-
-spec fn states_floor(statement: Statement, number: Int, name: Str) -> Bool {
-  statement.keyword == "floor"
-    and floor_number(statement) == number
-    and name == statement.words[1..].join(" ")
-}
-
-// Whether the building has just the listed floors, with their names.
-spec fn has_stated_floors(building: Building, statements: [Statement]) -> Bool {
-  (every floor in building.floors {
-    any statement in statements { states_floor(statement, floor.number, floor.name) }
-  })
-    and every statement in statements {
-      if statement.keyword == "floor" {
-        any floor in building.floors { states_floor(statement, floor.number, floor.name) }
-      }
-    }
-}
-
-spec fn is_same_name(a: Str, b: Str) -> Bool { unicode.name_key(a) == unicode.name_key(b) }
-
-spec fn is_among(name: Str, words: [Str]) -> Bool {
-  any word in words { is_same_name(word, name) }
-}
-
-spec fn is_stated_stuck(statements: [Statement], name: Str) -> Bool {
-  any statement in statements {
-    statement.keyword == "stuck" and is_among(name, statement.words)
-  }
-}
-
-// Whether these two names come one after the other, in either order.
-spec fn are_adjacent(a: Str, b: Str, words: [Str]) -> Bool {
-  any at in 1..words.size {
-    (is_same_name(words[at - 1], a) and is_same_name(words[at], b))
-      or (is_same_name(words[at - 1], b) and is_same_name(words[at], a))
-  }
-}
-
-spec fn is_stated_pipe(statements: [Statement], a: Str, b: Str) -> Bool {
-  any statement in statements {
-    statement.keyword == "pipe" and are_adjacent(a, b, statement.words)
-  }
-}
-
-// Whether a part has each name that's on a `pipe` or `stuck` line.
-spec fn has_named_parts(building: Building, statements: [Statement]) -> Bool {
-  every statement in statements {
-    if statement.keyword is "pipe" | "stuck" {
-      every word in statement.words {
-        any part in building.parts { is_same_name(word, part.name) }
-      }
-    }
-  }
-}
-
 pub fn parse(text: Str) -> Building {
   // No two parts share a name, so a name on a `pipe` or `stuck` line means just one.
   claim if succeeds {
@@ -183,57 +81,46 @@ pub fn parse(text: Str) -> Building {
     }
   }
 
-  // The stuck valves are exactly the parts that are named on a `stuck` line.
-  claim if succeeds {
-    every part in result.parts {
-      (part.kind == :stuck_valve) == is_stated_stuck(split_statements(text), part.name)
-    }
-  }
-
-  // A pipe joins two parts exactly if they're next to each other on a `pipe` line.
-  claim if succeeds {
-    every a, one in result.parts {
-      every b, other in result.parts {
-        joins(result.pipes, a, b) == is_stated_pipe(split_statements(text), one.name, other.name)
-      }
-    }
-  }
-
+  claim if succeeds { has_stated_stuck_valves(result, split_statements(text)) }
+  claim if succeeds { has_stated_pipes(result, split_statements(text)) }
   claim if succeeds { has_named_parts(result, split_statements(text)) }
   claim if succeeds { has_stated_floors(result, split_statements(text)) }
   claim if succeeds { has_stated_parts(result, split_statements(text)) }
 
   statements = split_statements(text)
-  var records = Records {}
 
   // The parts are read first, so that a pipe may name one that's listed further down.
-  for at, statement in statements {
-    invariant records.current_floor == last_floor(statements[..at])
-    invariant are_floors_of(records.floors, statements[..at])
-    invariant are_parts_of(records.listings, stated_parts(statements[..at]))
-    invariant every listing in records.listings { listing.kind != :stuck_valve }
-    invariant records.pipes.is_empty()
-
-    records.declare(statement) catch problem { fail Mistake.on_line(statement.line, problem) }
-  }
-
-  for at, statement in statements {
-    invariant are_floors_of(records.floors, statements)
-    invariant are_parts_of(records.listings, stated_parts(statements))
-    invariant every listing in records.listings {
-      (listing.kind == :stuck_valve) == is_stated_stuck(statements[..at], listing.name)
-    }
-
-    invariant are_pipes_of(records, statements[..at])
-    invariant are_names_known(records, statements[..at])
-
-    records.connect(statement) catch problem { fail Mistake.on_line(statement.line, problem) }
-  }
-
-  records.finish()
+  var records = read_declarations(statements)
+  records.read_connections(statements)
+  building = records.finish()
+  proof floors_carry_over(building, records, statements)
+  proof names_carry_over(building, records, statements)
+  proof pipes_carry_over(building, records, statements)
+  building
 }
 
 fn split_statements(text: Str) -> List<Statement> {
+  // There's one statement for each line that says something, in order, with that line's words.
+  spec lines = text.trim_prefix("\u{feff}").lines()
+  claim if succeeds {
+    every at in 1..result.size { result[at - 1].line < result[at].line }
+  }
+
+  claim if succeeds {
+    every statement in result {
+      1 <= statement.line <= lines.size
+        and is_reading_of(statement, unicode.words(lines[statement.line - 1]))
+    }
+  }
+
+  claim if succeeds {
+    every index, line in lines {
+      if says_something(unicode.words(line)) {
+        any statement in result { statement.line == index + 1 }
+      }
+    }
+  }
+
   var statements = List<Statement>()
   for index, line in text.trim_prefix("\u{feff}").lines() {
     if has_stray_break(line) { fail Mistake.on_line(index + 1, :stray_line_break) }
@@ -256,6 +143,35 @@ fn split_statements(text: Str) -> List<Statement> {
 // An editor may show such a line as two, and a comment or a floor's name would swallow the second.
 fn has_stray_break(line: Str) -> Bool {
   unicode.trim(line).char_list().any(c => c is '\u{b}'..='\r' | '\u{85}' | '\u{2028}' | '\u{2029}')
+}
+
+fn read_declarations(statements: [Statement]) -> Records {
+  claim if succeeds {
+    are_declarations_of(result, statements) and is_unconnected(result)
+  }
+
+  var records = Records {}
+  for at, statement in statements {
+    invariant records.current_floor == last_floor(statements[..at])
+    invariant are_declarations_of(records, statements[..at]) and is_unconnected(records)
+
+    records.declare(statement) catch problem { fail Mistake.on_line(statement.line, problem) }
+  }
+
+  records
+}
+
+fn Records.read_connections(edit self, statements: [Statement]) {
+  proved require are_declarations_of(self, statements) and is_unconnected(self)
+  claim if succeeds {
+    are_declarations_of(self, statements) and are_connections_of(self, statements)
+  }
+
+  for at, statement in statements {
+    invariant are_declarations_of(self, statements) and are_connections_of(self, statements[..at])
+
+    @connect(statement) catch problem { fail Mistake.on_line(statement.line, problem) }
+  }
 }
 
 fn Records.declare(edit self, statement: Statement) {
@@ -375,27 +291,7 @@ fn Records.mark_stuck(edit self, names: [Str]) {
 }
 
 fn Records.finish(self) -> Building {
-  claim if succeeds {
-    every a: Size {
-      every b: Size { joins(result.pipes, a, b) == has_pipe(@pipes, a, b) }
-    }
-  }
-
-  claim if succeeds {
-    every floor in result.floors { @floors.get(floor.number) == floor.name }
-  }
-
-  claim if succeeds {
-    every number, name in @floors { result.floors.has(Floor { number, name }) }
-  }
-
-  claim if succeeds {
-    result.parts.size == @listings.size and every id, part in result.parts {
-      part.name == @listings[id].name
-        and part.kind == @listings[id].kind
-        and result.floors[part.level].number == @listings[id].floor
-    }
-  }
+  claim if succeeds { is_built_from(result, self) }
 
   for kind in [Kind.supply, Kind.apartment] {
     if not @listings.any(listing => listing.kind == kind) { fail Mistake.lacks(kind) }

@@ -1,6 +1,23 @@
 // What holds while the records are being read, on the way to the claims of `parse`.
 part of records
 
+spec fn are_declarations_of(records: Records, statements: [Statement]) -> Bool {
+  are_floors_of(records.floors, statements)
+    and are_parts_of(records.listings, stated_parts(statements))
+}
+
+spec fn is_unconnected(records: Records) -> Bool {
+  records.pipes.is_empty() and every listing in records.listings { listing.kind != :stuck_valve }
+}
+
+spec fn are_connections_of(records: Records, statements: [Statement]) -> Bool {
+  are_pipes_of(records, statements)
+    and are_names_known(records, statements)
+    and every listing in records.listings {
+      (listing.kind == :stuck_valve) == is_stated_stuck(statements, listing.name)
+    }
+}
+
 spec fn are_floors_of(floors: Map<Int, Text>, statements: [Statement]) -> Bool {
   (every number, name in floors {
     any statement in statements { states_floor(statement, number, name) }
@@ -40,4 +57,35 @@ spec fn are_names_known(records: Records, statements: [Statement]) -> Bool {
       every word in statement.words { records.ids.has(unicode.name_key(word)) }
     }
   }
+}
+
+spec fn is_built_from(building: Building, records: Records) -> Bool {
+  (every floor in building.floors { records.floors.get(floor.number) == floor.name })
+    and (every number, name in records.floors { building.floors.has(Floor { number, name }) })
+    and (every a: Size {
+      every b: Size { joins(building.pipes, a, b) == has_pipe(records.pipes, a, b) }
+    })
+    and building.parts.size == records.listings.size
+    and every id, part in building.parts {
+      part.name == records.listings[id].name
+        and part.kind == records.listings[id].kind
+        and building.floors[part.level].number == records.listings[id].floor
+    }
+}
+
+proof fn floors_carry_over(building: Building, records: Records, statements: [Statement]) {
+  require is_built_from(building, records), are_floors_of(records.floors, statements)
+  claim has_stated_floors(building, statements)
+}
+
+proof fn names_carry_over(building: Building, records: Records, statements: [Statement]) {
+  require is_built_from(building, records), are_names_known(records, statements)
+  claim has_named_parts(building, statements)
+
+  prove every key, id in records.ids { unicode.name_key(building.parts[id].name) == key }
+}
+
+proof fn pipes_carry_over(building: Building, records: Records, statements: [Statement]) {
+  require is_built_from(building, records), are_pipes_of(records, statements)
+  claim has_stated_pipes(building, statements)
 }
