@@ -71,7 +71,7 @@ pub fn flood(building: Building, starts: [Size], closed: [Size]) -> List<Bool> {
 }
 
 // For each of `count` ids, whether it's among `ids`.
-fn flags(count: Size, ids: [Size]) -> List<Bool> {
+pub fn flags(count: Size, ids: [Size]) -> List<Bool> {
   proved require every id in ids { id < count }
   claim result.size == count
   claim every id in 0..count { result[id] == ids.has(id) }

@@ -1,0 +1,17 @@
+import ./records
+import ./samples { id_of, names }
+
+const ring = "floor 0\nsupply S\nvalve L R\njunction J\napartment A\npipe A J L S R A"
+
+fn way_round(closed: [Str]) -> Text? {
+  building = records.parse(ring)
+  shut = closed.map(name => id_of(building, name))
+  route = try shortest(building, id_of(building, "A"), shut, building.ids_of(:supply))
+  names(building, route)
+}
+
+test "the route takes the short way round a ring, and the long way if that's closed" {
+  expect way_round([]) == "A R S"
+  expect way_round(["R"]) == "A J L S"
+  expect way_round(["R", "L"]) is none
+}
