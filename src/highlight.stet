@@ -31,9 +31,7 @@ pub fn for_outcome(building: Building, apartment: Size, outcome: Outcome) -> Hig
         if not is_wet and highlight.flows[id] is :wet { highlight.flows[id] = :dry }
       }
     }
-    :unstoppable => for id in shutoff.unvalved_route(building, apartment) {
-      highlight.flows[id] = :unvalved
-    }
+    :unstoppable(feed) => for id in feed.route { highlight.flows[id] = :unvalved }
     :no_supply => {}
   }
 

@@ -1,6 +1,6 @@
 // Puts a shutoff into words.
 import ./building { Building }
-import ./shutoff { Outcome, Shutoff }
+import ./shutoff { OpenFeed, Outcome, Shutoff }
 
 pub data Notice { title: Text, lines: List<Text> }
 
@@ -13,9 +13,9 @@ pub fn write(building: Building, apartment: Size, outcome: Outcome) -> Notice {
       title: "Shutoff for {subject}",
       lines: [valves_line(building, found), others_line(building, found)],
     }
-    :unstoppable => Notice {
+    :unstoppable(feed) => Notice {
       title: "NO SHUTOFF for {subject}",
-      lines: unstoppable_lines(building, shutoff.unvalved_route(building, apartment)),
+      lines: unstoppable_lines(building, feed),
     }
     :no_supply => Notice {
       title: "NO SHUTOFF for {subject}",
@@ -40,12 +40,11 @@ fn others_line(building: Building, found: Shutoff) -> Text {
   "{count} water: {names.join(", ")}"
 }
 
-fn unstoppable_lines(building: Building, route: [Int]) -> List<Text> {
-  supply = located(building, route[route.size - 1])
+fn unstoppable_lines(building: Building, feed: OpenFeed) -> List<Text> {
+  supply = located(building, feed.supply)
   var lines: List<Text> = ["Water gets in from {supply} without passing a working valve."]
-  stuck = route.filter(id => building.parts[id].kind == :stuck_valve)
-  if not stuck.is_empty() {
-    lines.push("Stuck on the way: {stuck.map(id => located(building, id)).join(", ")}")
+  if not feed.stuck.is_empty() {
+    lines.push("Stuck on the way: {feed.stuck.map(id => located(building, id)).join(", ")}")
   }
 
   lines

@@ -1,16 +1,20 @@
 // Chooses the valves that shut off an apartment, and finds who else loses water.
 part proofs/shutoff
 
-import graph
 import ./building { Building, joins }
-import ./water { flood, reaches }
+import ./routes
+import ./water { Route, flood, reaches }
 
 pub data Shutoff { valves: List<Size>, also_dry: List<Size> }
 
+// How water gets in past no working valve. The route goes from the apartment to the supply, and
+// `stuck` has the stuck valves on it.
+pub data OpenFeed { supply: Size, route: List<Size>, stuck: List<Size> }
+
 pub type Outcome =
   | shutoff(Shutoff)
-  | unstoppable  // Water would still get in with every working valve closed.
-  | no_supply    // No pipes lead there from a supply, so the records must be missing one.
+  | unstoppable(OpenFeed)  // Water would still get in with every working valve closed.
+  | no_supply              // No pipes lead there from a supply, so the records must be missing one.
 
 pub spec fn has_water(building: Building, closed: [Size], id: Size) -> Bool {
   reaches(building, building.ids_of(:supply), closed, id)
@@ -38,14 +42,36 @@ pub spec fn is_nearest(building: Building, valve: Size, apartment: Size) -> Bool
   }
 }
 
+// Whether the route follows pipes from the apartment to a supply, past no working valve.
+pub spec fn is_unvalved(building: Building, route: Route, apartment: Size) -> Bool {
+  routes.leads_to(route, building, apartment, building.ids_of(:valve), building.ids_of(:supply))
+}
+
 pub fn plan(building: Building, apartment: Size) -> Outcome {
   require apartment < building.parts.size, building.parts[apartment].kind == :apartment
+  claim never panics
+  claim terminates
 
   claim (result is :no_supply) == not has_water(building, [], apartment)
 
   // It only gives up if no choice of working valves would do.
-  claim if result is :unstoppable {
+  claim if result is :unstoppable(_) {
     every valves: List<Size> { not isolates(building, valves, apartment) }
+  }
+
+  // It then gives a shortest way that water gets in, with its supply and just its stuck valves.
+  claim if result is :unstoppable(feed) {
+    is_unvalved(building, Route { parts: feed.route }, apartment)
+      and feed.route.last() == feed.supply
+      and every other: Route {
+        if is_unvalved(building, other, apartment) { feed.route.size <= other.parts.size }
+      }
+  }
+
+  claim if result is :unstoppable(feed) {
+    every id: Size {
+      feed.stuck.has(id) == (feed.route.has(id) and building.ids_of(:stuck_valve).has(id))
+    }
   }
 
   // The valves all work, and they cut every supply.
@@ -94,7 +120,10 @@ pub fn plan(building: Building, apartment: Size) -> Outcome {
   proof zone_shares_water(building, apartment, zone)
   if supplies.first_where(id => zone[id]) is some(supply) {
     proof supply_has_water(building, supply)
-    return :unstoppable
+    route =
+      routes.shortest(building, apartment, working, supplies) else panic("the zone has a supply")
+    stuck = route.filter(id => building.parts[id].kind == :stuck_valve)
+    return :unstoppable(OpenFeed { supply: route[route.size - 1], route, stuck })
   }
 
   // Of the valves around the zone, those that only lead on to dry pipes can stay open.
@@ -117,16 +146,4 @@ fn touching(building: Building, valves: [Size], region: [Bool]) -> List<Size> {
   claim are_touching(building, valves, region, result)
 
   valves.filter(valve => building.neighbors[valve].any(id => region[id]))
-}
-
-// The shortest way from an apartment that's `unstoppable` to a supply, past no working valve.
-pub fn unvalved_route(building: Building, apartment: Size) -> List<Int> {
-  pipes = graph.Graph.of(building.neighbors, (edges, others) => {
-    for id in others {
-      if building.parts[id].kind != :valve { edges.add(id) }
-    }
-  })
-
-  pipes.shortest_path(apartment, id => building.parts[id].kind == :supply)
-    else panic("an unstoppable apartment has such a route")
 }

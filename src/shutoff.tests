@@ -25,7 +25,8 @@ fn outcome_for(text: Str, apartment: Str) -> Text {
   match plan(building, id_of(building, apartment)) {
     :shutoff(found) =>
       "close {names(building, found.valves)}; dry {names(building, found.also_dry)}"
-    :unstoppable => "unstoppable"
+    :unstoppable(feed) =>
+      "fed by {names(building, feed.route)}; stuck {names(building, feed.stuck)}"
     :no_supply => "no supply"
   }
 }
@@ -38,13 +39,14 @@ test "past a stuck valve, the cross-connection is closed too" {
   expect outcome_for(twins + "stuck V1", "1") == "close VA Cross; dry 2"
   expect outcome_for(twins + "stuck V1 Cross", "1") == "close VA VB; dry 2 3"
   expect outcome_for(twins + "stuck V1 VA", "1") == "close Main; dry 2 3"
-  expect outcome_for(twins + "stuck V1 VA Main", "1") == "unstoppable"
+  expect outcome_for(twins + "stuck V1 VA Main", "1")
+    == "fed by 1 V1 A VA Header Main Street; stuck V1 VA Main"
 }
 
 test "a second supply has to be cut, and keeps the others in water" {
   tank = twins + "floor 2\nsupply Tank\npipe Tank B\n"
   expect outcome_for(tank + "stuck V1 VA", "1") == "close Main VB Cross; dry 2"
-  expect outcome_for(tank + "stuck V3", "3") == "unstoppable"
+  expect outcome_for(tank + "stuck V3", "3") == "fed by 3 V3 B Tank; stuck V3"
 }
 
 test "water passes through an apartment" {
@@ -85,7 +87,7 @@ test "agrees with trying every choice of working valves" (seed: u32) {
     cuts = choices.filter(left => not left.has(apartment))
     match plan(building, apartment) {
       :no_supply => expect not before.has(apartment)
-      :unstoppable => expect cuts.is_empty()
+      :unstoppable(_) => expect cuts.is_empty()
       :shutoff(found) => {
         after = served(building, found.valves)
         expect before.has(apartment) and cuts.max_by(left => left.size) == after

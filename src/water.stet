@@ -27,6 +27,8 @@ pub spec fn reaches(building: Building, starts: [Size], closed: [Size], end: Siz
 pub fn flood(building: Building, starts: [Size], closed: [Size]) -> List<Bool> {
   require every id in starts { id < building.parts.size }
   require every id in closed { id < building.parts.size }
+  claim never panics
+  claim terminates
   claim result.size == building.parts.size
   claim every id in 0..result.size { result[id] == reaches(building, starts, closed, id) }
 
@@ -51,9 +53,12 @@ pub fn flood(building: Building, starts: [Size], closed: [Size]) -> List<Bool> {
 
     // Once every wet part is done, no open pipe leads out of them, so none has been missed.
     invariant every id in pending[..done] { has_spread(building, closed, is_wet, id) }
+    decreases pending.size - done + is_wet.count(wet => not wet)
 
     part = pending[done]
+    spec work_left = pending.size + is_wet.count(wet => not wet)
     for at, next in building.neighbors[part] {
+      invariant pending.size + is_wet.count(wet => not wet) == work_left
       invariant every id in pending[..done] { has_spread(building, closed, is_wet, id) }
       invariant every id in building.neighbors[part][..at] { is_wet[id] or closed.has(id) }
 
