@@ -1,7 +1,7 @@
 // Decides what a picture says about each part and pipe.
 import ./building { Building }
 import ./risers { Owner }
-import ./shutoff { Outcome }
+import ./shutoff { Outcome, has_water, loses_water }
 import ./water
 
 pub type Flow =
@@ -16,13 +16,45 @@ pub data Highlight {
   valves: List<Size> = [],  // Those to close.
 }
 
+pub spec fn usual_flow(building: Building, id: Size) -> Flow {
+  if has_water(building, [], id) { :wet } else { :unsupplied }
+}
+
 // The building with all its valves open.
 pub fn everyday(building: Building) -> Highlight {
-  has_water = water.flood(building, building.ids_of(:supply), [])
-  Highlight { flows: has_water.map(is_wet => if is_wet { Flow.wet } else { :unsupplied }) }
+  claim result.apartment is none and result.valves.is_empty()
+  claim result.flows.size == building.parts.size
+  claim every id, flow in result.flows { flow == usual_flow(building, id) }
+
+  wet_parts = water.flood(building, building.ids_of(:supply), [])
+  Highlight { flows: wet_parts.map(is_wet => if is_wet { Flow.wet } else { :unsupplied }) }
 }
 
 pub fn for_outcome(building: Building, apartment: Size, outcome: Outcome) -> Highlight {
+  claim result.apartment == apartment
+  claim if outcome is :shutoff(found) {
+    result.valves == found.valves
+  } else {
+    result.valves.is_empty()
+  }
+
+  claim result.flows.size == building.parts.size
+  claim every id, flow in result.flows {
+    flow == match outcome {
+      :shutoff(found) if loses_water(building, found.valves, id) => Flow.dry
+      :unstoppable(feed) if feed.route.has(id) => :unvalved
+      else => usual_flow(building, id)
+    }
+  }
+
+  // A plumber may cut into a pipe that's shown as dry, so that has to mean that both its ends are.
+  claim every pipe in building.pipes {
+    (result.flow_in(:pipe(pipe)) == :dry)
+      == (outcome is :shutoff(found)
+        and loses_water(building, found.valves, pipe.from)
+        and loses_water(building, found.valves, pipe.to))
+  }
+
   var highlight = Highlight { ..everyday(building), apartment }
   match outcome {
     :shutoff(found) => {
