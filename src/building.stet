@@ -28,6 +28,7 @@ pub type Building {
   claim every high in 0..@floors.size {
     every low in 0..high { @floors[low].number < @floors[high].number }
   }
+  claim have_distinct_names(@parts)
   claim every part in @parts { part.level < @floors.size }
   claim every pipe in @pipes { pipe.from < @parts.size and pipe.to < @parts.size }
   claim @neighbors.size == @parts.size
@@ -38,6 +39,12 @@ pub type Building {
     @neighbors[pipe.from].has(pipe.to) and @neighbors[pipe.to].has(pipe.from)
   }
 
+pub spec fn have_distinct_names(parts: [Part]) -> Bool {
+  every a in 0..parts.size {
+    every b in 0..a { parts[a].name != parts[b].name }
+  }
+}
+
 // Whether one of the pipes runs between these two parts.
 pub spec fn joins(pipes: [Pipe], a: Int, b: Int) -> Bool {
   any pipe in pipes {
@@ -47,6 +54,7 @@ pub spec fn joins(pipes: [Pipe], a: Int, b: Int) -> Bool {
 
 pub fn Building.new(name: Str, floors: [Floor], parts: [Part], pipes: [Pipe]) -> Building {
   proved require every level in 1..floors.size { floors[level - 1].number < floors[level].number }
+  proved require have_distinct_names(parts)
   require parts.all(part => part.level < floors.size)
   require pipes.all(pipe => pipe.from < parts.size and pipe.to < parts.size)
   claim result.floors == floors and result.parts == parts and result.pipes == pipes
@@ -63,6 +71,10 @@ pub fn Building.new(name: Str, floors: [Floor], parts: [Part], pipes: [Pipe]) ->
 // The ids of the parts of one kind, in the order that they were listed.
 pub fn Building.ids_of(self, kind: Kind) -> List<Size> {
   claim never panics
+  claim every late in 0..result.size {
+    every early in 0..late { result[early] < result[late] }
+  }
+
   claim every id in result { id < @parts.size and @parts[id].kind == kind }
   claim every id, part in @parts {
     if part.kind == kind { result.has(id) }

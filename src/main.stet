@@ -4,6 +4,7 @@ import io
 import system
 import unicode
 import ./building { Building }
+import ./filenames
 import ./highlight
 import ./layout
 import ./notice
@@ -33,20 +34,10 @@ fn save(folder: Path, name: Str, picture: Str) {
   io.save("{folder}/{name}", picture, durable: false)
 }
 
-// Whatever a file system might not take is written as in a URL, so 2/1 is shutoff-2%2F1.svg.
-fn shutoff_file(apartment: Str) -> Text {
-  var name = "shutoff-"
-  for c in apartment.chars {
-    if unicode.is_letter(c) { name.push_char(c) } else { name.add("{c}".percent_encode()) }
-  }
-
-  name + ".svg"
-}
-
 // A picture that this run didn't replace may show the wrong valves. It's only pointed out, since
 // the folder is the user's.
 fn warn_of_leftovers(building: Building, folder: Path) {
-  saved = building.ids_of(:apartment).map(id => shutoff_file(building.parts[id].name))
+  saved = building.ids_of(:apartment).map(id => filenames.for_shutoff(building.parts[id].name))
   for name in io.list_names(folder) {
     if not name.starts_with("shutoff-") or not name.ends_with(".svg") or saved.has(name) {
       continue
@@ -62,18 +53,35 @@ fn warn_of_leftovers(building: Building, folder: Path) {
 data Report { text: Text, without_shutoff: List<Text> = [] }
 
 fn save_pictures(building: Building, folder: Path) -> Report {
+  // No picture replaces another of the same run, and each apartment gets one.
+  claim before save(_, file, _) { not save(name: file) called }
+  claim if succeeds {
+    every id in building.ids_of(:apartment) {
+      save(name: filenames.for_shutoff(building.parts[id].name)) returned _
+    }
+  }
+
   pipework = ordering.arrange(risers.identify(building))
   plan = layout.draw_up(building, pipework)
   io.make_folders(folder)
-  save(folder, "building.svg", svg.picture(building, plan, highlight.everyday(building), none))
+  save(folder, filenames.overview, svg.picture(building, plan, highlight.everyday(building), none))
 
   var report = Report { text: "{building.name}\n{pipework.summary(building)}" }
-  for apartment in building.ids_of(:apartment) {
+  apartments = building.ids_of(:apartment)
+  for at, apartment in apartments {
+    invariant every id in apartments[..at] {
+      save(name: filenames.for_shutoff(building.parts[id].name)) returned _
+    }
+
+    invariant every id in apartments[at..] {
+      not save(name: filenames.for_shutoff(building.parts[id].name)) called
+    }
+
     name = building.parts[apartment].name
     outcome = shutoff.plan(building, apartment)
     words = notice.write(building, apartment, outcome)
     marks = highlight.for_outcome(building, apartment, outcome)
-    save(folder, shutoff_file(name), svg.picture(building, plan, marks, words))
+    save(folder, filenames.for_shutoff(name), svg.picture(building, plan, marks, words))
     report.text.add("\n{words.text()}")
     if outcome is not :shutoff(_) { report.without_shutoff.push(name) }
   }
