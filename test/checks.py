@@ -3,7 +3,7 @@
 import os
 import re
 import subprocess
-from collections import Counter
+from collections import Counter, defaultdict
 
 from pictures import Picture, ends_of, find_stretches, is_inside, join_up, overlap
 
@@ -63,13 +63,12 @@ def check_parts(building, picture):
     assert all(is_inside((x + a, y + b, x + c, y + d), picture.page) for a, b, c, d in bands)
 
     assert sorted(symbol[:2] for symbol in picture.symbols) == sorted(building.kinds.items())
-    for name, _, at, box in picture.symbols:
+    for name, _, at, box, _ in picture.symbols:
         left, top, right, bottom = bands[numbers.index(building.floors[name])]
         assert is_inside(box or at * 2, (left, top + 1, right, bottom - 1)), f"{name} is off its floor"
 
 
-def check_pipes(building, picture):
-    stretches = find_stretches(picture)
+def check_pipes(building, picture, stretches):
     name_at = {symbol.at: symbol.name for symbol in picture.symbols}
     assert len(name_at) == len(picture.symbols), "two symbols are in one place"
 
@@ -96,12 +95,65 @@ def check_pipes(building, picture):
     assert sorted(picture.dots) == sorted(at for at in arms if arms[at] >= 3), "the dots aren't at the tees"
     assert all(at in name_at for at in arms if arms[at] == 1), "a line ends at nothing"
 
+    # A valve points along its pipes, so it's plain which side it cuts off from which.
+    for symbol in picture.symbols:
+        if symbol.name in valves:
+            lines = [line for a, b, line in stretches if symbol.at in (a, b)]
+            assert len(lines) == len(building.neighbors[symbol.name]), symbol
+            assert all((line.start[0] == line.end[0]) == symbol.is_upright for line in lines), symbol
+
     # A box hides what's under it, so it may only be on its own line.
     for box in picture.riser_labels + [symbol.box for symbol in picture.symbols if symbol.box]:
         assert sum(bool(overlap(box, line.start + line.end)) for line in picture.lines) == 1, box
 
 
-def check_shutoff(building, apartment, notice, picture):
+MEANINGS = {"dry": "loses water", "unvalved": "no working valve", "unsupplied": "no recorded supply"}
+
+
+# Lets water into the drawn lines at the drawn supplies, and compares where it gets to with the
+# colors. `route` has the parts on the way to an apartment that can't be shut off.
+def check_colors(building, picture, stretches, apartment=None, closed=(), route=()):
+    name_at = {symbol.at: symbol.name for symbol in picture.symbols}
+    supplies = {symbol.at for symbol in picture.symbols if symbol.kind == "supply"}
+
+    def fed(shut):
+        groups = join_up(stretches, {at for at, name in name_at.items() if name in shut})
+        return {stretch for group in groups if ends_of(group) & supplies for stretch in group}
+
+    def color(thing, before, after):
+        return "wet" if thing in after else "dry" if thing in before else "unsupplied"
+
+    before, after = fed(()), fed(closed)
+    marked = [stretch for stretch in stretches if picture.states[stretch[2]] == "unvalved"]
+    for stretch in set(stretches) - set(marked):
+        assert picture.states[stretch[2]] == color(stretch, before, after), stretch
+    assert {name_at[at] for at in ends_of(marked) if at in name_at} == set(route), route
+    assert len(join_up(marked, ())) == (1 if route else 0), route
+
+    # A dot has the color of its lines. Where a marked route meets others, it has the route's.
+    colors_at = defaultdict(set)
+    for a, b, line in stretches:
+        colors_at[a].add(picture.states[line])
+        colors_at[b].add(picture.states[line])
+    for at in picture.dots:
+        assert colors_at[at] == {picture.states[at]} or picture.states[at] == "unvalved" in colors_at[at], at
+
+    before, after = building.wet(), building.wet(closed)
+    for name, kind in building.kinds.items():
+        is_chosen = name == apartment or name in closed
+        state = "chosen" if is_chosen else "unvalved" if name in route else color(name, before, after)
+        remarks = ["CLOSE"] if name in closed else ["stuck"] if kind == "stuck_valve" else []
+        assert (picture.states[name], picture.remarks[name]) == (state, remarks), name
+
+    # Each color that's used has a stroke of its own, and the legend says what it means.
+    used = {picture.states[line] for line in picture.lines} - {"wet"}
+    rules = [".pipe"] + [f".pipe.{state}" for state in used]
+    strokes = {re.search(re.escape(rule) + r" \{[^}]*stroke: (#\w+)", picture.style)[1] for rule in rules}
+    assert len(strokes) == len(rules)
+    assert all(picture.legend[MEANINGS[state]] == f"pipe {state}" for state in used)
+
+
+def check_shutoff(building, apartment, notice, picture, stretches):
     title, valves_line, others_line = notice.splitlines()
     closed = set(re.findall(r"(\S+) \(Floor", valves_line))
     others = set(others_line.partition(": ")[2].replace(",", " ").split())
@@ -110,6 +162,7 @@ def check_shutoff(building, apartment, notice, picture):
     assert apartment not in others and apartments - building.wet(closed) == others | {apartment}, notice
     assert {name for name in building.kinds if picture.states[name] == "chosen"} == closed | {apartment}
     assert {name for name in apartments if picture.states[name] == "dry"} == others, notice
+    check_colors(building, picture, stretches, apartment, closed)
 
 
 # Returns what's printed above the notices, and the picture of the building.
@@ -122,13 +175,14 @@ def check_run(building, folder, rng):
 
     overview = Picture(f"{folder}/building.svg")
     check_parts(building, overview)
-    check_pipes(building, overview)
-    assert all(overview.states[name] == "wet" for name in building.kinds)
+    stretches = find_stretches(overview)
+    check_pipes(building, overview, stretches)
+    check_colors(building, overview, stretches)
     for notice in notices:
         apartment = notice.split()[3]
         picture = Picture(f"{folder}/shutoff-{apartment}.svg")
         check_parts(building, picture)
         assert picture.shapes() == overview.shapes(), f"{apartment}'s picture has other pipework"
         assert picture.notice.split() == notice.split(), notice
-        check_shutoff(building, apartment, notice, picture)
+        check_shutoff(building, apartment, notice, picture, stretches)
     return heading, overview

@@ -5,8 +5,9 @@ from collections import defaultdict, namedtuple
 
 SVG = "{http://www.w3.org/2000/svg}"
 
-# `box` is (left, top, right, bottom), or None for a symbol that has no box.
-Symbol = namedtuple("Symbol", "name kind at box")
+# `box` is (left, top, right, bottom), and `is_upright` says which way a valve points. Each is None
+# for a symbol that has no such thing.
+Symbol = namedtuple("Symbol", "name kind at box is_upright")
 Line = namedtuple("Line", "start end hops")
 
 
@@ -46,6 +47,11 @@ class Picture:
         assert root.get("viewBox") == "%d %d %d %d" % self.page
         self.notice = " ".join(row.text for row in root.findall(f"*[@id='notice']/{SVG}text"))
 
+        self.style = root.find(SVG + "style").text
+        self.legend = {
+            entry[-1].text: entry[0].get("class") for entry in root.find("*[@id='legend']")
+        }
+
         # Places are measured from the corner of the floors, which a notice moves down the page.
         body = root.find("*/*[@id='pipework']/..")
         self.corner = moved((0, 0), body)
@@ -57,6 +63,7 @@ class Picture:
 
         self.symbols, self.lines, self.dots, self.riser_labels = [], [], [], []
         self.states = {}  # The class that colors each part, line and dot.
+        self.remarks = {}  # What's written under each part's name.
         pipework = body.find("*[@id='pipework']")
         for element in pipework:
             self.read_shape(moved(moved((0, 0), pipework), element), element)
@@ -74,8 +81,11 @@ class Picture:
         elif kind == "riser":
             self.riser_labels.append(box)
         else:
-            self.symbols.append(Symbol(element.find(SVG + "text").text, kind, origin, box))
-            self.states[self.symbols[-1].name] = state
+            name, *remarks = (text.text for text in element.findall(SVG + "text"))
+            bow_tie = element.find(SVG + "path")
+            is_upright = None if bow_tie is None else "H" in bow_tie.get("d")
+            self.symbols.append(Symbol(name, kind, origin, box, is_upright))
+            self.states[name], self.remarks[name] = state, remarks
 
     def shapes(self):
         floors = [(title, top, bottom) for title, (_, top, _, bottom) in self.floors]
