@@ -4,6 +4,7 @@ import os
 import re
 import subprocess
 from collections import Counter, defaultdict
+from urllib.parse import quote
 
 from pictures import Picture, ends_of, find_stretches, is_inside, join_up, overlap
 
@@ -37,10 +38,18 @@ class Building:
     def wet(self, closed=()):
         return self.reached(self.named("supply"), closed)
 
+    def located(self, name):
+        return f"{name} (Floor {self.floors[name]})"
+
+    # In the order of the records, once they've been written.
+    def in_order(self, names):
+        return [name for name in self.listed if name in names]
+
     # The floors are listed in a random order.
     def write(self, path, rng):
         floors = sorted(set(self.floors.values()))
         rng.shuffle(floors)
+        self.listed = sorted(self.kinds, key=lambda name: floors.index(self.floors[name]))
         with open(path, "w", encoding="utf-8") as records:
             for floor in floors:
                 print("floor", floor, file=records)
@@ -153,36 +162,89 @@ def check_colors(building, picture, stretches, apartment=None, closed=(), route=
     assert all(picture.legend[MEANINGS[state]] == f"pipe {state}" for state in used)
 
 
-def check_shutoff(building, apartment, notice, picture, stretches):
-    title, valves_line, others_line = notice.splitlines()
-    closed = set(re.findall(r"(\S+) \(Floor", valves_line))
-    others = set(others_line.partition(": ")[2].replace(",", " ").split())
-    apartments = building.named("apartment")
-    assert closed <= building.named("valve"), notice
-    assert apartment not in others and apartments - building.wet(closed) == others | {apartment}, notice
-    assert {name for name in building.kinds if picture.states[name] == "chosen"} == closed | {apartment}
-    assert {name for name in apartments if picture.states[name] == "dry"} == others, notice
+def counted(names, one, many):
+    return f"{len(names)} {one if len(names) == 1 else many}"
+
+
+# Returns the lines that the notice should have. The valves are read from the picture.
+def check_shutoff(building, apartment, picture, stretches):
+    closed = {name for name, remarks in picture.remarks.items() if remarks == ["CLOSE"]}
     check_colors(building, picture, stretches, apartment, closed)
+    working = building.named("valve")
+    zone = building.reached([apartment], working)
+    assert closed <= working and apartment not in building.wet(closed), closed
+    for valve in closed:
+        assert zone & set(building.neighbors[valve]), f"{valve} isn't a nearest valve"
+        assert apartment in building.wet(closed - {valve}), f"{valve} could stay open"
+
+    others = building.named("apartment") & (building.wet() - building.wet(closed)) - {apartment}
+    valves = ", ".join(map(building.located, building.in_order(closed)))
+    losers = counted(others, "other apartment loses", "other apartments lose")
+    return [
+        f"Shutoff for apartment {building.located(apartment)}",
+        f"Close {counted(closed, 'valve', 'valves')}: {valves}",
+        f"{losers} water: {', '.join(building.in_order(others))}" if others else "No other apartment loses water.",
+    ]
 
 
-# Returns what's printed above the notices, and the picture of the building.
+# The same where there's no shutoff. The route is read from the picture.
+def check_open_feed(building, apartment, picture, stretches):
+    marked = {name for name in building.kinds if picture.states[name] == "unvalved"}
+    working, supplies = building.named("valve"), building.named("supply")
+    route, nearby = [apartment], {apartment}
+    while not nearby & supplies:
+        (step,) = marked & set(building.neighbors[route[-1]]) - set(route)
+        route.append(step)
+        nearby |= {other for name in nearby for other in building.neighbors[name]} - working
+    assert route[-1] in supplies and not working & set(route), f"{route} isn't a shortest open route"
+    check_colors(building, picture, stretches, apartment, route=route)
+
+    stuck = [building.located(name) for name in route if building.kinds[name] == "stuck_valve"]
+    return [
+        f"NO SHUTOFF for apartment {building.located(apartment)}",
+        f"Water gets in from {building.located(route[-1])} without passing a working valve.",
+    ] + ([f"Stuck on the way: {', '.join(stuck)}"] if stuck else [])
+
+
+def check_no_supply(building, apartment, picture, stretches):
+    check_colors(building, picture, stretches, apartment)
+    return [
+        f"NO SHUTOFF for apartment {building.located(apartment)}",
+        "The records show no pipe from a supply to it. Don't assume that it's dry.",
+    ]
+
+
+# Returns what's printed above the notices, the notices, and the picture of the building.
 def check_run(building, folder, rng):
     building.write("records", rng)
-    run = subprocess.run([os.environ["PROGRAM"], "records", folder], capture_output=True, text=True)
-    assert run.returncode == 0 and run.stderr == "", run.stderr
-    heading, *notices = run.stdout.split("\n\n")
-    assert len(os.listdir(folder)) - 1 == len(notices) == len(building.named("apartment"))
+    run = subprocess.run([os.environ["PROGRAM"], "records", folder], capture_output=True, encoding="utf-8")
+    assert run.returncode in (0, 1), run.stderr
+    heading, *notices = run.stdout.removesuffix("\n").split("\n\n")
+    apartments = building.in_order(building.named("apartment"))
+    assert len(os.listdir(folder)) - 1 == len(notices) == len(apartments)
 
     overview = Picture(f"{folder}/building.svg")
     check_parts(building, overview)
     stretches = find_stretches(overview)
     check_pipes(building, overview, stretches)
     check_colors(building, overview, stretches)
-    for notice in notices:
-        apartment = notice.split()[3]
-        picture = Picture(f"{folder}/shutoff-{apartment}.svg")
+
+    supplied, unstoppable = building.wet(), building.wet(building.named("valve"))
+    for apartment, notice in zip(apartments, notices):
+        escaped = "".join(c if c.isalpha() else quote(c, safe="") for c in apartment)
+        picture = Picture(f"{folder}/shutoff-{escaped}.svg")
         check_parts(building, picture)
         assert picture.shapes() == overview.shapes(), f"{apartment}'s picture has other pipework"
+        if apartment not in supplied:
+            lines = check_no_supply(building, apartment, picture, stretches)
+        elif apartment in unstoppable:
+            lines = check_open_feed(building, apartment, picture, stretches)
+        else:
+            lines = check_shutoff(building, apartment, picture, stretches)
+        assert notice == "\n  ".join(lines), (notice, lines)
         assert picture.notice.split() == notice.split(), notice
-        check_shutoff(building, apartment, notice, picture, stretches)
-    return heading, overview
+
+    left_out = ", ".join(name for name in apartments if name in unstoppable or name not in supplied)
+    ending = (1, f"risers: there's no shutoff for {left_out}\n") if left_out else (0, "")
+    assert (run.returncode, run.stderr) == ending, run.stderr
+    return heading, notices, overview

@@ -36,6 +36,7 @@ for riser in range(RISERS):
             join(tee, add("valve", f"X{riser}-{floor}", floor), f"J{rng.randrange(riser)}-{floor}")
 join(add("supply", "Tank", FLOORS), add("valve", "TankValve", FLOORS), below)
 
-heading, overview = check_run(tower, "out", rng)
+heading, notices, overview = check_run(tower, "out", rng)
+assert all(notice.startswith("Shutoff") for notice in notices)
 assert heading.count("\nRiser ") == len(overview.riser_labels) == RISERS
 assert any(line.hops for line in overview.lines), "the tower should have some crossings to check"

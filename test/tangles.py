@@ -1,0 +1,65 @@
+#!/usr/bin/env python3
+# Runs the built program on small buildings that are piped at random, and checks every notice and
+# picture. To search further, give it a larger number of buildings as its argument.
+import random
+import shutil
+import sys
+from collections import Counter
+
+from checks import Building, check_run
+
+KINDS = ["supply"] + ["junction"] * 8 + ["valve"] * 4 + ["stuck_valve"] * 2 + ["apartment"] * 7
+
+# Some of these have to be escaped, in XML or in a file's name, and some take a lot of room.
+PREFIXES = ["", "", "p", "#", "2/", "2%2F", "Ü", "<b>&'", "東棟", "behind-the-boiler-"]
+
+
+# Any parts on any floors. They're joined as a tree with a few gaps, and then by some more pipes.
+def tangle(rng):
+    building = Building()
+    floors = rng.sample(range(-3, 13), rng.randint(1, 5))
+
+    def add(kind):
+        return building.add(kind, f"{rng.choice(PREFIXES)}{len(building.kinds)}", rng.choice(floors))
+
+    def has_room(name):
+        return "valve" not in building.kinds[name] or len(building.neighbors[name]) < 2
+
+    def join_to_one_of(name, others):
+        free = [other for other in others if has_room(other) and other not in [name] + building.neighbors[name]]
+        if free and has_room(name):
+            other = rng.choice(free)
+
+            # Without these valves, few apartments could be shut off.
+            is_feed = "supply" in (building.kinds[name], building.kinds[other])
+            if rng.random() < (0.9 if is_feed else 0.3):
+                building.join(name, add("stuck_valve" if rng.random() < 0.15 else "valve"), other)
+            else:
+                building.join(name, other)
+
+    names = [add(kind) for kind in ["supply", "apartment"] + rng.choices(KINDS, k=rng.randint(1, 25))]
+    for index, name in enumerate(names):
+        if rng.random() < 0.85:
+            join_to_one_of(name, names[:index])
+    for name in names:
+        if not building.neighbors[name]:
+            join_to_one_of(name, names)
+    for name in rng.choices(names, k=rng.randint(0, 10)):
+        join_to_one_of(name, names)
+    return building
+
+
+seen = Counter()
+for seed in range(int(sys.argv[1]) if len(sys.argv) > 1 else 300):
+    rng = random.Random(seed)
+    try:
+        _, notices, overview = check_run(tangle(rng), "out", rng)
+    except Exception:
+        print(f"building {seed}:\n{open('records', encoding='utf-8').read()}", file=sys.stderr)
+        raise
+    shutil.rmtree("out")
+    seen["hops"] += sum(len(line.hops) for line in overview.lines)
+    for phrase in "Close 1 valve:", "valves:", "lose water:", "Stuck on the way", "gets in", "no pipe":
+        seen[phrase] += sum(phrase in notice for notice in notices)
+
+assert min(seen.values()) >= 50, f"too few of some kind of case were tried: {seen}"
