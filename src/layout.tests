@@ -3,6 +3,7 @@ import graph
 import random
 import ./building { Pipe }
 import ./ordering
+import ./ordinary { Block, Feed }
 import ./records
 import ./samples
 
@@ -164,4 +165,16 @@ test "a manifold, a corridor and a ring main are drawn with no crossing" {
     pipe B1 6
     """))
   expect layout.lines.all(line => line.hops.is_empty())
+}
+
+// test/checks.py makes sure that the saved lines cross only at hops.
+fn Layout.crossings(self) -> Int { @lines.sum(line => line.hops.size) }
+
+test "an ordinary building with no cross-connections is drawn with no crossing" (
+  seed: u32,
+  feed: Feed,
+) {
+  var rng = random.new(seed)
+  block = Block(edit rng, feed, 2 + Int(seed % 15))
+  expect layout_of(block.shuffled(edit rng)).crossings() == 0
 }

@@ -4,6 +4,7 @@
 import ./risers { Pipework }
 
 const crossing_cost = 1000  // One crossing is worse than many detours.
+const interlock_cost = 100  // It's a crossing too, but one that leaves the risers clear.
 const detour_cost = 1
 const max_guesses = 12
 
@@ -47,7 +48,7 @@ fn best_order(stacks: [Stack]) -> List<Size> {
   var best = improve(stacks, listed)
   for start in starts.first_items(max_guesses) {
     order = improve(stacks, follow_ties(stacks, start))
-    if cost(stacks, order) < cost(stacks, best) { best = order }
+    if full_cost(stacks, order) < full_cost(stacks, best) { best = order }
   }
 
   // A mirror image costs the same, so take the one that's closer to the order of the records.
@@ -85,6 +86,27 @@ fn cost(stacks: [Stack], order: [Size]) -> Int {
   }
 
   total
+}
+
+// The moves leave out interlocks, which are slow to count, so these only decide among the guesses.
+fn full_cost(stacks: [Stack], order: [Size]) -> Int {
+  cost(stacks, order) + interlock_cost * count_interlocks(stacks, order)
+}
+
+// Two ties on one floor cross each other if just one end of each is between the other's ends.
+fn count_interlocks(stacks: [Stack], order: [Size]) -> Int {
+  position = positions(stacks.size, order)
+  var right_ends = Map<Size, List<Size>>(), count = 0
+  for at, index in order {
+    onward = stacks[index].ties.filter(tie => position[tie.other] > at)
+    for tie in onward {
+      count += right_ends.get_or_insert(tie.level, []).count(end => at < end < position[tie.other])
+    }
+
+    for tie in onward { right_ends[tie.level].push(position[tie.other]) }
+  }
+
+  count
 }
 
 // Moves one stack at a time to its cheapest place, until no move helps.

@@ -100,3 +100,10 @@ test "the cost of a move is the change in the whole cost" (seed: u32) {
   totals = List.filled_by(5, at => cost(stacks, others[..at] + [2] + others[at..]))
   expect insertion_costs(stacks, others, 2) == totals.map(total => total - totals[0])
 }
+
+test "a ring main isn't folded, which would make it cross itself" {
+  var stacks = List.filled(4, Stack { bottom: 0, top: 3 })
+  for (a, b) in [(0, 1), (1, 3), (3, 2), (2, 0)] { tie(edit stacks, a, b, 0) }
+  expect count_interlocks(stacks, [0, 1, 2, 3]) == 1 and count_interlocks(stacks, [0, 1, 3, 2]) == 0
+  expect count_interlocks(stacks, best_order(stacks)) == 0
+}

@@ -1,0 +1,82 @@
+// Ordinary buildings, made at random: a row of risers, with apartments off them on every floor.
+import random
+import ./building { Building, Floor, Kind, Part, Pipe }
+
+// How the risers get their water. A ring main is a header whose ends are joined.
+pub type Feed = header | manifold | ring_main | roof_header
+
+// `risers` has each riser's junctions, in the order that the risers really stand in. They go up
+// from level 1, above the basement. The last level is the roof.
+pub type Block { parts: List<Part> = [], pipes: List<Pipe> = [], risers: List<List<Size>> = [] }
+
+const roof = 9
+
+pub fn Block.new(edit rng: random.Rng, feed: Feed, riser_count: Size) -> Block {
+  var block = Block {}
+  for _ in 0..riser_count { block.add_riser(edit rng, 2 + rng.below(roof - 2)) }
+  block.add_feed(feed)
+  block
+}
+
+fn Block.add(edit self, kind: Kind, level: Size) -> Size {
+  @parts.push(Part { name: "p{@parts.size}", kind, level })
+  @parts.size - 1
+}
+
+fn Block.join(edit self, a: Size, b: Size) { @pipes.push(Pipe { from: a, to: b }) }
+
+// Adds a part at the end of a pipe from another one.
+fn Block.extend(edit self, from: Size, kind: Kind, level: Size) -> Size {
+  added = @add(kind, level)
+  @join(from, added)
+  added
+}
+
+fn Block.add_riser(edit self, edit rng: random.Rng, top: Size) {
+  var tees: List<Size> = [@add(:junction, 1)]
+  for level in 2..=top {
+    var below = tees[level - 2]
+    if rng.below(5) == 0 { below = @extend(below, :valve, level - rng.below(2)) }
+    tees.push(@extend(below, :junction, level))
+  }
+
+  for tee in tees { @add_apartments(edit rng, tee) }
+  @risers.push(tees)
+}
+
+// They branch from the riser itself, or one after another along a corridor.
+fn Block.add_apartments(edit self, edit rng: random.Rng, tee: Size) {
+  level = @parts[tee].level
+  has_corridor = rng.below(4) == 0
+  var from = tee
+  for _ in 0..rng.below(5) {
+    if has_corridor { from = @extend(from, :junction, level) }
+    _ = @extend(@extend(from, :valve, level), :apartment, level)
+  }
+}
+
+fn Block.add_feed(edit self, feed: Feed) {
+  level: Size = if feed is :roof_header { roof } else { 0 }
+  first = @extend(@extend(@add(:supply, level), :valve, level), :junction, level)
+  var tee = first
+  for index, riser in copy @risers {
+    if index > 0 and feed is not :manifold { tee = @extend(tee, :junction, level) }
+    @join(@extend(tee, :valve, level), riser[if feed is :roof_header { riser.size - 1 } else { 0 }])
+  }
+
+  if feed is :ring_main { @join(@extend(tee, :valve, level), first) }
+}
+
+// The parts and the pipes are listed in a random order, which gives no hint of the real one.
+pub fn Block.shuffled(self, edit rng: random.Rng) -> Building {
+  var ids: List<Size> = List.filled_by(@parts.size, id => id), parts = copy @parts
+  rng.shuffle(edit ids)
+  for id, part in @parts { parts[ids[id]] = part }
+  var pipes = @pipes.map(pipe => Pipe {
+    from: min(ids[pipe.from], ids[pipe.to]),
+    to: max(ids[pipe.from], ids[pipe.to]),
+  })
+
+  rng.shuffle(edit pipes)
+  Building("Block", List.filled_by(roof + 1, number => Floor { number, name: "" }), parts, pipes)
+}
