@@ -178,3 +178,50 @@ test "an ordinary building with no cross-connections is drawn with no crossing" 
   block = Block(edit rng, feed, 2 + Int(seed % 15))
   expect layout_of(block.shuffled(edit rng)).crossings() == 0
 }
+
+// Laid out as it's built, such a building has no crossing.
+test "cross-connections between neighboring risers add no crossing to 400 buildings" {
+  var rng = random.new(1), crossings = 0
+  for index in 0..400 {
+    riser_count = 2 + rng.below(9)
+    var block = Block(edit rng, Feed.all[index % 4], riser_count)
+    for _ in 0..=rng.below(6) {
+      left = rng.below(riser_count - 1)
+      block.cross_connect(edit rng, left, left + 1)
+    }
+
+    crossings += layout_of(block.shuffled(edit rng)).crossings()
+  }
+
+  expect crossings == 0
+}
+
+test "with cross-connections anywhere, the drawing is nearly as good as in the best order" {
+  var rng = random.new(1), crossings = 0, fewest = 0
+  for index in 0..100 {
+    var block = Block(edit rng, Feed.all[index % 4], 5)
+    for _ in 0..3 {
+      left = rng.below(4)
+      block.cross_connect(edit rng, left, left + 1 + rng.below(4 - left))
+    }
+
+    building = block.shuffled(edit rng)
+    work = risers.identify(building)
+    expect work.risers.size == 5
+    drawn = layout_of(building).crossings()
+    best = samples.all_orders(5)
+        .map(order => {
+          draw_up(building, Pipework { ..work, risers: order.map(at => work.risers[at]) })
+            .crossings()
+        })
+        .min()
+      else panic("there are orders")
+    expect drawn <= best + 1
+    crossings += drawn
+    fewest += best
+  }
+
+  // These are today's totals, which README.md quotes. The first catches a worse order, and the
+  // second a worse layout.
+  expect crossings <= 53 and fewest <= 42
+}

@@ -1,5 +1,6 @@
 import random
 import ./records
+import ./samples
 
 test "risers follow their header, however they're listed" {
   building = records.parse("""
@@ -72,15 +73,9 @@ fn crossings(stacks: [Stack], order: [Size]) -> Int {
   count
 }
 
-fn all_orders(count: Size) -> List<List<Size>> {
-  if count == 0 { return [[]] }
-  all_orders(count - 1)
-    .flat_map(order => List.filled_by(count, at => order[..at] + [count - 1] + order[at..]))
-}
-
 test "with six risers, the order nearly always has the fewest crossings possible" {
   var rng = random.new(1), misses = 0
-  orders = all_orders(6)
+  orders = samples.all_orders(6)
   for _ in 0..200 {
     stacks = random_stacks(edit rng, 6, 6)
     order = best_order(stacks)

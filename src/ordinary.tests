@@ -67,6 +67,12 @@ fn Block.add_feed(edit self, feed: Feed) {
   if feed is :ring_main { @join(@extend(tee, :valve, level), first) }
 }
 
+// Joins two risers through a valve, on a floor that they both reach.
+pub fn Block.cross_connect(edit self, edit rng: random.Rng, one: Size, other: Size) {
+  at = rng.below(min(@risers[one].size, @risers[other].size))
+  @join(@extend(@risers[one][at], :valve, at + 1), @risers[other][at])
+}
+
 // The parts and the pipes are listed in a random order, which gives no hint of the real one.
 pub fn Block.shuffled(self, edit rng: random.Rng) -> Building {
   var ids: List<Size> = List.filled_by(@parts.size, id => id), parts = copy @parts

@@ -53,3 +53,9 @@ pub fn tangle(
 fn has_room(parts: [Part], pipes: [Pipe], id: Int) -> Bool {
   not parts[id].kind.is_valve() or pipes.count(pipe => pipe.from == id or pipe.to == id) < 2
 }
+
+pub fn all_orders(count: Size) -> List<List<Size>> {
+  if count == 0 { return [[]] }
+  all_orders(count - 1)
+    .flat_map(order => List.filled_by(count, at => order[..at] + [count - 1] + order[at..]))
+}
