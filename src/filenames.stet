@@ -35,7 +35,6 @@ proof fn decodes_in_pieces(head: [u8], plain_head: [u8], tail: [u8], plain_tail:
   if head.size > 0 {
     spec width = if head[0] == '%' { 3 } else { 1 }
     decodes_in_pieces(head[width..], plain_head[1..], tail, plain_tail)
-    prove (head + tail)[width..] == head[width..] + tail
   }
 }
 

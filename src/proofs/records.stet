@@ -81,8 +81,6 @@ proof fn floors_carry_over(building: Building, records: Records, statements: [St
 proof fn names_carry_over(building: Building, records: Records, statements: [Statement]) {
   require is_built_from(building, records), are_names_known(records, statements)
   claim has_named_parts(building, statements)
-
-  prove every key, id in records.ids { unicode.name_key(building.parts[id].name) == key }
 }
 
 proof fn pipes_carry_over(building: Building, records: Records, statements: [Statement]) {
