@@ -2,6 +2,7 @@
 # Runs the built program on small buildings that are piped at random, and checks every notice and
 # picture. To search further, give it a larger number of buildings as its argument.
 import random
+import re
 import shutil
 import sys
 from collections import Counter
@@ -13,11 +14,15 @@ KINDS = ["supply"] + ["junction"] * 8 + ["valve"] * 4 + ["stuck_valve"] * 2 + ["
 # Some of these have to be escaped, in XML or in a file's name, and some take a lot of room.
 PREFIXES = ["", "", "p", "#", "2/", "2%2F", "Ü", "<b>&'", "東棟", "behind-the-boiler-"]
 
+# Patterns for the kinds of notice that have to come up.
+CASES = ["1 valve:", "valves:", "lose water:", r"working valve\.$", "on the way: .*,.*,", "no pipe"]
+
 
 # Any parts on any floors. They're joined as a tree with a few gaps, and then by some more pipes.
 def tangle(rng):
     building = Building()
     floors = rng.sample(range(-3, 13), rng.randint(1, 5))
+    stuck_share = rng.choice([0.1, 0.9])
 
     def add(kind):
         return building.add(kind, f"{rng.choice(PREFIXES)}{len(building.kinds)}", rng.choice(floors))
@@ -33,7 +38,9 @@ def tangle(rng):
             # Without these valves, few apartments could be shut off.
             is_feed = "supply" in (building.kinds[name], building.kinds[other])
             if rng.random() < (0.9 if is_feed else 0.3):
-                building.join(name, add("stuck_valve" if rng.random() < 0.15 else "valve"), other)
+                are_stuck = [rng.random() < stuck_share for _ in range(rng.choice([1, 1, 2]))]
+                valves = [add("stuck_valve" if is_stuck else "valve") for is_stuck in are_stuck]
+                building.join(name, *valves, other)
             else:
                 building.join(name, other)
 
@@ -59,7 +66,7 @@ for seed in range(int(sys.argv[1]) if len(sys.argv) > 1 else 300):
         raise
     shutil.rmtree("out")
     seen["hops"] += sum(len(line.hops) for line in overview.lines)
-    for phrase in "Close 1 valve:", "valves:", "lose water:", "Stuck on the way", "gets in", "no pipe":
-        seen[phrase] += sum(phrase in notice for notice in notices)
+    for case in CASES:
+        seen[case] += sum(bool(re.search(case, notice)) for notice in notices)
 
 assert min(seen.values()) >= 50, f"too few of some kind of case were tried: {seen}"
