@@ -18,9 +18,13 @@
 3. A notice lists exactly the other apartments that lose water.
 4. I'm sent to the nearest valves, each of them is needed, and nobody loses water who could have
    kept it.
-5. I'm told that an apartment can't be shut off only when no working valves would do it.
+5. I'm told that an apartment can't be shut off only when no working valves would do it, or no
+   supply leads there. In the first case, I'm shown a way that the water really gets in.
 6. Everything is drawn on its stated floor.
-7. Pipes meet in the picture only where they meet in the building.
+7. Pipes meet in the picture only where they meet in the building, and one that's shown as dry has
+   no water.
+8. Every floor, part, pipe and stuck valve in the records counts, or else the records are refused.
+9. Each apartment has its own picture, which no other apartment's replaces.
 
 ## Other rules
 - Names are compared without regard to case, and no two parts may share one.
@@ -33,11 +37,14 @@
 - A pipe that's listed twice is one pipe.
 - An apartment that no supply leads to gets no shutoff, and is on nobody else's notice.
 - A nearest valve is left open if the others already cut off all the water that could reach it.
-- Notices name valves and apartments in the order of the records.
+- A NO SHUTOFF notice gives one shortest way that water gets in, and names its stuck valves from the
+  apartment outward. There may be other ways, so freeing one of those valves may not be enough.
+- Other notices name valves and apartments in the order of the records.
 - Only the floors that are listed are drawn, even if their numbers have gaps.
 - A riser that ends on a floor, and is piped there to one that begins, is drawn as one straight riser.
   Risers are numbered from the left, so the numbers can change when the records do.
 - In a file's name, whatever isn't a letter, a digit or one of `-._~` is written as in a URL, so
-  apartment 2/1 has `shutoff-2%2F1.svg`.
+  apartment 2/1 has `shutoff-2%2F1.svg`. A name that's then too long for the disk stops the run, with
+  exit code 3.
 - Pictures from an earlier run are replaced one at a time, so after exit code 3 some may be old. A
   `shutoff-*.svg` for an apartment that's no longer listed gets a warning, and is never deleted.
