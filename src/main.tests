@@ -89,3 +89,13 @@ test "a second run replaces each shutoff, and points out those that it didn't" w
     expect read_file("out/shutoff-B.svg") is not none
   })
 }
+
+test "a picture never replaces the records" with scenarios {
+  picture = each("building.svg", "shutoff-A.svg")
+  scenarios.run(main, autostart: false, files: [("out/{picture}", cottage)], () => {
+    result = run_command("out/{picture} out")
+    expect read_file("out/{picture}") == cottage
+    expect result.exit_code == 3
+    expect result.stderr == "risers: {picture} wasn't saved: it would replace the records\n"
+  })
+}
