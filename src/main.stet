@@ -91,6 +91,14 @@ fn save_pictures(building: Building, folder: Path) -> Report {
 }
 
 fn run(options: Options) -> u8 {
+  // The records may be the only copy. So nothing is saved over a file that was read, under any of
+  // its names, and nothing is changed in any other way.
+  claim before io.save(target, _, _) {
+    every io.read_text(source, _) returned _ { io.is_same_file(source, target) returned false }
+  }
+
+  claim never uses files except [files.read, io.make_folders, io.save]
+
   building = read_building(options.records.path())
 
   // Printing comes last, so that a closed pipe can't leave old pictures among the new.
