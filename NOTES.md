@@ -25,6 +25,7 @@
    no water.
 8. Every floor, part, pipe and stuck valve in the records counts, or else the records are refused.
 9. Each apartment has its own picture, which no other apartment's replaces.
+10. My records are never overwritten, even if they have a picture's name.
 
 ## Other rules
 - Names are compared without regard to case, and no two parts may share one.

@@ -29,9 +29,16 @@ fn read_building(path: Path) -> Building {
   records.parse(text) catch mistake { fail Failure.bad_input(mistake.message()) }
 }
 
-fn save(folder: Path, name: Str, picture: Str) {
+fn save(source: Path, folder: Path, name: Str, picture: Str) {
+  claim before io.save(target, _, _) { io.is_same_file(source, target) returned false }
+
+  path: Path = "{folder}/{name}"
+  if io.is_same_file(source, path) {
+    fail Failure.lost_output("{name} wasn't saved: it would replace the records")
+  }
+
   // A picture can be made again, so it isn't worth waiting for the disk.
-  io.save("{folder}/{name}", picture, durable: false)
+  io.save(path, picture, durable: false)
 }
 
 // A picture that this run didn't replace may show the wrong valves. It's only pointed out, since
@@ -52,9 +59,11 @@ fn warn_of_leftovers(building: Building, folder: Path) {
 
 data Report { text: Text, without_shutoff: List<Text> = [] }
 
-fn save_pictures(building: Building, folder: Path) -> Report {
+fn save_pictures(building: Building, source: Path, folder: Path) -> Report {
+  claim before io.save(target, _, _) { io.is_same_file(source, target) returned false }
+
   // No picture replaces another of the same run, and each apartment gets one.
-  claim before save(_, file, _) { not save(name: file) called }
+  claim before save(_, _, file, _) { not save(name: file) called }
   claim if succeeds {
     every id in building.ids_of(:apartment) {
       save(name: filenames.for_shutoff(building.parts[id].name)) returned _
@@ -64,7 +73,12 @@ fn save_pictures(building: Building, folder: Path) -> Report {
   pipework = ordering.arrange(risers.identify(building))
   plan = layout.draw_up(building, pipework)
   io.make_folders(folder)
-  save(folder, filenames.overview, svg.picture(building, plan, highlight.everyday(building), none))
+  save(
+    source,
+    folder,
+    filenames.overview,
+    svg.picture(building, plan, highlight.everyday(building), none),
+  )
 
   var report = Report { text: "{building.name}\n{pipework.summary(building)}" }
   apartments = building.ids_of(:apartment)
@@ -81,7 +95,7 @@ fn save_pictures(building: Building, folder: Path) -> Report {
     outcome = shutoff.plan(building, apartment)
     words = notice.write(building, apartment, outcome)
     marks = highlight.for_outcome(building, apartment, outcome)
-    save(folder, filenames.for_shutoff(name), svg.picture(building, plan, marks, words))
+    save(source, folder, filenames.for_shutoff(name), svg.picture(building, plan, marks, words))
     report.text.add("\n{words.text()}")
     if outcome is not :shutoff(_) { report.without_shutoff.push(name) }
   }
@@ -99,10 +113,11 @@ fn run(options: Options) -> u8 {
 
   claim never uses files except [files.read, io.make_folders, io.save]
 
-  building = read_building(options.records.path())
+  source = options.records.path()
+  building = read_building(source)
 
   // Printing comes last, so that a closed pipe can't leave old pictures among the new.
-  report = save_pictures(building, options.folder.path()) catch e {
+  report = save_pictures(building, source, options.folder.path()) catch io.Error(e) {
     fail Failure.lost_output("{e}")
   }
 
