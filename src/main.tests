@@ -99,3 +99,21 @@ test "a picture never replaces the records" with scenarios {
     expect result.stderr == "risers: {picture} wasn't saved: it would replace the records\n"
   })
 }
+
+// Once V is stuck, an old picture that says to close it is wrong.
+test "a picture that can't be saved holds up no other, and no notice" with scenarios {
+  long = "x".repeat(244)
+  with_records(cottage, () => {
+    expect run_command("in out").exit_code == 0
+    write_file("in", "floor 1\napartment {long}\n{cottage}pipe S {long}\nstuck V")
+    result = run_command("in out")
+    expect read_file("out/shutoff-A.svg") is some(picture) and not picture.contains("CLOSE")
+    expect result.stdout.contains("NO SHUTOFF for apartment A")
+    expect result.stdout.contains("NO SHUTOFF for apartment {long}")
+    expect result.exit_code == 3 and result.stderr == """
+      risers: shutoff-{long}.svg wasn't saved: the path or the operation is invalid
+      risers: there's no shutoff for {long}, A
+
+      """
+  })
+}

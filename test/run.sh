@@ -27,3 +27,9 @@ expect_text err 'no such file or folder'
 
 expect_exit 0 "$PROGRAM" --help
 expect_text out usage
+
+# A leftover that can't be looked at is still pointed out, and doesn't hold up the notices.
+ln -s ../in pictures/shutoff-a.svg
+expect_exit 0 "$PROGRAM" in pictures
+expect_text out 'Close 1 valve: V'
+expect_text err "shutoff-a.svg isn't from these records"
