@@ -62,6 +62,9 @@ data Report { text: Text, without_shutoff: List<Text> = [] }
 fn save_pictures(building: Building, source: Path, folder: Path) -> Report {
   claim before io.save(target, _, _) { io.is_same_file(source, target) returned false }
 
+  // An old picture may show the wrong valves, so it only gives up if there's no folder to save in.
+  claim if fails { io.make_folders failed _ }
+
   // No picture replaces another of the same run, and each apartment gets one.
   claim before save(_, _, file, _) { not save(name: file) called }
   claim if succeeds {
@@ -112,6 +115,9 @@ fn run(options: Options) -> u8 {
   }
 
   claim never uses files except [files.read, io.make_folders, io.save]
+
+  // Whatever became of the pictures, the notices go to standard output.
+  claim after save_pictures returned report { io.write_stdout(report.text) called }
 
   source = options.records.path()
   building = read_building(source)
