@@ -45,7 +45,8 @@
 - A riser that ends on a floor, and is piped there to one that begins, is drawn as one straight riser.
   Risers are numbered from the left, so the numbers can change when the records do.
 - In a file's name, whatever isn't a letter, a digit or one of `-._~` is written as in a URL, so
-  apartment 2/1 has `shutoff-2%2F1.svg`. A name that's then too long for the disk stops the run, with
-  exit code 3.
-- Pictures from an earlier run are replaced one at a time, so after exit code 3 some may be old. A
-  `shutoff-*.svg` for an apartment that's no longer listed gets a warning, and is never deleted.
+  apartment 2/1 has `shutoff-2%2F1.svg`. A name that's then too long for the disk gets no picture.
+- A picture that can't be saved is named in an error, and any old one of that name stays. The other
+  pictures are still saved, all the notices are printed, and the exit code is 3.
+- Pictures from an earlier run are replaced one at a time, so after a run that's killed some may be
+  old. A `shutoff-*.svg` for an apartment that's no longer listed gets a warning, and is never deleted.

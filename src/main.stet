@@ -22,23 +22,30 @@ data Options {
 
 Options is cli.Cli { records as "RECORDS", folder as "FOLDER" }
 
-type Failure = bad_input(Text) | lost_output(Text)
+// What ends a run before any picture is saved.
+data Failure { exit_code: u8, message: Text }
 
 fn read_building(path: Path) -> Building {
-  text = io.read_text(path) catch e { fail Failure.bad_input("{e}") }
-  records.parse(text) catch mistake { fail Failure.bad_input(mistake.message()) }
+  text = io.read_text(path) catch e { fail Failure { exit_code: 2, message: "{e}" } }
+  records.parse(text) catch mistake { fail Failure { exit_code: 2, message: mistake.message() } }
 }
+
+data NotSaved { name: Text, why: Text }
+
+fn NotSaved.message(self) -> Text { "{@name} wasn't saved: {@why}" }
 
 fn save(source: Path, folder: Path, name: Str, picture: Str) {
   claim before io.save(target, _, _) { io.is_same_file(source, target) returned false }
 
   path: Path = "{folder}/{name}"
-  if io.is_same_file(source, path) {
-    fail Failure.lost_output("{name} wasn't saved: it would replace the records")
-  }
+  {
+    if io.is_same_file(source, path) { fail NotSaved { name, why: "it would replace the records" } }
 
-  // A picture can be made again, so it isn't worth waiting for the disk.
-  io.save(path, picture, durable: false)
+    // A picture can be made again, so it isn't worth waiting for the disk.
+    io.save(path, picture, durable: false)
+  } catch io.Error(e) {
+    fail NotSaved { name, why: "{e.reason}" }
+  }
 }
 
 // A picture that this run didn't replace may show the wrong valves. It's only pointed out, since
@@ -50,14 +57,19 @@ fn warn_of_leftovers(building: Building, folder: Path) {
       continue
     }
 
-    // Where names ignore case, a replaced file may have kept its old spelling.
+    // Where names ignore case, a replaced file may have kept its old spelling. If there's no
+    // telling, as with a link that leaves the folder, it gets the warning.
     twin = saved.first_where(other => unicode.name_key(other) == unicode.name_key(name))
-    if twin is some(other) and io.is_same_file("{folder}/{name}", "{folder}/{other}") { continue }
+    if twin is some(other) {
+      is_replaced = io.is_same_file("{folder}/{name}", "{folder}/{other}") catch _ { false }
+      if is_replaced { continue }
+    }
+
     Log.line("risers: warning: {name} isn't from these records, and may be out of date")
   }
 }
 
-data Report { text: Text, without_shutoff: List<Text> = [] }
+data Report { text: Text, without_shutoff: List<Text> = [], errors: List<Text> = [] }
 
 fn save_pictures(building: Building, source: Path, folder: Path) -> Report {
   claim before io.save(target, _, _) { io.is_same_file(source, target) returned false }
@@ -65,31 +77,24 @@ fn save_pictures(building: Building, source: Path, folder: Path) -> Report {
   // An old picture may show the wrong valves, so it only gives up if there's no folder to save in.
   claim if fails { io.make_folders failed _ }
 
-  // No picture replaces another of the same run, and each apartment gets one.
+  // No picture replaces another of the same run. Each apartment's is tried, and is saved unless an
+  // error is reported.
   claim before save(_, _, file, _) { not save(name: file) called }
   claim if succeeds {
-    every id in building.ids_of(:apartment) {
-      save(name: filenames.for_shutoff(building.parts[id].name)) returned _
-    }
+    every id in building.ids_of(:apartment) { is_saved_or_reported(building, id, result) }
   }
 
   pipework = ordering.arrange(risers.identify(building))
   plan = layout.draw_up(building, pipework)
   io.make_folders(folder)
-  save(
-    source,
-    folder,
-    filenames.overview,
-    svg.picture(building, plan, highlight.everyday(building), none),
-  )
 
   var report = Report { text: "{building.name}\n{pipework.summary(building)}" }
+  overview = svg.picture(building, plan, highlight.everyday(building), none)
+  save(source, folder, filenames.overview, overview) catch e { report.errors.push(e.message()) }
+
   apartments = building.ids_of(:apartment)
   for at, apartment in apartments {
-    invariant every id in apartments[..at] {
-      save(name: filenames.for_shutoff(building.parts[id].name)) returned _
-    }
-
+    invariant every id in apartments[..at] { is_saved_or_reported(building, id, report) }
     invariant every id in apartments[at..] {
       not save(name: filenames.for_shutoff(building.parts[id].name)) called
     }
@@ -98,13 +103,22 @@ fn save_pictures(building: Building, source: Path, folder: Path) -> Report {
     outcome = shutoff.plan(building, apartment)
     words = notice.write(building, apartment, outcome)
     marks = highlight.for_outcome(building, apartment, outcome)
-    save(source, folder, filenames.for_shutoff(name), svg.picture(building, plan, marks, words))
+    picture = svg.picture(building, plan, marks, words)
+    save(source, folder, filenames.for_shutoff(name), picture) catch e {
+      report.errors.push(e.message())
+    }
+
     report.text.add("\n{words.text()}")
     if outcome is not :shutoff(_) { report.without_shutoff.push(name) }
   }
 
-  warn_of_leftovers(building, folder)
+  warn_of_leftovers(building, folder) catch e { report.errors.push("{e}") }
   report
+}
+
+spec fn is_saved_or_reported(building: Building, apartment: Size, report: Report) -> Bool {
+  file = filenames.for_shutoff(building.parts[apartment].name)
+  save(name: file) called and (save(name: file) returned _ or not report.errors.is_empty())
 }
 
 fn run(options: Options) -> u8 {
@@ -123,26 +137,27 @@ fn run(options: Options) -> u8 {
   building = read_building(source)
 
   // Printing comes last, so that a closed pipe can't leave old pictures among the new.
-  report = save_pictures(building, source, options.folder.path()) catch io.Error(e) {
-    fail Failure.lost_output("{e}")
+  var report = save_pictures(building, source, options.folder.path()) catch e {
+    fail Failure { exit_code: 3, message: "{e}" }
   }
 
-  io.write_stdout(report.text) catch e { fail Failure.lost_output("{e}") }
+  io.write_stdout(report.text) catch e { report.errors.push("{e}") }
 
-  if report.without_shutoff.is_empty() { return 0 }
-  report_error(1, "there's no shutoff for {report.without_shutoff.join(", ")}")
+  for message in report.errors { log_error(message) }
+  if not report.without_shutoff.is_empty() {
+    log_error("there's no shutoff for {report.without_shutoff.join(", ")}")
+  }
+
+  if not report.errors.is_empty() { return 3 }
+  if report.without_shutoff.is_empty() { 0 } else { 1 }
 }
 
-fn report_error(exit_code: u8, message: Str) -> u8 {
-  io.report(exit_code, "risers: {system.unquoted_line(message)}")
-}
+fn log_error(message: Str) { Log.line("risers: {system.unquoted_line(message)}") }
 
 fn main() -> u8 {
   options = cli.read<Options>("risers") catch e { return cli.report(e) }
   run(options) catch failure {
-    match failure {
-      :bad_input(message) => report_error(2, message)
-      :lost_output(message) => report_error(3, message)
-    }
+    log_error(failure.message)
+    failure.exit_code
   }
 }

@@ -117,3 +117,22 @@ test "a picture that can't be saved holds up no other, and no notice" with scena
       """
   })
 }
+
+test "on a full disk, each picture that's left as it was is named" with scenarios {
+  with_records(cottage, () => {
+    before = run_command("in out")
+    picture = read_file("out/shutoff-A.svg")
+    scenarios.set_disk_fault(:full)
+    expect run_command("in out") == CommandResult {
+      exit_code: 3,
+      stdout: before.stdout,
+      stderr: """
+        risers: building.svg wasn't saved: the disk is full
+        risers: shutoff-A.svg wasn't saved: the disk is full
+
+        """,
+    }
+
+    expect read_file("out/shutoff-A.svg") == picture
+  })
+}
