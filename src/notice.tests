@@ -56,3 +56,9 @@ test "an apartment with no recorded supply isn't called safe" {
 
     """
 }
+
+// Without the marks, a viewer puts the 6 next to the 1, and so lists an apartment 16.
+test "a name that's written from right to left doesn't run into the others" {
+  expect notice_for_a(house + "apartment 1א 4ב 6\npipe A 1א 4ב 6").lines()[2]
+    == "  3 other apartments lose water: \u{2068}1א\u{2069}, \u{2068}4ב\u{2069}, 6"
+}
