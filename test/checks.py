@@ -6,12 +6,13 @@ import subprocess
 from collections import Counter, defaultdict
 from urllib.parse import quote
 
-from pictures import Picture, ends_of, find_stretches, is_inside, join_up, overlap
+from pictures import Picture, as_read, ends_of, find_stretches, is_inside, join_up, overlap
 
 
 class Building:
     def __init__(self):
         self.kinds, self.floors, self.pipes, self.neighbors = {}, {}, [], {}
+        self.name, self.floor_names = "Building", {}
 
     def add(self, kind, name, floor):
         self.kinds[name], self.floors[name], self.neighbors[name] = kind, floor, []
@@ -38,8 +39,11 @@ class Building:
     def wet(self, closed=()):
         return self.reached(self.named("supply"), closed)
 
+    def floor_title(self, floor):
+        return self.floor_names.get(floor, f"Floor {floor}")
+
     def located(self, name):
-        return f"{name} (Floor {self.floors[name]})"
+        return f"{name} ({self.floor_title(self.floors[name])})"
 
     # In the order of the records, once they've been written.
     def in_order(self, names):
@@ -51,8 +55,9 @@ class Building:
         rng.shuffle(floors)
         self.listed = sorted(self.kinds, key=lambda name: floors.index(self.floors[name]))
         with open(path, "w", encoding="utf-8") as records:
+            print("building", self.name, file=records)
             for floor in floors:
-                print("floor", floor, file=records)
+                print("floor", floor, self.floor_names.get(floor, ""), file=records)
                 for name, kind in self.kinds.items():
                     if self.floors[name] == floor:
                         print(kind.removeprefix("stuck_"), name, file=records)
@@ -65,7 +70,7 @@ class Building:
 # Each part is drawn once, as what it is, on its floor. The floors are in order, and on the page.
 def check_parts(building, picture):
     numbers = sorted(set(building.floors.values()))
-    assert [title for title, _ in picture.floors] == [f"Floor {number}" for number in numbers]
+    assert [title for title, _ in picture.floors] == [building.floor_title(number) for number in numbers]
     bands = [box for _, box in picture.floors]
     assert all(upper[3] == lower[1] for lower, upper in zip(bands, bands[1:]))
     x, y = picture.corner
@@ -219,11 +224,12 @@ def check_run(building, folder, rng):
     building.write("records", rng)
     run = subprocess.run([os.environ["PROGRAM"], "records", folder], capture_output=True, encoding="utf-8")
     assert run.returncode in (0, 1), run.stderr
-    heading, *notices = run.stdout.removesuffix("\n").split("\n\n")
+    names = {building.name, *building.floor_names.values(), *building.kinds}
+    heading, *notices = as_read(run.stdout, names).removesuffix("\n").split("\n\n")
     apartments = building.in_order(building.named("apartment"))
     assert len(os.listdir(folder)) - 1 == len(notices) == len(apartments)
 
-    overview = Picture(f"{folder}/building.svg")
+    overview = Picture(f"{folder}/building.svg", names)
     check_parts(building, overview)
     stretches = find_stretches(overview)
     check_pipes(building, overview, stretches)
@@ -232,7 +238,7 @@ def check_run(building, folder, rng):
     supplied, unstoppable = building.wet(), building.wet(building.named("valve"))
     for apartment, notice in zip(apartments, notices):
         escaped = "".join(c if c.isalpha() else quote(c, safe="") for c in apartment)
-        picture = Picture(f"{folder}/shutoff-{escaped}.svg")
+        picture = Picture(f"{folder}/shutoff-{escaped}.svg", names)
         check_parts(building, picture)
         assert picture.shapes() == overview.shapes(), f"{apartment}'s picture has other pipework"
         if apartment not in supplied:
@@ -246,5 +252,5 @@ def check_run(building, folder, rng):
 
     left_out = ", ".join(name for name in apartments if name in unstoppable or name not in supplied)
     ending = (1, f"risers: there's no shutoff for {left_out}\n") if left_out else (0, "")
-    assert (run.returncode, run.stderr) == ending, run.stderr
+    assert (run.returncode, as_read(run.stderr, names)) == ending, run.stderr
     return heading, notices, overview

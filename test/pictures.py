@@ -1,5 +1,6 @@
 # Reads a saved SVG as a plumber would, from where its shapes are on the page.
 import re
+import unicodedata
 import xml.etree.ElementTree as xml
 from collections import defaultdict, namedtuple
 
@@ -9,6 +10,17 @@ SVG = "{http://www.w3.org/2000/svg}"
 # for a symbol that has no such thing.
 Symbol = namedtuple("Symbol", "name kind at box is_upright")
 Line = namedtuple("Line", "start end hops")
+
+
+# Returns the words of a row as a reader gets them. A viewer reverses right-to-left text along with
+# whatever numbers and punctuation are near it, as far as the marks that Unicode calls isolates. So
+# all such text has to be between those, in the same row, and with no more than one of `names`.
+def as_read(row, names):
+    pieces = re.split("\u2068([^\u2068\u2069]*)\u2069", row.replace("\xa0", " "))
+    directions = {unicodedata.bidirectional(c) for c in "".join(pieces[::2])}
+    assert not directions & {"R", "AL", "AN", "FSI", "PDI"}, f"a viewer may reorder {row!r}"
+    assert all(piece in names for piece in pieces[1::2]), f"names run together in {row!r}"
+    return "".join(pieces)
 
 
 def moved(origin, element):
@@ -41,8 +53,11 @@ def trace(origin, path):
 
 
 class Picture:
-    def __init__(self, path):
+    def __init__(self, path, names):
         root = xml.parse(path).getroot()
+        for row in [root.find(SVG + "title"), *root.iter(SVG + "text")]:
+            row.text = as_read(row.text, names)
+
         self.page = (0, 0, int(root.get("width")), int(root.get("height")))
         assert root.get("viewBox") == "%d %d %d %d" % self.page
         self.notice = " ".join(row.text for row in root.findall(f"*[@id='notice']/{SVG}text"))

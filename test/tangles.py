@@ -6,6 +6,7 @@ import re
 import shutil
 import sys
 from collections import Counter
+from unicodedata import bidirectional
 
 from checks import Building, check_run
 
@@ -13,6 +14,9 @@ KINDS = ["supply"] + ["junction"] * 8 + ["valve"] * 4 + ["stuck_valve"] * 2 + ["
 
 # Some of these have to be escaped, in XML or in a file's name, and some take a lot of room.
 PREFIXES = ["", "", "p", "#", "2/", "2%2F", "Ü", "<b>&'", "東棟", "behind-the-boiler-"]
+
+# Some names end in one of the characters that a viewer lays out from right to left.
+REVERSED = [c for c in map(chr, range(0x20000)) if bidirectional(c) in ("R", "AL", "AN") and c.isprintable()]
 
 # Patterns for the kinds of notice that have to come up.
 CASES = ["1 valve:", "valves:", "lose water:", r"working valve\.$", "on the way: .*,.*,", "no pipe"]
@@ -24,8 +28,14 @@ def tangle(rng):
     floors = rng.sample(range(-3, 13), rng.randint(1, 5))
     stuck_share = rng.choice([0.1, 0.9])
 
+    def ending():
+        return rng.choice(REVERSED) if rng.random() < 0.2 else ""
+
+    building.name = f"7 Elm Street{ending()}"
+    building.floor_names = {floor: f"{floor} stairs up{ending()}" for floor in floors if rng.random() < 0.5}
+
     def add(kind):
-        return building.add(kind, f"{rng.choice(PREFIXES)}{len(building.kinds)}", rng.choice(floors))
+        return building.add(kind, f"{rng.choice(PREFIXES)}{len(building.kinds)}{ending()}", rng.choice(floors))
 
     def has_room(name):
         return "valve" not in building.kinds[name] or len(building.neighbors[name]) < 2
