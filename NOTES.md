@@ -41,6 +41,8 @@
 - A NO SHUTOFF notice gives one shortest way that water gets in, and names its stuck valves from the
   apartment outward. There may be other ways, so freeing one of those valves may not be enough.
 - Other notices name valves and apartments in the order of the records.
+- A name with Hebrew, Arabic or other right-to-left characters is printed and drawn between Unicode's
+  invisible isolate marks, with no-break spaces, so that a viewer doesn't mix it up with its neighbors.
 - Only the floors that are listed are drawn, even if their numbers have gaps.
 - A riser that ends on a floor, and is piped there to one that begins, is drawn as one straight riser.
   Risers are numbered from the left, so the numbers can change when the records do.

@@ -88,7 +88,7 @@ fn save_pictures(building: Building, source: Path, folder: Path) -> Report {
   plan = layout.draw_up(building, pipework)
   io.make_folders(folder)
 
-  var report = Report { text: "{building.name}\n{pipework.summary(building)}" }
+  var report = Report { text: "{building.title()}\n{pipework.summary(building)}" }
   overview = svg.picture(building, plan, highlight.everyday(building), none)
   save(source, folder, filenames.overview, overview) catch e { report.errors.push(e.message()) }
 
@@ -109,7 +109,9 @@ fn save_pictures(building: Building, source: Path, folder: Path) -> Report {
     }
 
     report.text.add("\n{words.text()}")
-    if outcome is not :shutoff(_) { report.without_shutoff.push(name) }
+    if outcome is not :shutoff(_) {
+      report.without_shutoff.push(building.parts[apartment].title())
+    }
   }
 
   warn_of_leftovers(building, folder) catch e { report.errors.push("{e}") }
@@ -145,7 +147,8 @@ fn run(options: Options) -> u8 {
 
   for message in report.errors { log_error(message) }
   if not report.without_shutoff.is_empty() {
-    log_error("there's no shutoff for {report.without_shutoff.join(", ")}")
+    // A log would escape the marks in a title. The records allow no others in a name.
+    _ = Stderr.write("risers: there's no shutoff for {report.without_shutoff.join(", ")}\n")
   }
 
   if not report.errors.is_empty() { return 3 }

@@ -25,7 +25,7 @@ pub fn write(building: Building, apartment: Size, outcome: Outcome) -> Notice {
 }
 
 fn located(building: Building, id: Size) -> Text {
-  "{building.parts[id].name} ({building.floor_of(id).title()})"
+  "{building.parts[id].title()} ({building.floor_of(id).title()})"
 }
 
 fn valves_line(building: Building, found: Shutoff) -> Text {
@@ -34,7 +34,7 @@ fn valves_line(building: Building, found: Shutoff) -> Text {
 }
 
 fn others_line(building: Building, found: Shutoff) -> Text {
-  names = found.also_dry.map(id => building.parts[id].name)
+  names = found.also_dry.map(id => building.parts[id].title())
   if names.is_empty() { return "No other apartment loses water." }
   count = names.size.with_noun("other apartment loses", "other apartments lose")
   "{count} water: {names.join(", ")}"

@@ -288,7 +288,7 @@ pub fn Pipework.summary(self, building: Building) -> Text {
     (bottom, top) = (building.floors[@bottom(riser)], building.floors[@top(riser)])
     text.add("{label(index)} ({bottom.title()} to {top.title()})")
     names = riser.stops.filter_map(id => if @points[id].owner is :part(part) {
-      building.parts[part].name
+      building.parts[part].title()
     } else {
       none
     })

@@ -25,8 +25,8 @@ pub fn picture(building: Building, plan: Layout, highlight: Highlight, notice: N
   gutter = 36 + (floor_names.max() else 0)
   (legend, legend_width) = draw_legend(highlight)
   var width =
-    max(gutter + plan.width + 12, max(legend_width, text_width(building.name, title_size)))
-  var top = margin + title_size + 16, title = copy building.name, panel: Html = ""
+    max(gutter + plan.width + 12, max(legend_width, text_width(building.title(), title_size)))
+  var top = margin + title_size + 16, title = building.title(), panel: Html = ""
   if notice is some(words) {
     rows = notice_rows(words, width - 2 * notice_padding)
     for row in rows {
@@ -45,7 +45,7 @@ pub fn picture(building: Building, plan: Layout, highlight: Highlight, notice: N
     <svg xmlns="http://www.w3.org/2000/svg" width="{page_width}" height="{page_height}" viewBox="0 0 {page_width} {page_height}">
     <title>{title}</title>
     {style}<rect class="paper" width="{page_width}" height="{page_height}"/>
-    <text class="title" x="{margin}" y="{margin + title_size - 4}" font-size="{title_size}">{building.name}</text>
+    <text class="title" x="{margin}" y="{margin + title_size - 4}" font-size="{title_size}">{building.title()}</text>
     {panel}<g transform="translate({margin} {top})">
     {draw_floors(building, plan, width)}<g id="pipework" transform="translate({gutter} 0)">
     {draw_pipework(building, plan, highlight)}</g>
@@ -110,7 +110,9 @@ fn draw_pipework(building: Building, plan: Layout, highlight: Highlight) -> List
   for index, at in plan.riser_labels { shapes.push(draw_riser_label(risers.label(index), at)) }
   for id, part in building.parts {
     is_chosen = highlight.apartment == id or highlight.valves.has(id)
-    shapes.push(draw_part(part.kind, part.name, plan.symbols[id], highlight.flows[id], is_chosen))
+    shapes.push(
+      draw_part(part.kind, part.title(), plan.symbols[id], highlight.flows[id], is_chosen)
+    )
   }
 
   shapes
