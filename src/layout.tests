@@ -225,3 +225,27 @@ test "with cross-connections anywhere, the drawing is nearly as good as in the b
   // second a worse layout.
   expect crossings <= 53 and fewest <= 42
 }
+
+test "a main that feeds three manifolds is drawn with no crossing" {
+  var text = "floor 0\nsupply S\njunction Tee A B C\npipe S Tee\nfloor 1\n"
+  for manifold in ["A", "B", "C"] {
+    text.add("pipe Tee {manifold}\n")
+    for n in 1..=3 {
+      text.add("apartment {manifold}{n}\npipe {manifold} {manifold}{n}\n")
+    }
+  }
+
+  expect layout_of(records.parse(text)).crossings() == 0
+}
+
+test "a ring main on a single floor doesn't cross its own feed" {
+  layout = layout_of(records.parse("""
+    floor 0
+      junction B A C D
+      supply S
+      apartment 1
+    pipe A S
+    pipe B C D A B 1
+    """))
+  expect layout.crossings() == 0
+}
