@@ -249,3 +249,22 @@ test "a ring main on a single floor doesn't cross its own feed" {
     """))
   expect layout.crossings() == 0
 }
+
+test "a main that forks to manifolds, or rings one floor, has no crossing" (seed: u32) {
+  var rng = random.new(seed)
+  size = 2 + rng.below(6)
+  for block in [Block.with_manifolds(edit rng, size), Block.on_one_floor(edit rng, size)] {
+    expect layout_of(block.shuffled(edit rng)).crossings() == 0
+  }
+}
+
+// Each of these could be drawn with none, but the order of the risers doesn't always allow that.
+test "headers that branch anywhere have few crossings in 200 buildings" {
+  var rng = random.new(1), crossings = 0
+  for index in 0..200 {
+    block = Block.with_branching_header(edit rng, 2 + index % 15)
+    crossings += layout_of(block.shuffled(edit rng)).crossings()
+  }
+
+  expect crossings <= 25  // This is today's total, which README.md quotes.
+}

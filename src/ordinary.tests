@@ -18,6 +18,54 @@ pub fn Block.new(edit rng: random.Rng, feed: Feed, riser_count: Size) -> Block {
   block
 }
 
+// A main that forks in the basement, each of whose ends is a manifold for three risers.
+pub fn Block.with_manifolds(edit rng: random.Rng, manifold_count: Size) -> Block {
+  var block = Block {}
+  fork = block.add_main(0)
+  for _ in 0..manifold_count {
+    manifold = block.extend(block.extend(fork, :valve, 0), :junction, 0)
+    for _ in 0..3 { block.feed_new_riser(edit rng, manifold) }
+  }
+
+  block
+}
+
+// A header in the basement, where each riser's tee branches from any earlier one.
+pub fn Block.with_branching_header(edit rng: random.Rng, riser_count: Size) -> Block {
+  var block = Block {}
+  var tees: List<Size> = [block.add_main(0)]
+  for at in 0..riser_count {
+    tees.push(block.extend(tees[rng.below(at + 1)], :junction, 0))
+    block.feed_new_riser(edit rng, tees[at + 1])
+  }
+
+  block
+}
+
+// A ring main with no risers, and apartments all around it.
+pub fn Block.on_one_floor(edit rng: random.Rng, tee_count: Size) -> Block {
+  var block = Block {}
+  first = block.add_main(0)
+  var tee = first
+  for _ in 0..tee_count {
+    tee = block.extend(tee, :junction, 0)
+    block.add_apartments(edit rng, tee)
+  }
+
+  block.join(tee, first)
+  block
+}
+
+// Returns the junction that the main leads to.
+fn Block.add_main(edit self, level: Size) -> Size {
+  @extend(@extend(@add(:supply, level), :valve, level), :junction, level)
+}
+
+fn Block.feed_new_riser(edit self, edit rng: random.Rng, tee: Size) {
+  @add_riser(edit rng, 2 + rng.below(roof - 2))
+  @join(@extend(tee, :valve, 0), @risers[@risers.size - 1][0])
+}
+
 fn Block.add(edit self, kind: Kind, level: Size) -> Size {
   @parts.push(Part { name: "p{@parts.size}", kind, level })
   @parts.size - 1
@@ -57,7 +105,7 @@ fn Block.add_apartments(edit self, edit rng: random.Rng, tee: Size) {
 
 fn Block.add_feed(edit self, feed: Feed) {
   level: Size = if feed is :roof_header { roof } else { 0 }
-  first = @extend(@extend(@add(:supply, level), :valve, level), :junction, level)
+  first = @add_main(level)
   var tee = first
   for index, riser in copy @risers {
     if index > 0 and feed is not :manifold { tee = @extend(tee, :junction, level) }
