@@ -3,6 +3,7 @@
 // A riser has one column on all its floors. Every other point has a column to itself on its floor,
 // so whichever heights the runs get, no upright line can go through a symbol or along another line.
 import ./building { Building }
+import ./risers { Pipework }
 import ./runs { Run, Sketch }
 
 // The room that something needs on each side of its column.
@@ -11,6 +12,7 @@ pub data Extent { left: Int, right: Int }
 pub data Columns { points: List<Int>, risers: List<Int>, width: Int }
 
 const smoothing_passes = 200
+const max_move = 32  // In sites. Without a limit, a floor with a large mesh of pipes is slow.
 
 // A dead-end part of a floor's pipework, as its points in order from where it's attached.
 type Branch = List<Size>
@@ -130,7 +132,64 @@ fn find_sites(sketch: Sketch, pruned: Pruned) -> List<Site> {
     })
   }
 
-  sites.sorted_by(site => (site.level, site.position))
+  sites.sort_by(site => (site.level, site.position))
+  sites.chunks_by(site => site.level).flat_map(floor => untangle(copy floor, sketch.work, pruned))
+}
+
+// The rubber band takes no heed of crossings. So each loose core of a floor in turn moves to the
+// nearest place where its ties cross the least.
+fn untangle(take floor: List<Site>, work: Pipework, pruned: Pruned) -> List<Site> {
+  for core in floor.map(site => site.core) {
+    if core is :riser(_) { continue }
+    from = floor.find_where(site => site.core == core) else panic("a move loses no site")
+    ends = far_ends(floor, pruned)
+
+    // Gap n is just before site n.
+    var gap = from, fewest = crossings_at(floor, work, ends, from, from)
+    for step in 1..=max_move {
+      for other in [from - step, from + 1 + step] {
+        if fewest == 0 or not 0 <= other <= floor.size { continue }
+        count = crossings_at(floor, work, ends, from, other)
+        if count < fewest { (gap, fewest) = (other, count) }
+      }
+    }
+
+    if gap == from { continue }
+    floor.insert(gap, Site { ..floor[from], position: floor[max(gap - 1, 0)].position })
+    _ = floor.remove(if from < gap { from } else { from + 1 })
+  }
+
+  floor
+}
+
+// For each site of a floor, the sites that it's tied to.
+fn far_ends(floor: [Site], pruned: Pruned) -> List<List<Size>> {
+  var site_of = Map<Size, Size>()
+  for at, site in floor {
+    for id in site.anchors { site_of[id] = at }
+  }
+
+  floor.map(site => {
+    site.anchors.flat_map(id => pruned.ties[id].map(run => site_of[run.other_end(id)]))
+  })
+}
+
+// How many risers and other ties the ties of one site would cross, if it were in this gap.
+fn crossings_at(floor: [Site], work: Pipework, ends: [List<Size>], moving: Size, gap: Size) -> Int {
+  var count = 0
+  for end in ends[moving] {
+    (first, last) = if end < gap { (end + 1, gap) } else { (gap, end) }
+    for passed in first..last {
+      if passed == moving { continue }
+      count += ends[passed].count(far => far != moving and far != end and not first <= far < last)
+      if floor[passed].core is :riser(index) {
+        riser = work.risers[index]
+        count += Int(work.bottom(riser) < floor[passed].level < work.top(riser))
+      }
+    }
+  }
+
+  count
 }
 
 // The cores that aren't on a riser, in the order that a walk along their ties meets them.
