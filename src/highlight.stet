@@ -55,6 +55,13 @@ pub fn for_outcome(building: Building, apartment: Size, outcome: Outcome) -> Hig
         and loses_water(building, found.valves, pipe.to))
   }
 
+  // Nor may one look empty in the other way, unless no supply leads to it.
+  claim every pipe in building.pipes {
+    if result.flow_in(:pipe(pipe)) == :unsupplied {
+      not has_water(building, [], pipe.from) and not has_water(building, [], pipe.to)
+    }
+  }
+
   var highlight = Highlight { ..everyday(building), apartment }
   match outcome {
     :shutoff(found) => {

@@ -30,14 +30,17 @@ fn read_building(path: Path) -> Building {
   records.parse(text) catch mistake { fail Failure { exit_code: 2, message: mistake.message() } }
 }
 
+fn path_in(folder: Path, name: Str) -> Path { "{folder}/{name}" }
+
 data NotSaved { name: Text, why: Text }
 
 fn NotSaved.message(self) -> Text { "{@name} wasn't saved: {@why}" }
 
 fn save(source: Path, folder: Path, name: Str, picture: Str) {
   claim before io.save(target, _, _) { io.is_same_file(source, target) returned false }
+  claim if succeeds { io.save(path_in(folder, name), picture.bytes) returned _ }
 
-  path: Path = "{folder}/{name}"
+  path = path_in(folder, name)
   {
     if io.is_same_file(source, path) { fail NotSaved { name, why: "it would replace the records" } }
 
@@ -61,7 +64,7 @@ fn warn_of_leftovers(building: Building, folder: Path) {
     // telling, as with a link that leaves the folder, it gets the warning.
     twin = saved.first_where(other => unicode.name_key(other) == unicode.name_key(name))
     if twin is some(other) {
-      is_replaced = io.is_same_file("{folder}/{name}", "{folder}/{other}") catch _ { false }
+      is_replaced = io.is_same_file(path_in(folder, name), path_in(folder, other)) catch _ { false }
       if is_replaced { continue }
     }
 
@@ -134,6 +137,11 @@ fn run(options: Options) -> u8 {
 
   // Whatever became of the pictures, the notices go to standard output.
   claim after save_pictures returned report { io.write_stdout(report.text) called }
+
+  // The exit code never hides a picture that wasn't saved.
+  claim if succeeds {
+    every save_pictures returned report { report.errors.is_empty() or result == 3 }
+  }
 
   source = options.records.path()
   building = read_building(source)

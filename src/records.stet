@@ -81,6 +81,12 @@ pub fn parse(text: Str) -> Building {
     }
   }
 
+  // A misspelled `stuck` is never passed over.
+  claim if succeeds { are_understood(split_statements(text)) }
+
+  // Shutoffs take it that a closed valve parts all its pipes, which is only so if it has two.
+  claim if succeeds { has_no_branching_valve(result) }
+
   claim if succeeds { has_stated_stuck_valves(result, split_statements(text)) }
   claim if succeeds { has_stated_pipes(result, split_statements(text)) }
   claim if succeeds { has_named_parts(result, split_statements(text)) }
@@ -147,12 +153,15 @@ fn has_stray_break(line: Str) -> Bool {
 
 fn read_declarations(statements: [Statement]) -> Records {
   claim if succeeds {
-    are_declarations_of(result, statements) and is_unconnected(result)
+    are_declarations_of(result, statements)
+      and is_unconnected(result)
+      and are_understood(statements)
   }
 
   var records = Records {}
   for at, statement in statements {
     invariant records.current_floor == last_floor(statements[..at])
+      and are_understood(statements[..at])
     invariant are_declarations_of(records, statements[..at]) and is_unconnected(records)
 
     records.declare(statement) catch problem { fail Mistake.on_line(statement.line, problem) }
@@ -292,6 +301,7 @@ fn Records.mark_stuck(edit self, names: [Str]) {
 
 fn Records.finish(self) -> Building {
   claim if succeeds { is_built_from(result, self) }
+  claim if succeeds { has_no_branching_valve(result) }
 
   for kind in [Kind.supply, Kind.apartment] {
     if not @listings.any(listing => listing.kind == kind) { fail Mistake.lacks(kind) }

@@ -14,6 +14,19 @@ spec fn is_reading_of(statement: Statement, words: [Str]) -> Bool {
     and (kept.size == words.size or words[kept.size] == "#")
 }
 
+spec fn are_understood(statements: [Statement]) -> Bool {
+  every statement in statements {
+    statement.keyword is "building" | "floor" | "supply" | "junction" | "valve" | "apartment"
+      | "pipe" | "stuck"
+  }
+}
+
+spec fn has_no_branching_valve(building: Building) -> Bool {
+  every id, part in building.parts {
+    if part.kind is :valve | :stuck_valve { building.neighbors[id].size <= 2 }
+  }
+}
+
 spec data StatedPart { name: [u8], keyword: [u8], floor: Int? }
 
 // The number on the last of these that's a `floor` line.
