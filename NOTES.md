@@ -10,6 +10,13 @@
   recorded by leaving out one of its pipes.
 - **Can water run both ways in every pipe?** The program takes it that it can. It knows nothing of
   check valves, pressure, or the water that's left standing in a closed riser.
+- **Should a NO SHUTOFF notice show every way that water gets in?** It shows one. If an apartment has
+  two feeds, each with a stuck valve, it names just one of them, and whoever frees and closes that
+  valve will still find water. The alternative is to name all the valves that have to be freed.
+- **Where a riser forks, which pipe is the riser?** One that leads on to a junction comes before one to
+  a dead end, then the shorter, and then the one that's listed first. So a spur to two apartments
+  upstairs can take the riser's place, and the rest of the riser gets a number of its own. The
+  alternative is to follow the pipe that climbs highest. No shutoff depends on this.
 
 ## Rules that must always hold
 1. When I close the valves on a notice, no water reaches the apartment, from any supply or through
