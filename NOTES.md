@@ -1,22 +1,7 @@
 # Notes
 
 ## Open questions
-- **Does water pass through an apartment that has two feeds?** The spec doesn't say. The program
-  takes it that all the pipes of an apartment are joined, so such an apartment is a
-  cross-connection. That's the safe reading for whoever opens the pipe. But an apartment that keeps
-  one of its feeds doesn't count as losing water. If the feeds are really separate, as for a kitchen
-  and a bathroom, list them as two apartments, such as `4-kitchen` and `4-bath`.
-- **Is a stuck valve stuck open?** The program takes it that it is. A valve that's stuck shut is
-  recorded by leaving out one of its pipes.
-- **Can water run both ways in every pipe?** The program takes it that it can. It knows nothing of
-  check valves, pressure, or the water that's left standing in a closed riser.
-- **Should a NO SHUTOFF notice show every way that water gets in?** It shows one. If an apartment has
-  two feeds, each with a stuck valve, it names just one of them, and whoever frees and closes that
-  valve will still find water. The alternative is to name all the valves that have to be freed.
-- **Where a riser forks, which pipe is the riser?** One that leads on to a junction comes before one to
-  a dead end, then the shorter, and then the one that's listed first. So a spur to two apartments
-  upstairs can take the riser's place, and the rest of the riser gets a number of its own. The
-  alternative is to follow the pipe that climbs highest. No shutoff depends on this.
+None.
 
 ## Rules that must always hold
 1. When I close the valves on a notice, no water reaches the apartment, from any supply or through
@@ -33,8 +18,19 @@
 8. Every floor, part, pipe and stuck valve in the records counts, or else the records are refused.
 9. Each apartment has its own picture, which no other apartment's replaces.
 10. My records are never overwritten, even if they have a picture's name.
+11. If I free the valves that a notice tells me to, the apartment has a shutoff. If I leave out any
+    one of them, it still has none.
+12. I'm told that freeing valves won't do only if there would be no shutoff with every valve working.
+13. Which pipe counts as the riser never changes a shutoff, a part's floor, or what's joined in the
+    picture.
 
 ## Other rules
+- A stuck valve is stuck open. One that's stuck shut is recorded by leaving out one of its pipes.
+- Water can run both ways in every pipe. The program knows nothing of check valves, pressure, or the
+  water that's left standing in a closed riser.
+- An apartment's pipes are all joined, so one with two feeds is a cross-connection, and doesn't lose
+  water while it keeps either. Feeds that are really separate are listed as two apartments, such as
+  `4-kitchen` and `4-bath`.
 - Names are compared without regard to case, and no two parts may share one.
 - A comment is a line that starts with `#`, or the rest of a line after a `#` that stands alone. So
   `#12` can be a name.
@@ -46,13 +42,25 @@
 - An apartment that no supply leads to gets no shutoff, and is on nobody else's notice.
 - A nearest valve is left open if the others already cut off all the water that could reach it.
 - A NO SHUTOFF notice gives one shortest way that water gets in, and names its stuck valves from the
-  apartment outward. There may be other ways, so freeing one of those valves may not be enough.
-- Other notices name valves and apartments in the order of the records.
+  apartment outward. Its last line covers every way in.
+- That line names the nearest stuck valves that are needed, and the apartment's picture marks each of
+  them FREE. Nearest means that pipes lead to the valve from the apartment past no other valve.
+  Needed means that there would still be no shutoff if all the other nearest ones were freed.
+- If some way in has no valve at all, that line instead names every supply that has such a way, and
+  nothing is marked FREE.
+- Apart from the stuck valves on the way, a notice's lists are in the order of the records.
 - A name with Hebrew, Arabic or other right-to-left characters is printed and drawn between Unicode's
   invisible isolate marks, with no-break spaces, so that a viewer doesn't mix it up with its neighbors.
 - Only the floors that are listed are drawn, even if their numbers have gaps.
 - A riser that ends on a floor, and is piped there to one that begins, is drawn as one straight riser.
   Risers are numbered from the left, so the numbers can change when the records do.
+- Where several ways lead up from a junction, straight or through valves, the riser follows one that
+  leads on to a junction before a dead end, then the one that climbs highest without ever going down,
+  then the shorter, and then the first listed. Ways that lead down are the mirror image.
+- At such a fork, a way's length and its place in the records are those of its pipe that leaves the
+  floor, and length is counted in listed floors. An apartment or a supply with several pipes counts
+  as a junction, and a junction with only one pipe is a dead end.
+- Headers that branch may be drawn with a few crossings that could have been avoided.
 - In a file's name, whatever isn't a letter, a digit or one of `-._~` is written as in a URL, so
   apartment 2/1 has `shutoff-2%2F1.svg`. A name that's then too long for the disk gets no picture.
 - A picture that can't be saved is named in an error, and any old one of that name stays. The other
