@@ -136,3 +136,113 @@ test "on a full disk, each picture that's left as it was is named" with scenario
     expect read_file("out/shutoff-A.svg") == picture
   })
 }
+
+fn expect_report(text: Str, exit_code: Int, report: Str) {
+  with_records(text, () => {
+    result = run_command("in out")
+    expect result.exit_code == exit_code and result.stdout == report
+  })
+}
+
+test "with two feeds, the notice names a valve to free on each" with scenarios {
+  text = """
+    floor 0
+    supply Street
+    floor 1
+    valve VB VK
+    apartment 4
+    floor 2
+    supply Tank
+    junction T
+    pipe Street VK 4 VB T Tank
+    stuck VK VB
+    """
+  expect_report(text, 1, """
+    Building
+    Riser 1 (Floor 0 to Floor 2): Street, VK, 4, VB, T
+
+    NO SHUTOFF for apartment 4 (Floor 1)
+      Water gets in from Street (Floor 0) without passing a working valve.
+      Stuck on the way: VK (Floor 1)
+      To get a shutoff, free 2 valves: VB (Floor 1), VK (Floor 1)
+
+    """)
+}
+
+test "of the stuck valves, only a nearest one that's needed is to be freed" with scenarios {
+  text = """
+    floor 0
+    supply Street Tank
+    valve Main VK VB VT
+    apartment 4
+    pipe Street Main VK 4 VB VT Tank
+    stuck Main VK VB
+    """
+  expect_report(text, 1, """
+    Building
+
+    NO SHUTOFF for apartment 4 (Floor 0)
+      Water gets in from Street (Floor 0) without passing a working valve.
+      Stuck on the way: VK (Floor 0), Main (Floor 0)
+      To get a shutoff, free 1 valve: VK (Floor 0)
+
+    """)
+}
+
+test "if a way in has no valve at all, the notice names each such supply" with scenarios {
+  text = """
+    floor 0
+    supply Well Street Tank
+    valve VK
+    junction J K
+    apartment 4
+    pipe Street VK 4 J K Tank
+    pipe K Well
+    stuck VK
+    """
+  expect_report(text, 1, """
+    Building
+
+    NO SHUTOFF for apartment 4 (Floor 0)
+      Water gets in from Street (Floor 0) without passing a working valve.
+      Stuck on the way: VK (Floor 0)
+      Freeing valves won't do. Water gets in past no valve at all from: Well (Floor 0), Tank (Floor 0)
+
+    """)
+}
+
+test "each apartment gets its own valves to free, and one with no supply gets none" with scenarios {
+  text = """
+    floor 0
+    supply Street
+    valve Main V1 V3 V4
+    junction J
+    apartment 1 2 3 4
+    pipe Street Main J V1 1
+    pipe J 2
+    pipe J V3 3
+    pipe V4 4
+    stuck Main V1
+    """
+  expect_report(text, 1, """
+    Building
+
+    NO SHUTOFF for apartment 1 (Floor 0)
+      Water gets in from Street (Floor 0) without passing a working valve.
+      Stuck on the way: V1 (Floor 0), Main (Floor 0)
+      To get a shutoff, free 1 valve: V1 (Floor 0)
+
+    NO SHUTOFF for apartment 2 (Floor 0)
+      Water gets in from Street (Floor 0) without passing a working valve.
+      Stuck on the way: Main (Floor 0)
+      To get a shutoff, free 1 valve: Main (Floor 0)
+
+    Shutoff for apartment 3 (Floor 0)
+      Close 1 valve: V3 (Floor 0)
+      No other apartment loses water.
+
+    NO SHUTOFF for apartment 4 (Floor 0)
+      The records show no pipe from a supply to it. Don't assume that it's dry.
+
+    """)
+}

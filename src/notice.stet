@@ -1,6 +1,6 @@
 // Puts a shutoff into words.
 import ./building { Building }
-import ./shutoff { OpenFeed, Outcome, Shutoff }
+import ./shutoff { OpenFeed, Outcome, Remedy, Shutoff }
 
 pub data Notice { title: Text, lines: List<Text> }
 
@@ -11,7 +11,7 @@ pub fn write(building: Building, apartment: Size, outcome: Outcome) -> Notice {
   match outcome {
     :shutoff(found) => Notice {
       title: "Shutoff for {subject}",
-      lines: [valves_line(building, found), others_line(building, found)],
+      lines: ["Close {counted_valves(building, found.valves)}", others_line(building, found)],
     }
     :unstoppable(feed) => Notice {
       title: "NO SHUTOFF for {subject}",
@@ -28,9 +28,12 @@ fn located(building: Building, id: Size) -> Text {
   "{building.parts[id].title()} ({building.floor_of(id).title()})"
 }
 
-fn valves_line(building: Building, found: Shutoff) -> Text {
-  valves = found.valves.map(id => located(building, id))
-  "Close {valves.size.with_noun("valve", "valves")}: {valves.join(", ")}"
+fn all_located(building: Building, ids: [Size]) -> Text {
+  ids.map(id => located(building, id)).join(", ")
+}
+
+fn counted_valves(building: Building, valves: [Size]) -> Text {
+  "{valves.size.with_noun("valve", "valves")}: {all_located(building, valves)}"
 }
 
 fn others_line(building: Building, found: Shutoff) -> Text {
@@ -44,8 +47,19 @@ fn unstoppable_lines(building: Building, feed: OpenFeed) -> List<Text> {
   supply = located(building, feed.supply)
   var lines: List<Text> = ["Water gets in from {supply} without passing a working valve."]
   if not feed.stuck.is_empty() {
-    lines.push("Stuck on the way: {feed.stuck.map(id => located(building, id)).join(", ")}")
+    lines.push("Stuck on the way: {all_located(building, feed.stuck)}")
   }
 
+  lines.push(remedy_line(building, feed.remedy))
   lines
+}
+
+fn remedy_line(building: Building, remedy: Remedy) -> Text {
+  match remedy {
+    :free_valves(valves) => "To get a shutoff, free {counted_valves(building, valves)}"
+    :valveless(supplies) => {
+      sources = all_located(building, supplies)
+      "Freeing valves won't do. Water gets in past no valve at all from: {sources}"
+    }
+  }
 }

@@ -40,11 +40,13 @@ test "with no shutoff, it names the supply and just the stuck valves on the way"
     NO SHUTOFF for apartment A (Floor 2)
       Water gets in from Street (Cellar) without passing a working valve.
       Stuck on the way: V (Floor 2), Main (Cellar)
+      To get a shutoff, free 1 valve: V (Floor 2)
 
     """
   expect notice_for_a(house + "supply Tank\njunction K L M\npipe Tank K L M A") == """
     NO SHUTOFF for apartment A (Floor 2)
       Water gets in from Tank (Floor 2) without passing a working valve.
+      Freeing valves won't do. Water gets in past no valve at all from: Tank (Floor 2)
 
     """
 }

@@ -7,9 +7,14 @@ import ./water { Route, flood, reaches }
 
 pub data Shutoff { valves: List<Size>, also_dry: List<Size> }
 
+// What it would take to get a shutoff. Each list is in the order of the records.
+pub type Remedy =
+  | free_valves(List<Size>)
+  | valveless(List<Size>)  // Water gets in from these supplies past no valve at all.
+
 // How water gets in past no working valve. The route goes from the apartment to the supply, and
 // `stuck` has the stuck valves on it.
-pub data OpenFeed { supply: Size, route: List<Size>, stuck: List<Size> }
+pub data OpenFeed { supply: Size, route: List<Size>, stuck: List<Size>, remedy: Remedy }
 
 pub type Outcome =
   | shutoff(Shutoff)
@@ -123,7 +128,8 @@ pub fn plan(building: Building, apartment: Size) -> Outcome {
     route =
       routes.shortest(building, apartment, working, supplies) else panic("the zone has a supply")
     stuck = route.filter(id => building.parts[id].kind == :stuck_valve)
-    return :unstoppable(OpenFeed { supply: route[route.size - 1], route, stuck })
+    remedy = find_remedy(building, apartment)
+    return :unstoppable(OpenFeed { supply: route[route.size - 1], route, stuck, remedy })
   }
 
   // Of the valves around the zone, those that only lead on to dry pipes can stay open.
@@ -138,6 +144,22 @@ pub fn plan(building: Building, apartment: Size) -> Outcome {
   proof wet_border_is_enough(building, border, keeps_water, valves)
   proof wet_border_is_needed(building, apartment, zone, border, keeps_water, valves)
   :shutoff(Shutoff { valves, also_dry })
+}
+
+fn find_remedy(building: Building, apartment: Size) -> Remedy {
+  supplies = building.ids_of(:supply)
+  working = building.ids_of(:valve)
+  stuck = building.ids_of(:stuck_valve)
+
+  // The inner zone is all that no valve could separate from the apartment, even if it were freed.
+  inner_zone = flood(building, [apartment], working + stuck)
+  valveless = supplies.filter(id => inner_zone[id])
+  if not valveless.is_empty() { return :valveless(valveless) }
+
+  // A nearest valve is needed if water would still get to it with the others closed.
+  nearest = touching(building, stuck, inner_zone)
+  keeps_water = flood(building, supplies, working + nearest)
+  :free_valves(touching(building, nearest, keeps_water))
 }
 
 // Those of `valves` that have a pipe to a part of `region`.

@@ -1,4 +1,5 @@
 import random
+import ./building { Kind }
 import ./records
 import ./samples { id_of, names }
 
@@ -95,6 +96,57 @@ test "agrees with trying every choice of working valves" (seed: u32) {
         for valve in found.valves {
           expect building.parts[valve].kind == :valve
           expect served(building, found.valves.filter(id => id != valve)).has(apartment)
+        }
+      }
+    }
+  }
+}
+
+fn remedy_for(text: Str, apartment: Str) -> Text {
+  building = records.parse(text)
+  :unstoppable(feed) = plan(building, id_of(building, apartment)) else return "none"
+  match feed.remedy {
+    :free_valves(valves) => "free {names(building, valves)}"
+    :valveless(supplies) => "no valve from {names(building, supplies)}"
+  }
+}
+
+test "the nearest valves are to be freed, though one further out would do alone" {
+  expect remedy_for(twins + "pipe 1 A\nstuck V1 VA VB Cross Main", "1") == "free VA Cross"
+}
+
+test "a valve isn't to be freed if there's a working one behind it, or just a neighbor" {
+  expect remedy_for(twins + "pipe 1 A\nstuck V2 VA Cross Main", "1") == "free VA"
+}
+
+test "a supply behind a stuck valve isn't among those with no valve" {
+  text = twins + "supply Well Tank\npipe 1 Tank Well\nstuck V1 VA Main"
+  expect remedy_for(text, "1") == "no valve from Well Tank"
+}
+
+fn with_kind(building: Building, ids: [Size], kind: Kind) -> Building {
+  var parts = copy building.parts
+  for id in ids { parts[id].kind = kind }
+  Building(building.name, building.floors, parts, building.pipes)
+}
+
+fn has_shutoff_once_freed(building: Building, valves: [Size], apartment: Size) -> Bool {
+  plan(with_kind(building, valves, :valve), apartment) is :shutoff(_)
+}
+
+test "freeing the named valves gives a shutoff, and leaving one out doesn't" (seed: u32) {
+  var rng = random.new(seed)
+  tangle = samples.tangle(edit rng, 24, 1, Int(seed % 9))
+  building = with_kind(tangle, tangle.ids_of(:valve).filter(_ => rng.below(4) > 0), :stuck_valve)
+  for apartment in building.ids_of(:apartment) {
+    :unstoppable(feed) = plan(building, apartment) else continue
+    match feed.remedy {
+      :valveless(_) =>
+        expect not has_shutoff_once_freed(building, building.ids_of(:stuck_valve), apartment)
+      :free_valves(valves) => {
+        expect has_shutoff_once_freed(building, valves, apartment)
+        for valve in valves {
+          expect not has_shutoff_once_freed(building, valves.filter(id => id != valve), apartment)
         }
       }
     }

@@ -192,7 +192,21 @@ def check_shutoff(building, apartment, picture, stretches):
     ]
 
 
-# The same where there's no shutoff. The route is read from the picture.
+# Returns the valves to free, and the last line of a notice that has no shutoff.
+def find_remedy(building, apartment):
+    working, stuck = building.named("valve"), building.named("stuck_valve")
+    valveless = [s for s in building.named("supply") if apartment in building.reached([s], working | stuck)]
+    if valveless:
+        sources = ", ".join(map(building.located, building.in_order(valveless)))
+        return set(), f"Freeing valves won't do. Water gets in past no valve at all from: {sources}"
+
+    nearest = {valve for valve in stuck if valve in building.reached([apartment], working | stuck - {valve})}
+    needed = {valve for valve in nearest if apartment in building.wet(working | nearest - {valve})}
+    valves = ", ".join(map(building.located, building.in_order(needed)))
+    return needed, f"To get a shutoff, free {counted(needed, 'valve', 'valves')}: {valves}"
+
+
+# Like check_shutoff, where there's no shutoff. The route is read from the picture.
 def check_open_feed(building, apartment, picture, stretches):
     marked = {name for name in building.kinds if picture.states[name] == "unvalved"}
     working, supplies = building.named("valve"), building.named("supply")
@@ -202,13 +216,14 @@ def check_open_feed(building, apartment, picture, stretches):
         route.append(step)
         nearby |= {other for name in nearby for other in building.neighbors[name]} - working
     assert route[-1] in supplies and not working & set(route), f"{route} isn't a shortest open route"
+    _, last_line = find_remedy(building, apartment)
     check_colors(building, picture, stretches, apartment, route=route)
 
     stuck = [building.located(name) for name in route if building.kinds[name] == "stuck_valve"]
     return [
         f"NO SHUTOFF for apartment {building.located(apartment)}",
         f"Water gets in from {building.located(route[-1])} without passing a working valve.",
-    ] + ([f"Stuck on the way: {', '.join(stuck)}"] if stuck else [])
+    ] + ([f"Stuck on the way: {', '.join(stuck)}"] if stuck else []) + [last_line]
 
 
 def check_no_supply(building, apartment, picture, stretches):

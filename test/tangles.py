@@ -19,11 +19,14 @@ PREFIXES = ["", "", "p", "#", "2/", "2%2F", "Ü", "<b>&'", "東棟", "behind-the
 REVERSED = [c for c in map(chr, range(0x20000)) if bidirectional(c) in ("R", "AL", "AN") and c.isprintable()]
 
 # Patterns for the kinds of notice that have to come up.
-CASES = ["1 valve:", "valves:", "lose water:", r"working valve\.$", "on the way: .*,.*,", "no pipe"]
+CASES = [
+    "Close 1 valve:", r"Close \d+ valves:", "lose water:", r"working valve\.\n  Freeing", "on the way: .*,.*,", "no pipe",
+    "free 1 valve:", r"free \d+ valves:", "on the way: .*\n  Freeing", "at all from: .*,",
+]
 
 
 # Any parts on any floors. They're joined as a tree with a few gaps, and then by some more pipes.
-def tangle(rng):
+def tangle(rng, supply_count):
     building = Building()
     floors = rng.sample(range(-3, 13), rng.randint(1, 5))
     stuck_share = rng.choice([0.1, 0.9])
@@ -54,7 +57,7 @@ def tangle(rng):
             else:
                 building.join(name, other)
 
-    names = [add(kind) for kind in ["supply", "apartment"] + rng.choices(KINDS, k=rng.randint(1, 25))]
+    names = [add(kind) for kind in ["supply"] * supply_count + ["apartment"] + rng.choices(KINDS, k=rng.randint(1, 25))]
     for index, name in enumerate(names):
         if rng.random() < 0.85:
             join_to_one_of(name, names[:index])
@@ -67,10 +70,11 @@ def tangle(rng):
 
 
 seen = Counter()
-for seed in range(int(sys.argv[1]) if len(sys.argv) > 1 else 300):
+for seed in range(int(sys.argv[1]) if len(sys.argv) > 1 else 500):
     rng = random.Random(seed)
+    supply_count = 1 if seed % 500 < 300 else 4  # A tangle seldom has several by chance.
     try:
-        _, notices, overview = check_run(tangle(rng), "out", rng)
+        _, notices, overview = check_run(tangle(rng, supply_count), "out", rng)
     except Exception:
         print(f"building {seed}:\n{open('records', encoding='utf-8').read()}", file=sys.stderr)
         raise
