@@ -14,6 +14,7 @@ pub data Highlight {
   flows: List<Flow>,  // For each part.
   apartment: Size? = none,
   valves: List<Size> = [],  // Those to close.
+  to_free: List<Size> = [],
 }
 
 pub spec fn usual_flow(building: Building, id: Size) -> Flow {
@@ -22,7 +23,7 @@ pub spec fn usual_flow(building: Building, id: Size) -> Flow {
 
 // The building with all its valves open.
 pub fn everyday(building: Building) -> Highlight {
-  claim result.apartment is none and result.valves.is_empty()
+  claim result.apartment is none and result.valves.is_empty() and result.to_free.is_empty()
   claim result.flows.size == building.parts.size
   claim every id, flow in result.flows { flow == usual_flow(building, id) }
 
@@ -36,6 +37,12 @@ pub fn for_outcome(building: Building, apartment: Size, outcome: Outcome) -> Hig
     result.valves == found.valves
   } else {
     result.valves.is_empty()
+  }
+
+  claim if outcome is :unstoppable(feed) and feed.remedy is :free_valves(valves) {
+    result.to_free == valves
+  } else {
+    result.to_free.is_empty()
   }
 
   claim result.flows.size == building.parts.size
@@ -70,7 +77,10 @@ pub fn for_outcome(building: Building, apartment: Size, outcome: Outcome) -> Hig
         if not is_wet and highlight.flows[id] is :wet { highlight.flows[id] = :dry }
       }
     }
-    :unstoppable(feed) => for id in feed.route { highlight.flows[id] = :unvalved }
+    :unstoppable(feed) => {
+      for id in feed.route { highlight.flows[id] = :unvalved }
+      if feed.remedy is :free_valves(valves) { highlight.to_free = valves }
+    }
     :no_supply => {}
   }
 

@@ -246,3 +246,13 @@ test "each apartment gets its own valves to free, and one with no supply gets no
 
     """)
 }
+
+test "a picture marks just the valves to free, and none as one to close" with scenarios {
+  with_records(cottage + "valve W X\npipe S X W A\nstuck V W X", () => {
+    expect run_command("in out").exit_code == 1
+    picture = read_file("out/shutoff-A.svg") else panic("no picture for A")
+    expect picture.count(">FREE<") == 2 and picture.count(">stuck<") == 1
+    expect not picture.contains("CLOSE") and not picture.contains("valve chosen")
+    expect read_file("out/building.svg") is some(overview) and not overview.contains("FREE")
+  })
+}

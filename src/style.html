@@ -14,6 +14,8 @@
   .valve path, .stuck_valve path { fill: #fff; stroke: #1f2933; stroke-width: 1.5; stroke-linejoin: round }
   .stuck_valve path { fill: #d9c7ee; stroke: #6b2fa8 }
   .stuck_valve text { fill: #6b2fa8 }
+  .stuck_valve circle { fill: #f6f0fc; stroke: #6b2fa8; stroke-width: 2; stroke-dasharray: 4 3 }
+  .stuck_valve circle ~ text { font-weight: bold }
   .apartment rect { fill: #fff; stroke: #1f2933; stroke-width: 1.2 }
   .supply rect { fill: #1d6fb8 }
   .supply text { fill: #fff; font-weight: bold }

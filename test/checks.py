@@ -126,7 +126,7 @@ MEANINGS = {"dry": "loses water", "unvalved": "no working valve", "unsupplied": 
 
 # Lets water into the drawn lines at the drawn supplies, and compares where it gets to with the
 # colors. `route` has the parts on the way to an apartment that can't be shut off.
-def check_colors(building, picture, stretches, apartment=None, closed=(), route=()):
+def check_colors(building, picture, stretches, apartment=None, closed=(), route=(), to_free=()):
     name_at = {symbol.at: symbol.name for symbol in picture.symbols}
     supplies = {symbol.at for symbol in picture.symbols if symbol.kind == "supply"}
 
@@ -156,7 +156,8 @@ def check_colors(building, picture, stretches, apartment=None, closed=(), route=
     for name, kind in building.kinds.items():
         is_chosen = name == apartment or name in closed
         state = "chosen" if is_chosen else "unvalved" if name in route else color(name, before, after)
-        remarks = ["CLOSE"] if name in closed else ["stuck"] if kind == "stuck_valve" else []
+        usual_remarks = ["stuck"] if kind == "stuck_valve" else []
+        remarks = ["CLOSE"] if name in closed else ["FREE"] if name in to_free else usual_remarks
         assert (picture.states[name], picture.remarks[name]) == (state, remarks), name
 
     # Each color that's used has a stroke of its own, and the legend says what it means.
@@ -216,8 +217,8 @@ def check_open_feed(building, apartment, picture, stretches):
         route.append(step)
         nearby |= {other for name in nearby for other in building.neighbors[name]} - working
     assert route[-1] in supplies and not working & set(route), f"{route} isn't a shortest open route"
-    _, last_line = find_remedy(building, apartment)
-    check_colors(building, picture, stretches, apartment, route=route)
+    to_free, last_line = find_remedy(building, apartment)
+    check_colors(building, picture, stretches, apartment, route=route, to_free=to_free)
 
     stuck = [building.located(name) for name in route if building.kinds[name] == "stuck_valve"]
     return [
