@@ -256,3 +256,158 @@ test "a picture marks just the valves to free, and none as one to close" with sc
     expect read_file("out/building.svg") is some(overview) and not overview.contains("FREE")
   })
 }
+
+test "a spur that's listed first doesn't take the riser's place" with scenarios {
+  text = """
+    floor 0
+    supply Street
+    valve Main
+    junction A0
+    floor 1
+    junction A1
+    floor 2
+    junction A2 Hall
+    valve V21 V22
+    apartment 21 22
+    floor 3
+    junction A3
+    valve V31
+    apartment 31
+    pipe A1 Hall
+    pipe Street Main A0 A1 A2 A3 V31 31
+    pipe 21 V21 Hall V22 22
+    """
+  expect_report(text, 0, """
+    Building
+    Riser 1 (Floor 0 to Floor 3): A0, A1, A2, A3
+    Riser 2 (Floor 1 to Floor 2): Hall
+
+    Shutoff for apartment 21 (Floor 2)
+      Close 1 valve: V21 (Floor 2)
+      No other apartment loses water.
+
+    Shutoff for apartment 22 (Floor 2)
+      Close 1 valve: V22 (Floor 2)
+      No other apartment loses water.
+
+    Shutoff for apartment 31 (Floor 3)
+      Close 1 valve: V31 (Floor 3)
+      No other apartment loses water.
+
+    """)
+}
+
+test "a spur doesn't win because the riser goes on through a valve" with scenarios {
+  text = """
+    floor 0
+    supply Street
+    valve Main
+    junction A0
+    floor 1
+    junction A1
+    valve VA
+    floor 2
+    junction A2 Hall
+    valve V21 V22
+    apartment 21 22
+    floor 3
+    junction A3
+    valve V31
+    apartment 31
+    pipe A1 Hall
+    pipe Street Main A0 A1 VA A2 A3 V31 31
+    pipe 21 V21 Hall V22 22
+    """
+  expect_report(text, 0, """
+    Building
+    Riser 1 (Floor 0 to Floor 3): A0, A1, VA, A2, A3
+    Riser 2 (Floor 1 to Floor 2): Hall
+
+    Shutoff for apartment 21 (Floor 2)
+      Close 1 valve: V21 (Floor 2)
+      No other apartment loses water.
+
+    Shutoff for apartment 22 (Floor 2)
+      Close 1 valve: V22 (Floor 2)
+      No other apartment loses water.
+
+    Shutoff for apartment 31 (Floor 3)
+      Close 1 valve: V31 (Floor 3)
+      No other apartment loses water.
+
+    """)
+}
+
+test "going down, the riser is the way that gets lowest" with scenarios {
+  text = """
+    floor 3
+    supply Tank
+    valve VT
+    junction A3
+    floor 2
+    junction A2
+    floor 1
+    junction A1 Hall
+    valve V11 V12
+    apartment 11 12
+    floor 0
+    junction A0
+    valve V1
+    apartment 1
+    pipe A2 Hall
+    pipe Tank VT A3 A2 A1 A0 V1 1
+    pipe 11 V11 Hall V12 12
+    """
+  expect_report(text, 0, """
+    Building
+    Riser 1 (Floor 1 to Floor 2): Hall
+    Riser 2 (Floor 0 to Floor 3): A0, A1, A2, A3
+
+    Shutoff for apartment 11 (Floor 1)
+      Close 1 valve: V11 (Floor 1)
+      No other apartment loses water.
+
+    Shutoff for apartment 12 (Floor 1)
+      Close 1 valve: V12 (Floor 1)
+      No other apartment loses water.
+
+    Shutoff for apartment 1 (Floor 0)
+      Close 1 valve: V1 (Floor 0)
+      No other apartment loses water.
+
+    """)
+}
+
+test "a way to a junction is the riser, though a dead end climbs higher" with scenarios {
+  text = """
+    floor 0
+    supply Street
+    valve Main
+    junction A0
+    floor 1
+    junction A1
+    floor 2
+    junction A2
+    valve V21
+    apartment 21
+    floor 5
+    valve V51
+    apartment 51
+    pipe A1 V51 51
+    pipe Street Main A0 A1 A2 V21 21
+    """
+  expect_report(text, 0, """
+    Building
+    Riser 1 (Floor 0 to Floor 2): A0, A1, A2
+    Riser 2 (Floor 1 to Floor 5)
+
+    Shutoff for apartment 21 (Floor 2)
+      Close 1 valve: V21 (Floor 2)
+      No other apartment loses water.
+
+    Shutoff for apartment 51 (Floor 5)
+      Close 1 valve: V51 (Floor 5)
+      No other apartment loses water.
+
+    """)
+}

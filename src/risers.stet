@@ -5,6 +5,7 @@
 // turn. An apartment or a supply with several pipes, or with one from another floor, gets a *tap*
 // that they lead to, so that its own symbol is always at the end of a level line.
 import ./building { Building, Kind, Pipe }
+import ./forks { Direction, is_dead_end }
 
 pub type Shape = junction | valve | terminal | tap | elbow
 
@@ -89,17 +90,18 @@ table shape_of(kind: Kind) -> Shape {
   :supply or :apartment  => :terminal
 }
 
-type Direction = up | down
-
-fn Direction.opposite(self) -> Direction {
-  if self is :up { :down } else { :up }
+type Survey {
+  work: Pipework,
+  straight_on: Map<(Size, Direction), Pipe>,   // The pipe that a riser follows from each part.
+  next: Map<(Size, Direction), Size> = Map(),  // The point above or below another on its riser.
 }
 
-// `next` says which point comes above or below another on its riser.
-type Survey { work: Pipework, next: Map<(Size, Direction), Size> = Map() }
-
 pub fn identify(building: Building) -> Pipework {
-  var survey = Survey { work: Pipework { points: [], risers: [] } }
+  var survey = Survey {
+    work: Pipework { points: [], risers: [] },
+    straight_on: forks.choose(building),
+  }
+
   inlets = survey.add_parts(building)
 
   var climbing = List<Pipe>()
@@ -111,7 +113,7 @@ pub fn identify(building: Building) -> Pipework {
     }
   }
 
-  // Where two pipes leave a junction for other floors, the first gets to go straight on.
+  // Elbows are numbered in this order, which settles ties in the layout.
   for pipe in climbing.sorted_by(pipe => climbing_rank(building, pipe)) {
     survey.add_climbing_pipe(pipe, inlets[pipe.from], inlets[pipe.to])
   }
@@ -126,16 +128,6 @@ fn climbing_rank(building: Building, pipe: Pipe) -> (Int, Int) {
   dead_ends =
     Int(is_dead_end(building, pipe.from, pipe.to)) + Int(is_dead_end(building, pipe.to, pipe.from))
   (dead_ends, (building.parts[pipe.from].level - building.parts[pipe.to].level).abs())
-}
-
-fn is_dead_end(building: Building, from: Size, to: Size) -> Bool {
-  var before = from, here = to
-  loop {
-    next = building.neighbors[here].first_where(id => id != before) else return true
-    if not building.parts[here].kind.is_valve() or next == to { return false }
-    before = here
-    here = next
-  }
 }
 
 // Returns the point that each part's pipes lead to, which is its tap if it has one.
@@ -180,11 +172,16 @@ fn Survey.add_climbing_pipe(edit self, pipe: Pipe, a: Size, b: Size) {
 
 // The point where a pipe leaves its floor: the given one if it can, or else an elbow beside it.
 fn Survey.outlet(edit self, id: Size, direction: Direction, pipe: Pipe) -> Size {
-  if @can_turn(id, direction) { id } else { @add_beside(id, :elbow, :pipe(pipe)) }
+  if @can_turn(id, direction, pipe) { id } else { @add_beside(id, :elbow, :pipe(pipe)) }
 }
 
-fn Survey.can_turn(self, id: Size, direction: Direction) -> Bool {
-  @work.points[id].shape is :junction | :tap | :elbow and not @next.has((id, direction))
+// Whether the riser that `pipe` is part of may leave from this point.
+fn Survey.can_turn(self, id: Size, direction: Direction, pipe: Pipe) -> Bool {
+  point = @work.points[id]
+  match point.owner {
+    :part(part) => point.shape is :junction | :tap and @straight_on.get((part, direction)) == pipe
+    :pipe(_) => not @next.has((id, direction))
+  }
 }
 
 fn Survey.stack(edit self, from: Size, to: Size, direction: Direction) {
@@ -210,10 +207,11 @@ fn Survey.stand_up(edit self, path: [Size], direction: Direction) {
 // A riser that ends in an elbow goes on through the valves next to it, as far as a junction.
 fn Survey.extend_through_valves(edit self) {
   for id in 0..@work.points.size {
+    :pipe(pipe) = @work.points[id].owner else continue  // Only an elbow stands for a pipe.
     for direction in Direction.all {
-      if @work.points[id].shape is not :elbow or not @is_end(id, direction) { continue }
+      if not @is_end(id, direction) { continue }
       path = @path_through_valves(id)
-      if path.size > 1 and @can_turn(path[path.size - 1], direction.opposite()) {
+      if path.size > 1 and @can_turn(path[path.size - 1], direction.opposite(), pipe) {
         @stand_up(path, direction)
       }
     }
