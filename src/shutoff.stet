@@ -1,5 +1,5 @@
 // Chooses the valves that shut off an apartment, and finds who else loses water.
-part proofs/shutoff
+part proofs/shutoff, proofs/remedy
 
 import ./building { Building, joins }
 import ./routes
@@ -52,6 +52,32 @@ pub spec fn is_unvalved(building: Building, route: Route, apartment: Size) -> Bo
   routes.leads_to(route, building, apartment, building.ids_of(:valve), building.ids_of(:supply))
 }
 
+// Whether the apartment could be left with no water, if `freed` worked too. Closing more valves
+// never adds water, so it's enough to try closing them all.
+pub spec fn has_shutoff(building: Building, freed: [Size], apartment: Size) -> Bool {
+  not has_water(building, building.ids_of(:valve) + freed, apartment)
+}
+
+// Whether pipes lead from the apartment to this part past no valve, working or stuck.
+pub spec fn is_valveless(building: Building, id: Size, apartment: Size) -> Bool {
+  reaches(building, [apartment], building.ids_of(:valve) + building.ids_of(:stuck_valve), id)
+}
+
+// The stuck valves that pipes lead to from the apartment past no other valve.
+pub spec fn nearest_stuck(building: Building, apartment: Size) -> [Size] {
+  building.ids_of(:stuck_valve).filter(valve => any id in 0..building.parts.size {
+    joins(building.pipes, valve, id) and is_valveless(building, id, apartment)
+  })
+}
+
+pub spec fn without(ids: [Size], left_out: Size) -> [Size] { ids.filter(id => id != left_out) }
+
+pub spec fn is_in_order(ids: [Size]) -> Bool {
+  every late in 0..ids.size {
+    every early in 0..late { ids[early] < ids[late] }
+  }
+}
+
 pub fn plan(building: Building, apartment: Size) -> Outcome {
   require apartment < building.parts.size, building.parts[apartment].kind == :apartment
   claim never panics
@@ -78,6 +104,8 @@ pub fn plan(building: Building, apartment: Size) -> Outcome {
       feed.stuck.has(id) == (feed.route.has(id) and building.ids_of(:stuck_valve).has(id))
     }
   }
+
+  claim if result is :unstoppable(feed) { feed.remedy == find_remedy(building, apartment) }
 
   // The valves all work, and they cut every supply.
   claim if result is :shutoff(found) { isolates(building, found.valves, apartment) }
@@ -147,6 +175,35 @@ pub fn plan(building: Building, apartment: Size) -> Outcome {
 }
 
 fn find_remedy(building: Building, apartment: Size) -> Remedy {
+  require apartment < building.parts.size, building.parts[apartment].kind == :apartment
+  claim never panics
+  claim terminates
+
+  // Freeing the valves gives a shutoff, and leaving out any one of them doesn't.
+  claim if result is :free_valves(valves) {
+    has_shutoff(building, valves, apartment)
+      and every id in valves { not has_shutoff(building, without(valves, id), apartment) }
+  }
+
+  // They're just the nearest stuck valves that freeing all the others wouldn't make up for.
+  claim if result is :free_valves(valves) {
+    candidates = nearest_stuck(building, apartment)
+    is_in_order(valves) and every id: Size {
+      valves.has(id)
+        == (candidates.has(id) and not has_shutoff(building, without(candidates, id), apartment))
+    }
+  }
+
+  // It says that freeing valves won't do exactly if there'd be no shutoff with all of them working.
+  claim (result is :valveless(_))
+    == not has_shutoff(building, building.ids_of(:stuck_valve), apartment)
+  claim if result is :valveless(sources) {
+    not sources.is_empty() and is_in_order(sources) and every id: Size {
+      sources.has(id)
+        == (building.ids_of(:supply).has(id) and is_valveless(building, id, apartment))
+    }
+  }
+
   supplies = building.ids_of(:supply)
   working = building.ids_of(:valve)
   stuck = building.ids_of(:stuck_valve)
@@ -154,18 +211,26 @@ fn find_remedy(building: Building, apartment: Size) -> Remedy {
   // The inner zone is all that no valve could separate from the apartment, even if it were freed.
   inner_zone = flood(building, [apartment], working + stuck)
   valveless = supplies.filter(id => inner_zone[id])
-  if not valveless.is_empty() { return :valveless(valveless) }
+  if not valveless.is_empty() {
+    proof freeing_is_useless(building, apartment, inner_zone, valveless[0])
+    return :valveless(valveless)
+  }
 
   // A nearest valve is needed if water would still get to it with the others closed.
   nearest = touching(building, stuck, inner_zone)
   keeps_water = flood(building, supplies, working + nearest)
-  :free_valves(touching(building, nearest, keeps_water))
+  needed = touching(building, nearest, keeps_water)
+
+  proof nearest_are_found(building, apartment, inner_zone, nearest)
+  proof needed_are_exact(building, apartment, inner_zone, nearest, keeps_water, needed)
+  :free_valves(needed)
 }
 
 // Those of `valves` that have a pipe to a part of `region`.
 fn touching(building: Building, valves: [Size], region: [Bool]) -> List<Size> {
   proved require region.size == building.parts.size, every id in valves { id < region.size }
   claim are_touching(building, valves, region, result)
+  claim if is_in_order(valves) { is_in_order(result) }
 
   valves.filter(valve => building.neighbors[valve].any(id => region[id]))
 }
