@@ -120,11 +120,6 @@ proof fn freeing_more_is_harmless(
 ) {
   require apartment < building.parts.size, has_shutoff(building, needed, apartment)
   claim if (every id in needed { freed.has(id) }) { has_shutoff(building, freed, apartment) }
-
-  spec working = building.ids_of(:valve)
-  if (every id in needed { freed.has(id) }) {
-    water.opening_adds_water(building, building.ids_of(:supply), working + freed, working + needed)
-  }
 }
 
 proof fn needed_are_exact(
