@@ -4,34 +4,39 @@
 None.
 
 ## Rules that must always hold
-1. When I close the valves on a notice, no water reaches the apartment, from any supply or through
-   any cross-connection.
+1. When I close the valves on a notice, no water reaches any feed that it's for, from any supply or
+   through any cross-connection. An apartment with no `feeds` line counts as one feed.
 2. I'm never told to close a stuck valve.
-3. A notice lists exactly the other apartments that lose water.
+3. A notice accounts for every other feed that loses water, and for none that keeps it. No apartment
+   is on both of its lists.
 4. I'm sent to the nearest valves, each of them is needed, and nobody loses water who could have
    kept it.
-5. I'm told that an apartment can't be shut off only when no working valves would do it, or no
-   supply leads there. In the first case, I'm shown a way that the water really gets in.
+5. I'm told that there's no shutoff only when no working valves would do it, or no supply leads to
+   one of the feeds. In the first case, I'm shown a way that the water really gets in.
 6. Everything is drawn on its stated floor.
 7. Pipes meet in the picture only where they meet in the building, and one that's shown as dry has
    no water.
-8. Every floor, part, pipe and stuck valve in the records counts, or else the records are refused.
-9. Each apartment has its own picture, which no other apartment's replaces.
+8. Every floor, part, feed, pipe and stuck valve in the records counts, or else they're refused.
+9. Each apartment has its own picture, which no other apartment's or feed's replaces.
 10. My records are never overwritten, even if they have a picture's name.
-11. If I free the valves that a notice tells me to, the apartment has a shutoff. If I leave out any
-    one of them, it still has none.
+11. If I free the valves that a notice tells me to, there's a shutoff. If I leave out any one of
+    them, there's still none.
 12. I'm told that freeing valves won't do only if there would be no shutoff with every valve working.
 13. Which pipe counts as the riser never changes a shutoff, a part's floor, or what's joined in the
     picture.
+14. An apartment's notice and picture are the same with `--only` as in the full run.
 
 ## Other rules
 - A stuck valve is stuck open. One that's stuck shut is recorded by leaving out one of its pipes.
 - Water can run both ways in every pipe. The program knows nothing of check valves, pressure, or the
   water that's left standing in a closed riser.
-- An apartment's pipes are all joined, so one with two feeds is a cross-connection, and doesn't lose
-  water while it keeps either. Feeds that are really separate are listed as two apartments, such as
-  `4-kitchen` and `4-bath`.
-- Names are compared without regard to case, and no two parts may share one.
+- With no `feeds` line, an apartment's pipes are all joined. So one with two is a cross-connection,
+  and doesn't lose water while it keeps either. The same goes for one feed's pipes.
+- Names are compared without regard to case, and no two parts, apartments or feeds may share one.
+- A feed's full name is spelled as on the `apartment` line, and then as on the `feeds` line. A feed
+  can't have feeds of its own.
+- A full name that's taken, even further down, and a feed with no pipe are refused with the number of
+  the `feeds` line.
 - A comment is a line that starts with `#`, or the rest of a line after a `#` that stands alone. So
   `#12` can be a name.
 - A line ends with LF or CR LF. One that has another kind of line break in its middle, such as a bare
@@ -40,15 +45,18 @@ None.
   the building has no supply or no apartment.
 - A pipe that's listed twice is one pipe.
 - An apartment that no supply leads to gets no shutoff, and is on nobody else's notice.
+- If no supply leads to a feed, its own notice says "to it", as a plain apartment's does. The other
+  feeds there can still be shut off one at a time, with `--only`.
 - A nearest valve is left open if the others already cut off all the water that could reach it.
 - A NO SHUTOFF notice gives one shortest way that water gets in, and names its stuck valves from the
-  apartment outward. Its last line covers every way in.
+  apartment outward. If feeds tie, the way is to the first listed. Its last line covers every way in.
 - That line names the nearest stuck valves that are needed, and the apartment's picture marks each of
   them FREE. Nearest means that pipes lead to the valve from the apartment past no other valve.
   Needed means that there would still be no shutoff if all the other nearest ones were freed.
 - If some way in has no valve at all, that line instead names every supply that has such a way, and
   nothing is marked FREE.
 - Apart from the stuck valves on the way, a notice's lists are in the order of the records.
+  Apartments go by their `apartment` lines, and each one's feeds by its `feeds` line.
 - A name with Hebrew, Arabic or other right-to-left characters is printed and drawn between Unicode's
   invisible isolate marks, with no-break spaces, so that a viewer doesn't mix it up with its neighbors.
 - Only the floors that are listed are drawn, even if their numbers have gaps.
@@ -66,4 +74,5 @@ None.
 - A picture that can't be saved is named in an error, and any old one of that name stays. The other
   pictures are still saved, all the notices are printed, and the exit code is 3.
 - Pictures from an earlier run are replaced one at a time, so after a run that's killed some may be
-  old. A `shutoff-*.svg` for an apartment that's no longer listed gets a warning, and is never deleted.
+  old. A `shutoff-*.svg` for an apartment that's no longer listed, or for a feed, gets a warning in a
+  full run, and is never deleted.
