@@ -12,8 +12,12 @@ pub table Kind | noun: Str {
 
 pub data Floor { number: Int, name: Text }
 
-// `level` is the position of the part's floor in the building's `floors`.
-pub data Part { name: Text, kind: Kind, level: Size }
+// The two halves of a feed's full name, such as 4 and bath for 4:bath.
+pub data Feed { apartment: Text, name: Text }
+
+// `level` is the position of the part's floor in the building's `floors`. An apartment with
+// separate feeds isn't a part itself. Each of its feeds is one, of the kind `apartment`.
+pub data Part { name: Text, kind: Kind, level: Size, feed: Feed? = none }
 
 // Water runs through a pipe in either direction.
 pub data Pipe { from: Size, to: Size }

@@ -5,7 +5,7 @@
 part spec/records, proofs/records
 
 import unicode
-import ./building { Building, Floor, Kind, Part, Pipe, joins }
+import ./building { Building, Feed, Floor, Kind, Part, Pipe, joins }
 
 pub type Problem =
   | unknown_statement(Text)
@@ -23,6 +23,11 @@ pub type Problem =
   | not_a_valve(Text)
   | no_pipe(Kind, Text)
   | branching_valve(Text)
+  | too_few_feeds
+  | not_an_apartment(Text)
+  | repeated_feeds(Text)
+  | feed_without_pipe(Text)
+  | pipe_without_feed(Text)
 
 pub type Mistake = on_line(Int, Problem) | lacks(Kind)
 
@@ -36,7 +41,7 @@ pub fn Mistake.message(self) -> Text {
 fn Problem.message(self) -> Text {
   match self {
     :unknown_statement(word) =>
-      "{word} isn't building, floor, supply, junction, valve, apartment, pipe or stuck"
+      "{word} isn't building, floor, supply, junction, valve, apartment, feeds, pipe or stuck"
     :unprintable => "the line has a control character"
     :stray_line_break => "the line has a line break in it that isn't LF or CR LF"
     :repeated_title => "the building already has a name"
@@ -52,18 +57,25 @@ fn Problem.message(self) -> Text {
     :no_pipe(kind, name) => "no pipe leads to the {kind.noun} called {name}"
     :branching_valve(name) =>
       "valve {name} has more than two pipes, so add a junction on the side where they branch"
+    :too_few_feeds => "expected an apartment and at least two feeds, as in: feeds 4 kitchen bath"
+    :not_an_apartment(name) => "{name} isn't an apartment, so it can't have feeds"
+    :repeated_feeds(name) => "the feeds of apartment {name} are already listed"
+    :feed_without_pipe(name) => "no pipe leads to the feed called {name}"
+    :pipe_without_feed(name) => "apartment {name} has separate feeds, so a pipe has to name one"
   }
 }
 
 data Statement { line: Int, keyword: Str, words: List<Str> }
-data Listing { name: Text, kind: Kind, floor: Int, line: Int }
+data Listing { name: Text, kind: Kind, floor: Int, line: Int, feed: Feed? = none }
+data FeedList { names: List<Text>, line: Int }
 
 type Records {
   title: Text? = none,
   floors: Map<Int, Text> = Map(),
   current_floor: Int? = none,
   listings: List<Listing> = [],
-  ids: Map<Text, Size> = Map(),  // By `unicode.name_key`.
+  ids: Map<Text, Size> = Map(),        // By `unicode.name_key`.
+  feeds: Map<Text, FeedList> = Map(),  // By the apartment's key.
   pipes: Set<Pipe> = Set(),
 }
   claim if @current_floor is some(number) { @floors.has(number) }
@@ -95,8 +107,10 @@ pub fn parse(text: Str) -> Building {
 
   statements = split_statements(text)
 
-  // The parts are read first, so that a pipe may name one that's listed further down.
-  var records = read_declarations(statements)
+  // The parts are read first, so that a line may name one that's listed further down.
+  var declared = read_declarations(statements)
+  declared.read_feeds(statements)
+  var records = declared.with_feeds_as_parts()
   records.read_connections(statements)
   building = records.finish()
   proof floors_carry_over(building, records, statements)
@@ -170,6 +184,42 @@ fn read_declarations(statements: [Statement]) -> Records {
   records
 }
 
+fn Records.read_feeds(edit self, statements: [Statement]) {
+  for statement in statements {
+    if statement.keyword != "feeds" { continue }
+    @add_feeds(statement) catch problem { fail Mistake.on_line(statement.line, problem) }
+  }
+}
+
+// Lists each apartment's separate feeds in its place.
+fn Records.with_feeds_as_parts(self) -> Records {
+  var records = Records { ..self, listings: [], ids: Map() }
+  for listing in @listings {
+    for part in @parts_for(listing) {
+      records.add_listing(part) catch problem { fail Mistake.on_line(part.line, problem) }
+    }
+  }
+
+  records
+}
+
+fn Records.parts_for(self, listing: Listing) -> List<Listing> {
+  feeds = @feeds.get(unicode.name_key(listing.name)) else return [listing]
+  parts = feeds.names.map(name => Listing {
+    ..listing,
+    name: "{listing.name}:{name}",
+    line: feeds.line,
+    feed: Feed { apartment: listing.name, name },
+  })
+
+  // The name's owner may come later, or be an apartment that's no longer to be a part.
+  if parts.first_where(part => @ids.has(unicode.name_key(part.name))) is some(taken) {
+    fail Mistake.on_line(feeds.line, :repeated_name(taken.name))
+  }
+
+  parts
+}
+
 fn Records.read_connections(edit self, statements: [Statement]) {
   proved require are_declarations_of(self, statements) and is_unconnected(self)
   claim if succeeds {
@@ -191,7 +241,7 @@ fn Records.declare(edit self, statement: Statement) {
     "junction" => @add_parts(:junction, statement)
     "valve" => @add_parts(:valve, statement)
     "apartment" => @add_parts(:apartment, statement)
-    "pipe" | "stuck" => {}
+    "feeds" | "pipe" | "stuck" => {}
     else => fail Problem.unknown_statement(statement.keyword)
   }
 }
@@ -226,12 +276,30 @@ fn Records.add_parts(edit self, kind: Kind, statement: Statement) {
   floor = @current_floor else fail Problem.no_floor
   if statement.words.is_empty() { fail Problem.no_names }
   for name in statement.words {
-    key = unicode.name_key(name)
-    if @ids.has(key) { fail Problem.repeated_name(name) }
-    @ids[key] = @listings.size
-    @listings.push(Listing { name, kind, floor, line: statement.line })
+    @add_listing(Listing { name, kind, floor, line: statement.line })
   }
 }
+
+fn Records.add_listing(edit self, take listing: Listing) {
+  proved require @floors.has(listing.floor)
+
+  key = unicode.name_key(listing.name)
+  if @ids.has(key) { fail Problem.repeated_name(listing.name) }
+  @ids[key] = @listings.size
+  @listings.push(listing)
+}
+
+fn Records.add_feeds(edit self, statement: Statement) {
+  if statement.words.size < 3 { fail Problem.too_few_feeds }
+  apartment = statement.words[0]
+  key = unicode.name_key(apartment)
+  is_apartment = @ids.get(key) is some(id) and @listings[id].kind == :apartment
+  if not is_apartment { fail Problem.not_an_apartment(apartment) }
+  if @feeds.has(key) { fail Problem.repeated_feeds(apartment) }
+  @feeds[key] = FeedList { names: statement.words[1..].map(name => "{name}"), line: statement.line }
+}
+
+fn Records.has_feeds(self, name: Str) -> Bool { @feeds.has(unicode.name_key(name)) }
 
 fn Records.id(self, name: Str) -> Size {
   claim if succeeds {
@@ -258,6 +326,10 @@ fn Records.add_pipes(edit self, names: [Str]) {
   }
 
   if names.size < 2 { fail Problem.short_pipe }
+  if names.first_where(name => @has_feeds(name)) is some(apartment) {
+    fail Problem.pipe_without_feed(apartment)
+  }
+
   for at in 1..names.size {
     invariant every a, one in @listings {
       every b, other in @listings {
@@ -293,6 +365,7 @@ fn Records.mark_stuck(edit self, names: [Str]) {
 
   if names.is_empty() { fail Problem.no_names }
   for name in names {
+    if @has_feeds(name) { fail Problem.not_a_valve(name) }
     id = @id(name)
     if not @listings[id].kind.is_valve() { fail Problem.not_a_valve(name) }
     @listings[id].kind = :stuck_valve
@@ -312,6 +385,7 @@ fn Records.finish(self) -> Building {
     name: listing.name,
     kind: listing.kind,
     level: floors.partition_point(floor => floor.number < listing.floor),
+    feed: listing.feed,
   })
 
   building = Building(@title else "Building", floors, parts, @pipes.keys())
@@ -319,6 +393,10 @@ fn Records.finish(self) -> Building {
   for id, listing in @listings {
     pipe_count = building.neighbors[id].size
     if pipe_count == 0 {
+      if listing.feed is not none {
+        fail Mistake.on_line(listing.line, :feed_without_pipe(listing.name))
+      }
+
       fail Mistake.on_line(listing.line, :no_pipe(listing.kind, listing.name))
     }
 

@@ -93,7 +93,10 @@ test "a byte-order mark and CR LF make no difference" {
 
 test "a slip is refused, with its line" {
   for (line, message) in [
-    ("stuk V", "stuk isn't building, floor, supply, junction, valve, apartment, pipe or stuck"),
+    (
+      "stuk V",
+      "stuk isn't building, floor, supply, junction, valve, apartment, feeds, pipe or stuck",
+    ),
     ("apartment B\u{1b}", "the line has a control character"),
     ("floor one", "expected the floor's number, as in: floor -1 Basement"),
     ("floor", "expected the floor's number, as in: floor -1 Basement"),
@@ -135,8 +138,59 @@ test "a valve can't be a tee" {
     == "line 3: valve V has more than two pipes, so add a junction on the side where they branch"
 }
 
+const flat = """
+  floor 0
+  supply S
+  apartment A B
+  valve V
+  feeds a Kitchen bath
+  pipe A:kitchen S V B a:BATH
+
+  """
+
+test "feeds take their apartment's place, wherever their line is" {
+  building = parse(flat)
+  expect samples.names(building, building.ids_of(:apartment)) == "A:Kitchen A:bath B"
+  expect building.parts[1].feed == Feed { apartment: "A", name: "Kitchen" }
+  expect building.neighbors[1] == [0] and building.neighbors[2] == [3]
+
+  line = "feeds a Kitchen bath\n"
+  expect parse(line + flat.replace(line, "")) == building
+  expect parse(flat.replace(line, "") + "floor 1\n" + line).parts == building.parts
+}
+
+test "a slip about feeds is refused, with its line" {
+  too_few = "expected an apartment and at least two feeds, as in: feeds 4 kitchen bath"
+  for line in ["feeds", "feeds B", "feeds B hot", "feeds B hot # cold"] {
+    expect refusal(flat + line) == "line 7: {too_few}"
+  }
+
+  for (line, message) in [
+    ("feeds C hot cold", "C isn't an apartment, so it can't have feeds"),
+    ("feeds V hot cold", "V isn't an apartment, so it can't have feeds"),
+    ("feeds A:bath hot cold", "A:bath isn't an apartment, so it can't have feeds"),
+    ("feeds A hot cold", "the feeds of apartment A are already listed"),
+    ("feeds B hot HOT", "there's already a part called B:HOT"),
+    ("feeds B hot cold\njunction b:Cold", "there's already a part called B:cold"),
+    ("feeds B x y\napartment B:x\nfeeds B:x hot cold", "there's already a part called B:x"),
+    ("feeds B:x y z\napartment B:x\nfeeds B x:y w", "there's already a part called B:x:y"),
+    ("feeds C hot cold\napartment C\npipe S C:hot", "no pipe leads to the feed called C:cold"),
+    ("pipe S a", "apartment a has separate feeds, so a pipe has to name one"),
+    ("pipe S A:hot", "no floor has a part called A:hot"),
+    ("stuck A", "A isn't a valve, so it can't be stuck"),
+    ("stuck A:bath", "A:bath isn't a valve, so it can't be stuck"),
+  ] {
+    expect refusal(flat + line) == "line 7: {message}"
+  }
+}
+
+test "a colon alone doesn't make a feed" {
+  expect parse(cottage + "apartment A:bath\npipe A A:bath").parts.all(part => part.feed is none)
+}
+
 test "damaged records are read or refused, with no panic" (position: u8, new_byte: u8?) {
-  var bytes = copy "building B\n{cottage}stuck V # rusty\n".bytes
+  text = each(cottage, flat)
+  var bytes = copy "building B\n{text}stuck V # rusty\n".bytes
   at = Int(position) % bytes.size
   if new_byte is some(byte) { bytes[at] = byte } else { bytes.truncate(at) }
   _ = refusal(bytes.utf8_lossy())

@@ -17,7 +17,7 @@ spec fn is_reading_of(statement: Statement, words: [Str]) -> Bool {
 spec fn are_understood(statements: [Statement]) -> Bool {
   every statement in statements {
     statement.keyword is "building" | "floor" | "supply" | "junction" | "valve" | "apartment"
-      | "pipe" | "stuck"
+      | "feeds" | "pipe" | "stuck"
   }
 }
 
