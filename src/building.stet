@@ -22,12 +22,16 @@ pub data Part { name: Text, kind: Kind, level: Size, feed: Feed? = none }
 // Water runs through a pipe in either direction.
 pub data Pipe { from: Size, to: Size }
 
+// `feeds` has ids of parts. An apartment with no separate feeds has just its own.
+pub data Apartment { name: Text, feeds: List<Size> }
+
 pub type Building {
   pub readonly name: Text,
   pub readonly floors: List<Floor>,
   pub readonly parts: List<Part>,
   pub readonly pipes: List<Pipe>,
   pub readonly neighbors: List<List<Size>>,
+  pub readonly apartments: List<Apartment>,
 }
   // The floors go from the lowest to the highest, and no two have the same number.
   claim every high in 0..@floors.size {
@@ -57,7 +61,7 @@ pub spec fn joins(pipes: [Pipe], a: Int, b: Int) -> Bool {
   }
 }
 
-pub fn Building.new(name: Str, floors: [Floor], parts: [Part], pipes: [Pipe]) -> Building {
+pub fn Building.new(name: Str, floors: [Floor], take parts: List<Part>, pipes: [Pipe]) -> Building {
   proved require every level in 1..floors.size { floors[level - 1].number < floors[level].number }
   proved require have_distinct_names(parts)
   require parts.all(part => part.level < floors.size)
@@ -70,7 +74,19 @@ pub fn Building.new(name: Str, floors: [Floor], parts: [Part], pipes: [Pipe]) ->
     neighbors[pipe.to].push(pipe.from)
   }
 
-  Building { name, floors, parts, pipes, neighbors }
+  apartments = group_feeds(parts)
+  Building { name, floors, parts, pipes, neighbors, apartments }
+}
+
+fn group_feeds(parts: [Part]) -> List<Apartment> {
+  var groups = Map<Text, List<Size>>()
+  for id, part in parts {
+    if part.kind == :apartment {
+      groups.get_or_insert(part.feed?.apartment else part.name, []).push(id)
+    }
+  }
+
+  groups.map((name, feeds) => Apartment { name, feeds })
 }
 
 // The ids of the parts of one kind, in the order that they were listed.
@@ -101,6 +117,8 @@ pub fn Kind.is_valve(self) -> Bool { self is :valve | :stuck_valve }
 pub fn Building.title(self) -> Text { direction.isolated(@name) }
 
 pub fn Part.title(self) -> Text { direction.isolated(@name) }
+
+pub fn Apartment.title(self) -> Text { direction.isolated(@name) }
 
 pub fn Floor.title(self) -> Text {
   if @name.is_empty() { "Floor {@number}" } else { direction.isolated(@name) }

@@ -11,8 +11,8 @@ pub type Flow =
   | unsupplied  // The records show no supply for it.
 
 pub data Highlight {
-  flows: List<Flow>,  // For each part.
-  apartment: Size? = none,
+  flows: List<Flow>,        // For each part.
+  feeds: List<Size> = [],   // Those that are being shut off.
   valves: List<Size> = [],  // Those to close.
   to_free: List<Size> = [],
 }
@@ -23,7 +23,7 @@ pub spec fn usual_flow(building: Building, id: Size) -> Flow {
 
 // The building with all its valves open.
 pub fn everyday(building: Building) -> Highlight {
-  claim result.apartment is none and result.valves.is_empty() and result.to_free.is_empty()
+  claim result.feeds.is_empty() and result.valves.is_empty() and result.to_free.is_empty()
   claim result.flows.size == building.parts.size
   claim every id, flow in result.flows { flow == usual_flow(building, id) }
 
@@ -31,15 +31,15 @@ pub fn everyday(building: Building) -> Highlight {
   Highlight { flows: wet_parts.map(is_wet => if is_wet { Flow.wet } else { :unsupplied }) }
 }
 
-pub fn for_outcome(building: Building, apartment: Size, outcome: Outcome) -> Highlight {
-  claim result.apartment == apartment
+pub fn for_outcome(building: Building, feeds: [Size], outcome: Outcome) -> Highlight {
+  claim result.feeds == feeds
   claim if outcome is :shutoff(found) {
     result.valves == found.valves
   } else {
     result.valves.is_empty()
   }
 
-  claim if outcome is :unstoppable(feed) and feed.remedy is :free_valves(valves) {
+  claim if outcome is :unstoppable(way) and way.remedy is :free_valves(valves) {
     result.to_free == valves
   } else {
     result.to_free.is_empty()
@@ -49,7 +49,7 @@ pub fn for_outcome(building: Building, apartment: Size, outcome: Outcome) -> Hig
   claim every id, flow in result.flows {
     flow == match outcome {
       :shutoff(found) if loses_water(building, found.valves, id) => Flow.dry
-      :unstoppable(feed) if feed.route.has(id) => :unvalved
+      :unstoppable(way) if way.route.has(id) => :unvalved
       else => usual_flow(building, id)
     }
   }
@@ -69,7 +69,7 @@ pub fn for_outcome(building: Building, apartment: Size, outcome: Outcome) -> Hig
     }
   }
 
-  var highlight = Highlight { ..everyday(building), apartment }
+  var highlight = Highlight { ..everyday(building), feeds }
   match outcome {
     :shutoff(found) => {
       highlight.valves = found.valves
@@ -77,11 +77,11 @@ pub fn for_outcome(building: Building, apartment: Size, outcome: Outcome) -> Hig
         if not is_wet and highlight.flows[id] is :wet { highlight.flows[id] = :dry }
       }
     }
-    :unstoppable(feed) => {
-      for id in feed.route { highlight.flows[id] = :unvalved }
-      if feed.remedy is :free_valves(valves) { highlight.to_free = valves }
+    :unstoppable(way) => {
+      for id in way.route { highlight.flows[id] = :unvalved }
+      if way.remedy is :free_valves(valves) { highlight.to_free = valves }
     }
-    :no_supply => {}
+    :no_supply(_) => {}
   }
 
   highlight

@@ -13,7 +13,7 @@ fn flows_for(stuck: Str) -> List<Flow> {
     pipe X C
     {stuck}
     """)
-  highlight = for_outcome(building, 0, shutoff.plan(building, 0))
+  highlight = for_outcome(building, [0], shutoff.plan(building, [0]))
   building.pipes.map(pipe => highlight.flow_in(:pipe(pipe)))
 }
 

@@ -6,6 +6,7 @@ import unicode
 import ./building { Building }
 import ./filenames
 import ./highlight
+import ./jobs
 import ./layout
 import ./notice
 import ./ordering
@@ -54,7 +55,7 @@ fn save(source: Path, folder: Path, name: Str, picture: Str) {
 // A picture that this run didn't replace may show the wrong valves. It's only pointed out, since
 // the folder is the user's.
 fn warn_of_leftovers(building: Building, folder: Path) {
-  saved = building.ids_of(:apartment).map(id => filenames.for_shutoff(building.parts[id].name))
+  saved = building.apartments.map(apartment => filenames.for_shutoff(apartment.name))
   for name in io.list_names(folder) {
     if not name.starts_with("shutoff-") or not name.ends_with(".svg") or saved.has(name) {
       continue
@@ -84,7 +85,7 @@ fn save_pictures(building: Building, source: Path, folder: Path) -> Report {
   // error is reported.
   claim before save(_, _, file, _) { not save(name: file) called }
   claim if succeeds {
-    every id in building.ids_of(:apartment) { is_saved_or_reported(building, id, result) }
+    every apartment in building.apartments { is_saved_or_reported(apartment.name, result) }
   }
 
   pipework = ordering.arrange(risers.identify(building))
@@ -95,34 +96,31 @@ fn save_pictures(building: Building, source: Path, folder: Path) -> Report {
   overview = svg.picture(building, plan, highlight.everyday(building), none)
   save(source, folder, filenames.overview, overview) catch e { report.errors.push(e.message()) }
 
-  apartments = building.ids_of(:apartment)
-  for at, apartment in apartments {
-    invariant every id in apartments[..at] { is_saved_or_reported(building, id, report) }
-    invariant every id in apartments[at..] {
-      not save(name: filenames.for_shutoff(building.parts[id].name)) called
+  for at in 0..building.apartments.size {
+    invariant every done in building.apartments[..at] { is_saved_or_reported(done.name, report) }
+    invariant every later in building.apartments[at..] {
+      not save(name: filenames.for_shutoff(later.name)) called
     }
 
-    name = building.parts[apartment].name
-    outcome = shutoff.plan(building, apartment)
-    words = notice.write(building, apartment, outcome)
-    marks = highlight.for_outcome(building, apartment, outcome)
+    job = jobs.for_apartment(building, at)
+    outcome = shutoff.plan(building, job.feeds)
+    words = notice.write(building, job, outcome)
+    marks = highlight.for_outcome(building, job.feeds, outcome)
     picture = svg.picture(building, plan, marks, words)
-    save(source, folder, filenames.for_shutoff(name), picture) catch e {
+    save(source, folder, filenames.for_shutoff(job.name), picture) catch e {
       report.errors.push(e.message())
     }
 
     report.text.add("\n{words.text()}")
-    if outcome is not :shutoff(_) {
-      report.without_shutoff.push(building.parts[apartment].title())
-    }
+    if outcome is not :shutoff(_) { report.without_shutoff.push(job.title()) }
   }
 
   warn_of_leftovers(building, folder) catch e { report.errors.push("{e}") }
   report
 }
 
-spec fn is_saved_or_reported(building: Building, apartment: Size, report: Report) -> Bool {
-  file = filenames.for_shutoff(building.parts[apartment].name)
+spec fn is_saved_or_reported(name: Str, report: Report) -> Bool {
+  file = filenames.for_shutoff(name)
   save(name: file) called and (save(name: file) returned _ or not report.errors.is_empty())
 }
 

@@ -411,3 +411,47 @@ test "a way to a junction is the riser, though a dead end climbs higher" with sc
 
     """)
 }
+
+test "an apartment's notice covers all its feeds, and names one with no supply" with scenarios {
+  text = """
+    floor 0
+    supply Street Tank
+    valve VK VB VT V5 V6 W6 V7
+    junction J T
+    apartment 4 5 6
+    feeds 4 kitchen bath
+    feeds 5 kitchen bath
+    feeds 6 cold hot
+    pipe Street VK 4:kitchen
+    pipe Tank T VB 4:bath
+    pipe T V5 5:kitchen
+    pipe V7 5:bath
+    pipe Tank VT J V6 6:cold
+    pipe J W6 6:hot
+    stuck VK VB V5
+    """
+  expect_report(text, 1, """
+    Building
+
+    NO SHUTOFF for apartment 4 (Floor 0)
+      Water gets in from Street (Floor 0) without passing a working valve.
+      Stuck on the way: VK (Floor 0)
+      To get a shutoff, free 2 valves: VK (Floor 0), VB (Floor 0)
+
+    NO SHUTOFF for apartment 5 (Floor 0)
+      The records show no pipe from a supply to 5:bath. Don't assume that it's dry.
+
+    Shutoff for apartment 6 (Floor 0)
+      Close 2 valves: V6 (Floor 0), W6 (Floor 0)
+      No other apartment loses water.
+
+    """)
+}
+
+test "an apartment has one picture, which highlights all its feeds" with scenarios {
+  with_records(cottage.replace("V A", "V A:hot A:cold") + "feeds A hot cold", () => {
+    expect run_command("in out").exit_code == 0
+    expect read_file("out/shutoff-A.svg")?.count("'apartment chosen'") == 2
+    expect read_file("out/shutoff-A%3Ahot.svg") is none
+  })
+}

@@ -1,25 +1,26 @@
 // Puts a shutoff into words.
 import ./building { Building }
-import ./shutoff { OpenFeed, Outcome, Remedy, Shutoff }
+import ./jobs { Job }
+import ./shutoff { OpenWay, Outcome, Remedy, Shutoff }
 
 pub data Notice { title: Text, lines: List<Text> }
 
 pub fn Notice.text(self) -> Text { "{@title}\n" + @lines.map(line => "  {line}\n").join("") }
 
-pub fn write(building: Building, apartment: Size, outcome: Outcome) -> Notice {
-  subject = "apartment {located(building, apartment)}"
+pub fn write(building: Building, job: Job, outcome: Outcome) -> Notice {
+  subject = "apartment {job.title()} ({building.floor_of(job.feeds[0]).title()})"
   match outcome {
     :shutoff(found) => Notice {
       title: "Shutoff for {subject}",
       lines: ["Close {counted_valves(building, found.valves)}", others_line(building, found)],
     }
-    :unstoppable(feed) => Notice {
+    :unstoppable(way) => Notice {
       title: "NO SHUTOFF for {subject}",
-      lines: unstoppable_lines(building, feed),
+      lines: unstoppable_lines(building, way),
     }
-    :no_supply => Notice {
+    :no_supply(feed) => Notice {
       title: "NO SHUTOFF for {subject}",
-      lines: ["The records show no pipe from a supply to it. Don't assume that it's dry."],
+      lines: [no_supply_line(building, job, feed)],
     }
   }
 }
@@ -43,14 +44,19 @@ fn others_line(building: Building, found: Shutoff) -> Text {
   "{count} water: {names.join(", ")}"
 }
 
-fn unstoppable_lines(building: Building, feed: OpenFeed) -> List<Text> {
-  supply = located(building, feed.supply)
+fn no_supply_line(building: Building, job: Job, feed: Size) -> Text {
+  name = if job.feeds.size > 1 { building.parts[feed].title() } else { "it" }
+  "The records show no pipe from a supply to {name}. Don't assume that it's dry."
+}
+
+fn unstoppable_lines(building: Building, way: OpenWay) -> List<Text> {
+  supply = located(building, way.supply)
   var lines: List<Text> = ["Water gets in from {supply} without passing a working valve."]
-  if not feed.stuck.is_empty() {
-    lines.push("Stuck on the way: {all_located(building, feed.stuck)}")
+  if not way.stuck.is_empty() {
+    lines.push("Stuck on the way: {all_located(building, way.stuck)}")
   }
 
-  lines.push(remedy_line(building, feed.remedy))
+  lines.push(remedy_line(building, way.remedy))
   lines
 }
 

@@ -1,5 +1,4 @@
 import ./records
-import ./samples
 
 const house = """
   floor -1 Cellar
@@ -16,8 +15,8 @@ const house = """
 
 fn notice_for_a(text: Str) -> Text {
   building = records.parse(text)
-  apartment = samples.id_of(building, "A")
-  write(building, apartment, shutoff.plan(building, apartment)).text()
+  job = jobs.for_apartment(building, 0)
+  write(building, job, shutoff.plan(building, job.feeds)).text()
 }
 
 test "a notice says where each valve is, and who else loses water" {

@@ -1,6 +1,6 @@
 // Buildings for the tests of several modules.
 import random
-import ./building { Building, Floor, Kind, Part, Pipe }
+import ./building { Building, Feed, Floor, Kind, Part, Pipe }
 
 // Names the parts, for a test to compare.
 pub fn names(building: Building, ids: [Size]) -> Text {
@@ -48,6 +48,18 @@ pub fn tangle(
 
   floors = List.filled_by(floor_count, level => Floor { number: level - 1, name: "" })
   Building("Tangle", floors, parts, pipes)
+}
+
+// Makes most of the apartments into feeds of two others.
+pub fn with_feeds(edit rng: random.Rng, building: Building) -> Building {
+  var parts = copy building.parts
+  for id in building.ids_of(:apartment) {
+    if rng.below(4) > 0 {
+      parts[id].feed = Feed { apartment: "a{rng.below(2)}", name: "f{id}" }
+    }
+  }
+
+  Building(building.name, building.floors, parts, building.pipes)
 }
 
 fn has_room(parts: [Part], pipes: [Pipe], id: Int) -> Bool {

@@ -1,7 +1,7 @@
 import random
-import ./building { Kind }
+import ./building { Apartment, Kind }
 import ./records
-import ./samples { id_of, names }
+import ./samples { names }
 
 // Two risers, each with a valve at its foot, and a cross-connection between their tops.
 const twins = """
@@ -21,14 +21,17 @@ const twins = """
 
   """
 
+fn feeds_of(building: Building, name: Str) -> List<Size> {
+  building.apartments.first_where(each => each.name == name)?.feeds else panic("it's listed")
+}
+
 fn outcome_for(text: Str, apartment: Str) -> Text {
   building = records.parse(text)
-  match plan(building, id_of(building, apartment)) {
+  match plan(building, feeds_of(building, apartment)) {
     :shutoff(found) =>
       "close {names(building, found.valves)}; dry {names(building, found.also_dry)}"
-    :unstoppable(feed) =>
-      "fed by {names(building, feed.route)}; stuck {names(building, feed.stuck)}"
-    :no_supply => "no supply"
+    :unstoppable(way) => "fed by {names(building, way.route)}; stuck {names(building, way.stuck)}"
+    :no_supply(feed) => "no supply to {names(building, [feed])}"
   }
 }
 
@@ -56,11 +59,30 @@ test "water passes through an apartment" {
 
 test "an apartment that never had water has no shutoff, and is on no notice" {
   island = twins + "apartment 4\nvalve V4\npipe V4 4\nstuck V1\n"
-  expect outcome_for(island, "4") == "no supply"
+  expect outcome_for(island, "4") == "no supply to 4"
   expect outcome_for(island, "1") == "close VA Cross; dry 2"
 }
 
-// The model: the apartments that have water, found by going over the pipes again and again.
+// Apartment 4 has a feed on each riser.
+const split = twins + "apartment 4\nfeeds 4 a b\nvalve V4 W4\npipe A V4 4:a\npipe B W4 4:b\n"
+
+test "water doesn't pass between feeds, except by a pipe" {
+  expect outcome_for(split + "stuck V3 W4", "3") == "close VB Cross; dry 4:b"
+  expect outcome_for(split + "stuck V3 W4\npipe 4:a 4:b", "3") == "close VB Cross V4; dry 4:a 4:b"
+}
+
+test "one feed's valve stays open if the others' make it needless" {
+  expect outcome_for(split, "4") == "close V4 W4; dry "
+  expect outcome_for(split + "stuck V4 W4", "4") == "close VA VB; dry 1 2 3"
+  expect outcome_for(split + "stuck V4 VA", "4") == "close Main; dry 1 2 3"
+}
+
+test "the way in is a shortest one to any feed" {
+  expect outcome_for(split + "stuck V4 VA Main\npipe Header 4:b", "4")
+    == "fed by 4:b Header Main Street; stuck Main"
+}
+
+// The model: the feeds that have water, found by going over the pipes again and again.
 fn served(building: Building, closed: [Size]) -> List<Size> {
   var wet = building.parts.map(part => part.kind == :supply)
   for _ in building.parts {
@@ -81,21 +103,24 @@ fn subsets(ids: [Size]) -> List<List<Size>> {
 
 test "agrees with trying every choice of working valves" (seed: u32) {
   var rng = random.new(seed)
-  building = samples.tangle(edit rng, 12, 1, Int(seed % 6))
+  tangle = samples.tangle(edit rng, 12, 1, Int(seed % 6))
+  building = each(tangle, samples.with_feeds(edit rng, tangle))
   choices = subsets(building.ids_of(:valve)).map(valves => served(building, valves))
   before = served(building, [])
-  for apartment in building.ids_of(:apartment) {
-    cuts = choices.filter(left => not left.has(apartment))
-    match plan(building, apartment) {
-      :no_supply => expect not before.has(apartment)
-      :unstoppable(_) => expect cuts.is_empty()
+  for apartment in building.apartments {
+    feeds = apartment.feeds
+    cuts = choices.filter(left => not feeds.any(id => left.has(id)))
+    unsupplied = feeds.first_where(id => not before.has(id))
+    match plan(building, feeds) {
+      :no_supply(feed) => expect unsupplied == feed
+      :unstoppable(_) => expect unsupplied is none and cuts.is_empty()
       :shutoff(found) => {
         after = served(building, found.valves)
-        expect before.has(apartment) and cuts.max_by(left => left.size) == after
-        expect found.also_dry == before.filter(id => id != apartment and not after.has(id))
+        expect unsupplied is none and cuts.max_by(left => left.size) == after
+        expect found.also_dry == before.filter(id => not feeds.has(id) and not after.has(id))
         for valve in found.valves {
           expect building.parts[valve].kind == :valve
-          expect served(building, found.valves.filter(id => id != valve)).has(apartment)
+          expect served(building, found.valves.filter(id => id != valve)).any(id => feeds.has(id))
         }
       }
     }
@@ -104,8 +129,8 @@ test "agrees with trying every choice of working valves" (seed: u32) {
 
 fn remedy_for(text: Str, apartment: Str) -> Text {
   building = records.parse(text)
-  :unstoppable(feed) = plan(building, id_of(building, apartment)) else return "none"
-  match feed.remedy {
+  :unstoppable(way) = plan(building, feeds_of(building, apartment)) else return "none"
+  match way.remedy {
     :free_valves(valves) => "free {names(building, valves)}"
     :valveless(supplies) => "no valve from {names(building, supplies)}"
   }
@@ -130,17 +155,18 @@ fn with_kind(building: Building, ids: [Size], kind: Kind) -> Building {
   Building(building.name, building.floors, parts, building.pipes)
 }
 
-fn has_shutoff_once_freed(building: Building, valves: [Size], apartment: Size) -> Bool {
-  plan(with_kind(building, valves, :valve), apartment) is :shutoff(_)
+fn has_shutoff_once_freed(building: Building, valves: [Size], apartment: Apartment) -> Bool {
+  plan(with_kind(building, valves, :valve), apartment.feeds) is :shutoff(_)
 }
 
 test "freeing the named valves gives a shutoff, and leaving one out doesn't" (seed: u32) {
   var rng = random.new(seed)
-  tangle = samples.tangle(edit rng, 24, 1, Int(seed % 9))
+  plain = samples.tangle(edit rng, 24, 1, Int(seed % 9))
+  tangle = each(plain, samples.with_feeds(edit rng, plain))
   building = with_kind(tangle, tangle.ids_of(:valve).filter(_ => rng.below(4) > 0), :stuck_valve)
-  for apartment in building.ids_of(:apartment) {
-    :unstoppable(feed) = plan(building, apartment) else continue
-    match feed.remedy {
+  for apartment in building.apartments {
+    :unstoppable(way) = plan(building, apartment.feeds) else continue
+    match way.remedy {
       :valveless(_) =>
         expect not has_shutoff_once_freed(building, building.ids_of(:stuck_valve), apartment)
       :free_valves(valves) => {

@@ -109,7 +109,7 @@ fn draw_pipework(building: Building, plan: Layout, highlight: Highlight) -> List
   for tee in plan.tees { shapes.push(draw_dot(tee.at, highlight.flow_in(tee.owner))) }
   for index, at in plan.riser_labels { shapes.push(draw_riser_label(risers.label(index), at)) }
   for id, part in building.parts {
-    is_chosen = highlight.apartment == id or highlight.valves.has(id) or highlight.to_free.has(id)
+    is_chosen = highlight.feeds.has(id) or highlight.valves.has(id) or highlight.to_free.has(id)
     shapes.push(
       draw_part(part.kind, part.title(), plan.symbols[id], highlight.flows[id], is_chosen)
     )
@@ -139,7 +139,7 @@ fn draw_riser_label(label: Str, at: Spot) -> Html {
 }
 
 // Each part is a group that's moved to its place, with the symbol's middle at 0, 0. The chosen ones
-// are the apartment that's being shut off, the working valves to close, and the stuck ones to free.
+// are the feeds that are being shut off, the working valves to close, and the stuck ones to free.
 fn draw_part(kind: Kind, name: Str, symbol: Symbol, flow: Flow, is_chosen: Bool) -> Html {
   shape: Html = match kind {
     :supply => draw_box(name, box_height / 2)

@@ -2,14 +2,19 @@
 part of routes
 
 // What holds all through the search: each part was reached from one that's a step nearer.
-spec fn is_partial_search(building: Building, start: Size, closed: [Size], search: Search) -> Bool {
+spec fn is_partial_search(
+  building: Building,
+  starts: [Size],
+  closed: [Size],
+  search: Search,
+) -> Bool {
   count = building.parts.size
   search.is_reached.size == count
     and search.distances.size == count
     and search.came_from.size == count
-    and start < count
-    and search.is_reached[start]
-    and search.distances[start] == 0
+    and (every id in starts {
+      id < count and search.is_reached[id] and search.distances[id] == 0
+    })
     and search.order.size == search.is_reached.count(flag => flag)
     and (every id in search.order { id < count and search.distances[id] < search.order.size })
     and (every id in 0..count { search.is_reached[id] == search.order.has(id) })
@@ -22,7 +27,7 @@ spec fn is_partial_search(building: Building, start: Size, closed: [Size], searc
       if search.is_reached[id] {
         before = search.came_from[id]
         not closed.has(id)
-          and (id == start
+          and (starts.has(id)
             or (before < count
               and search.is_reached[before]
               and search.distances[id] == search.distances[before] + 1
@@ -39,12 +44,12 @@ spec fn is_expanded(building: Building, closed: [Size], search: Search, id: Size
   }
 }
 
-proof fn no_route_is_shorter(building: Building, start: Size, closed: [Size], search: Search) {
-  require is_partial_search(building, start, closed, search)
+proof fn no_route_is_shorter(building: Building, starts: [Size], closed: [Size], search: Search) {
+  require is_partial_search(building, starts, closed, search)
   require every id in search.order { is_expanded(building, closed, search, id) }
   claim every route: Route {
     every end: Size {
-      if is_open(route, building, [start], closed, end) {
+      if is_open(route, building, starts, closed, end) {
         search.order.has(end) and search.distances[end] < route.parts.size
       }
     }
@@ -52,30 +57,30 @@ proof fn no_route_is_shorter(building: Building, start: Size, closed: [Size], se
 
   prove every route: Route {
     every end: Size {
-      if is_open(route, building, [start], closed, end) {
+      if is_open(route, building, starts, closed, end) {
         search.order.has(end) and search.distances[end] < route.parts.size
       }
     }
   } by {
-    search_keeps_up(building, start, closed, search, route, end, route.parts.size - 1)
+    search_keeps_up(building, starts, closed, search, route, end, route.parts.size - 1)
   }
 }
 
 proof fn search_keeps_up(
   building: Building,
-  start: Size,
+  starts: [Size],
   closed: [Size],
   search: Search,
   route: Route,
   end: Size,
   at: Int,
 ) {
-  require is_partial_search(building, start, closed, search)
+  require is_partial_search(building, starts, closed, search)
   require every id in search.order { is_expanded(building, closed, search, id) }
-  require is_open(route, building, [start], closed, end), 0 <= at < route.parts.size
+  require is_open(route, building, starts, closed, end), 0 <= at < route.parts.size
   claim search.order.has(route.parts[at]) and search.distances[route.parts[at]] <= at
 
   if at > 0 {
-    search_keeps_up(building, start, closed, search, route, end, at - 1)
+    search_keeps_up(building, starts, closed, search, route, end, at - 1)
   }
 }

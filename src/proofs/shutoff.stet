@@ -6,10 +6,14 @@ spec fn is_flood(building: Building, starts: [Size], closed: [Size], wet: [Bool]
     and every id in 0..wet.size { wet[id] == reaches(building, starts, closed, id) }
 }
 
-spec fn is_zone(building: Building, apartment: Size, zone: [Bool]) -> Bool {
-  apartment < building.parts.size
-    and building.parts[apartment].kind == :apartment
-    and is_flood(building, [apartment], building.ids_of(:valve), zone)
+spec fn are_feeds(building: Building, feeds: [Size]) -> Bool {
+  every id in feeds {
+    id < building.parts.size and building.parts[id].kind == :apartment
+  }
+}
+
+spec fn is_zone(building: Building, feeds: [Size], zone: [Bool]) -> Bool {
+  are_feeds(building, feeds) and is_flood(building, feeds, building.ids_of(:valve), zone)
 }
 
 spec fn touches(building: Building, valve: Size, region: [Bool]) -> Bool {
@@ -36,32 +40,32 @@ proof fn supply_has_water(building: Building, supply: Size) {
   }
 }
 
-// Whatever isolates the apartment leaves its whole zone dry.
-proof fn zone_shares_water(building: Building, apartment: Size, zone: [Bool]) {
-  require is_zone(building, apartment, zone)
-  claim zone[apartment]
+// Whatever isolates the feeds leaves their whole zone dry.
+proof fn zone_shares_water(building: Building, feeds: [Size], zone: [Bool]) {
+  require is_zone(building, feeds, zone)
+  claim every id in feeds { zone[id] }
   claim every valves: List<Size> {
-    if isolates(building, valves, apartment) {
+    if isolates(building, valves, feeds) {
       every id in 0..zone.size {
         if zone[id] { not has_water(building, valves, id) }
       }
     }
   }
 
-  water.reaches_start(building, [apartment], building.ids_of(:valve), apartment)
+  water.flood_is_sealed(building, feeds, building.ids_of(:valve), zone)
   prove every valves: List<Size> {
-    if isolates(building, valves, apartment) {
+    if isolates(building, valves, feeds) {
       every id in 0..zone.size {
         if zone[id] { not has_water(building, valves, id) }
       }
     }
   } by {
-    zone_is_dry(building, apartment, zone, valves)
+    zone_is_dry(building, feeds, zone, valves)
   }
 }
 
-proof fn zone_is_dry(building: Building, apartment: Size, zone: [Bool], valves: [Size]) {
-  require is_zone(building, apartment, zone), isolates(building, valves, apartment)
+proof fn zone_is_dry(building: Building, feeds: [Size], zone: [Bool], valves: [Size]) {
+  require is_zone(building, feeds, zone), isolates(building, valves, feeds)
   claim every id in 0..zone.size {
     if zone[id] { not has_water(building, valves, id) }
   }
@@ -71,51 +75,51 @@ proof fn zone_is_dry(building: Building, apartment: Size, zone: [Bool], valves: 
   spec wet = water.wet_parts(building, supplies, valves)
   spec dry = range_list(0, zone.size).map(id => not wet[id] and not working.has(id))
   water.flood_is_sealed(building, supplies, valves, wet)
-  water.stays_inside(building, [apartment], working, dry)
+  water.stays_inside(building, feeds, working, dry)
 }
 
 // Closing the border dries the zone, and nothing that another choice could have kept wet.
 proof fn border_is_best(
   building: Building,
-  apartment: Size,
+  feeds: [Size],
   zone: [Bool],
   border: [Size],
   wet: [Bool],
 ) {
-  require is_zone(building, apartment, zone), every id in building.ids_of(:supply) { not zone[id] }
+  require is_zone(building, feeds, zone), every id in building.ids_of(:supply) { not zone[id] }
   require are_touching(building, building.ids_of(:valve), zone, border)
   require is_flood(building, building.ids_of(:supply), border, wet)
-  claim not wet[apartment]
+  claim every id in feeds { not wet[id] }
   claim every valves: List<Size> {
-    if isolates(building, valves, apartment) {
+    if isolates(building, valves, feeds) {
       every id in 0..wet.size {
         if has_water(building, valves, id) { wet[id] }
       }
     }
   }
 
-  water.reaches_start(building, [apartment], building.ids_of(:valve), apartment)
-  border_dries_zone(building, apartment, zone, border)
+  water.flood_is_sealed(building, feeds, building.ids_of(:valve), zone)
+  border_dries_zone(building, feeds, zone, border)
   prove every valves: List<Size> {
-    if isolates(building, valves, apartment) {
+    if isolates(building, valves, feeds) {
       every id in 0..wet.size {
         if has_water(building, valves, id) { wet[id] }
       }
     }
   } by {
-    border_is_dry(building, apartment, zone, border, valves)
+    border_is_dry(building, feeds, zone, border, valves)
     closing_dry_valves_is_harmless(building, valves, border, wet)
   }
 }
 
-proof fn border_dries_zone(building: Building, apartment: Size, zone: [Bool], border: [Size]) {
-  require is_zone(building, apartment, zone), every id in building.ids_of(:supply) { not zone[id] }
+proof fn border_dries_zone(building: Building, feeds: [Size], zone: [Bool], border: [Size]) {
+  require is_zone(building, feeds, zone), every id in building.ids_of(:supply) { not zone[id] }
   require are_touching(building, building.ids_of(:valve), zone, border)
   claim every id in 0..zone.size {
     if zone[id] { not has_water(building, border, id) }
   }
 
-  water.flood_is_sealed(building, [apartment], building.ids_of(:valve), zone)
+  water.flood_is_sealed(building, feeds, building.ids_of(:valve), zone)
 
   spec outside = range_list(0, zone.size).map(id => not zone[id] and not border.has(id))
   water.stays_inside(building, building.ids_of(:supply), border, outside)
@@ -124,18 +128,18 @@ proof fn border_dries_zone(building: Building, apartment: Size, zone: [Bool], bo
 // A valve of the border that had water and was open would let it into the zone.
 proof fn border_is_dry(
   building: Building,
-  apartment: Size,
+  feeds: [Size],
   zone: [Bool],
   border: [Size],
   valves: [Size],
 ) {
-  require is_zone(building, apartment, zone), isolates(building, valves, apartment)
+  require is_zone(building, feeds, zone), isolates(building, valves, feeds)
   require are_touching(building, building.ids_of(:valve), zone, border)
   claim every valve in border { not has_water(building, valves, valve) }
 
   spec supplies = building.ids_of(:supply)
-  zone_is_dry(building, apartment, zone, valves)
-  water.flood_is_sealed(building, [apartment], building.ids_of(:valve), zone)
+  zone_is_dry(building, feeds, zone, valves)
+  water.flood_is_sealed(building, feeds, building.ids_of(:valve), zone)
   water.flood_is_sealed(building, supplies, valves, water.wet_parts(building, supplies, valves))
 }
 
@@ -176,37 +180,36 @@ proof fn wet_border_is_enough(building: Building, border: [Size], wet: [Bool], v
 // Each of the others has water on one side and the zone on the other.
 proof fn wet_border_is_needed(
   building: Building,
-  apartment: Size,
+  feeds: [Size],
   zone: [Bool],
   border: [Size],
   wet: [Bool],
   valves: [Size],
 ) {
-  require is_zone(building, apartment, zone),
-    is_flood(building, building.ids_of(:supply), border, wet)
+  require is_zone(building, feeds, zone), is_flood(building, building.ids_of(:supply), border, wet)
   require are_touching(building, building.ids_of(:valve), zone, border)
   require are_touching(building, border, wet, valves)
   claim every fewer: List<Size> {
-    if (every id in fewer { valves.has(id) }) and isolates(building, fewer, apartment) {
+    if (every id in fewer { valves.has(id) }) and isolates(building, fewer, feeds) {
       every valve in valves { fewer.has(valve) }
     }
   }
 
   spec supplies = building.ids_of(:supply)
-  water.flood_is_sealed(building, [apartment], building.ids_of(:valve), zone)
+  water.flood_is_sealed(building, feeds, building.ids_of(:valve), zone)
   prove every fewer: List<Size> {
-    if (every id in fewer { valves.has(id) }) and isolates(building, fewer, apartment) {
+    if (every id in fewer { valves.has(id) }) and isolates(building, fewer, feeds) {
       every valve in valves { fewer.has(valve) }
     }
   } by {
-    zone_is_dry(building, apartment, zone, fewer)
+    zone_is_dry(building, feeds, zone, fewer)
     water.opening_adds_water(building, supplies, border, fewer)
     water.flood_is_sealed(building, supplies, fewer, water.wet_parts(building, supplies, fewer))
   }
 }
 
-proof fn border_is_nearest(building: Building, apartment: Size, zone: [Bool], border: [Size]) {
-  require is_zone(building, apartment, zone),
+proof fn border_is_nearest(building: Building, feeds: [Size], zone: [Bool], border: [Size]) {
+  require is_zone(building, feeds, zone),
     are_touching(building, building.ids_of(:valve), zone, border)
-  claim every valve in border { is_nearest(building, valve, apartment) }
+  claim every valve in border { is_nearest(building, valve, feeds) }
 }
