@@ -118,6 +118,8 @@ pub fn Building.title(self) -> Text { direction.isolated(@name) }
 
 pub fn Part.title(self) -> Text { direction.isolated(@name) }
 
+pub fn Feed.title(self) -> Text { direction.isolated(@name) }
+
 pub fn Apartment.title(self) -> Text { direction.isolated(@name) }
 
 pub fn Floor.title(self) -> Text {

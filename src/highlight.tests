@@ -1,3 +1,4 @@
+import ./jobs
 import ./records
 
 // The flow in each pipe, from the street on, for a shutoff of A.
@@ -13,7 +14,8 @@ fn flows_for(stuck: Str) -> List<Flow> {
     pipe X C
     {stuck}
     """)
-  highlight = for_outcome(building, [0], shutoff.plan(building, [0]))
+  job = jobs.for_apartment(building, 0)
+  highlight = for_outcome(building, job.feeds, shutoff.plan(building, job))
   building.pipes.map(pipe => highlight.flow_in(:pipe(pipe)))
 }
 

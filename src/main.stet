@@ -103,7 +103,7 @@ fn save_pictures(building: Building, source: Path, folder: Path) -> Report {
     }
 
     job = jobs.for_apartment(building, at)
-    outcome = shutoff.plan(building, job.feeds)
+    outcome = shutoff.plan(building, job)
     words = notice.write(building, job, outcome)
     marks = highlight.for_outcome(building, job.feeds, outcome)
     picture = svg.picture(building, plan, marks, words)

@@ -455,3 +455,101 @@ test "an apartment has one picture, which highlights all its feeds" with scenari
     expect read_file("out/shutoff-A%3Ahot.svg") is none
   })
 }
+
+const kitchens_and_baths = """
+  floor 0
+  supply Street
+  valve Main VK VB
+  junction HK HB
+  floor 1
+  junction K1 B1
+  valve VK1 VB1
+  apartment 1
+  floor 2
+  junction K2 B2
+  valve VK2 VB2
+  apartment 2
+  floor 3
+  junction K3 B3
+  valve VK3 VB3
+  apartment 3
+  feeds 1 kitchen bath
+  feeds 2 kitchen bath
+  feeds 3 kitchen bath
+  pipe Street Main HK HB
+  pipe HK VK K1 K2 K3
+  pipe HB VB B1 B2 B3
+  pipe K1 VK1 1:kitchen
+  pipe K2 VK2 2:kitchen
+  pipe K3 VK3 3:kitchen
+  pipe B1 VB1 1:bath
+  pipe B2 VB2 2:bath
+  pipe B3 VB3 3:bath
+  stuck VK2
+  """
+
+test "past a stuck kitchen valve, the neighbors lose just their kitchens" with scenarios {
+  expect_report(kitchens_and_baths, 0, """
+    Building
+    Riser 1 (Floor 0 to Floor 3): HK, VK, K1, K2, K3
+    Riser 2 (Floor 0 to Floor 3): HB, VB, B1, B2, B3
+
+    Shutoff for apartment 1 (Floor 1)
+      Close 2 valves: VK1 (Floor 1), VB1 (Floor 1)
+      No other apartment loses water.
+
+    Shutoff for apartment 2 (Floor 2)
+      Close 2 valves: VK (Floor 0), VB2 (Floor 2)
+      2 other apartments lose some water: 1 (kitchen), 3 (kitchen)
+
+    Shutoff for apartment 3 (Floor 3)
+      Close 2 valves: VK3 (Floor 3), VB3 (Floor 3)
+      No other apartment loses water.
+
+    """)
+}
+
+const street_and_tank = """
+  feeds 1 kitchen bath hot
+  floor 0
+  supply Street Tank
+  valve Main VT V1 V2 V3 V4
+  junction J T
+  apartment 1 2 3 4
+  feeds 2 kitchen hot bath
+  feeds 3 kitchen bath
+  pipe Street Main J
+  pipe Tank VT T
+  pipe J 1:kitchen
+  pipe J V1 1:bath
+  pipe J 1:hot
+  pipe J V2 2:hot 2:kitchen
+  pipe T 2:bath
+  pipe J V3 3:kitchen
+  pipe J V4 4
+  pipe 3:kitchen 3:bath
+  """
+
+test "an apartment that loses every feed is listed apart from one that keeps some" with scenarios {
+  expect_report(street_and_tank, 0, """
+    Building
+
+    Shutoff for apartment 1 (Floor 0)
+      Close 1 valve: Main (Floor 0)
+      2 other apartments lose water: 3, 4
+      1 other apartment loses some water: 2 (kitchen, hot)
+
+    Shutoff for apartment 2 (Floor 0)
+      Close 2 valves: VT (Floor 0), V2 (Floor 0)
+      No other apartment loses water.
+
+    Shutoff for apartment 3 (Floor 0)
+      Close 1 valve: V3 (Floor 0)
+      No other apartment loses water.
+
+    Shutoff for apartment 4 (Floor 0)
+      Close 1 valve: V4 (Floor 0)
+      No other apartment loses water.
+
+    """)
+}

@@ -12,7 +12,7 @@ pub fn write(building: Building, job: Job, outcome: Outcome) -> Notice {
   match outcome {
     :shutoff(found) => Notice {
       title: "Shutoff for {subject}",
-      lines: ["Close {counted_valves(building, found.valves)}", others_line(building, found)],
+      lines: shutoff_lines(building, found),
     }
     :unstoppable(way) => Notice {
       title: "NO SHUTOFF for {subject}",
@@ -37,11 +37,26 @@ fn counted_valves(building: Building, valves: [Size]) -> Text {
   "{valves.size.with_noun("valve", "valves")}: {all_located(building, valves)}"
 }
 
-fn others_line(building: Building, found: Shutoff) -> Text {
-  names = found.also_dry.map(id => building.parts[id].title())
-  if names.is_empty() { return "No other apartment loses water." }
-  count = names.size.with_noun("other apartment loses", "other apartments lose")
-  "{count} water: {names.join(", ")}"
+fn shutoff_lines(building: Building, found: Shutoff) -> List<Text> {
+  total = found.losses.total.map(at => building.apartments[at].title())
+  partial = found.losses.partial.map(
+    loss => "{building.apartments[loss.apartment].title()} ({feed_names(building, loss.feeds)})"
+  )
+
+  var lines: List<Text> = ["Close {counted_valves(building, found.valves)}"]
+  if not total.is_empty() { lines.push(others_line(total, "water")) }
+  if not partial.is_empty() { lines.push(others_line(partial, "some water")) }
+  if total.is_empty() and partial.is_empty() { lines.push("No other apartment loses water.") }
+  lines
+}
+
+fn others_line(apartments: [Text], what_is_lost: Str) -> Text {
+  count = apartments.size.with_noun("other apartment loses", "other apartments lose")
+  "{count} {what_is_lost}: {apartments.join(", ")}"
+}
+
+fn feed_names(building: Building, ids: [Size]) -> Text {
+  ids.map(id => building.parts[id].feed?.title() else panic("it's one of several feeds")).join(", ")
 }
 
 fn no_supply_line(building: Building, job: Job, feed: Size) -> Text {

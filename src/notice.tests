@@ -16,7 +16,7 @@ const house = """
 fn notice_for_a(text: Str) -> Text {
   building = records.parse(text)
   job = jobs.for_apartment(building, 0)
-  write(building, job, shutoff.plan(building, job.feeds)).text()
+  write(building, job, shutoff.plan(building, job)).text()
 }
 
 test "a notice says where each valve is, and who else loses water" {
@@ -62,4 +62,22 @@ test "an apartment with no recorded supply isn't called safe" {
 test "a name that's written from right to left doesn't run into the others" {
   expect notice_for_a(house + "apartment 1א 4ב 6\npipe A 1א 4ב 6").lines()[2]
     == "  3 other apartments lose water: \u{2068}1א\u{2069}, \u{2068}4ב\u{2069}, 6"
+}
+
+test "those that lose some water are in the order of the apartments, and of their feeds" {
+  text = house + """
+    apartment 3 1
+    feeds 1 kitchen bath
+    feeds 3 kitchen bath garden hot
+    valve X
+    pipe A 1:kitchen 3:hot 3:kitchen
+    pipe J 1:bath 3:bath
+    pipe X 3:garden
+    """
+  expect notice_for_a(text) == """
+    Shutoff for apartment A (Floor 2)
+      Close 1 valve: V (Floor 2)
+      2 other apartments lose some water: 3 (kitchen, hot), 1 (kitchen)
+
+    """
 }

@@ -1,11 +1,13 @@
-// Chooses the valves that shut off some feeds, and finds who else loses water.
+// Chooses the valves that shut off a job's feeds, and finds who else loses water.
 part proofs/shutoff, proofs/remedy
 
 import ./building { Building, joins }
+import ./jobs { Job }
+import ./losses { Losses }
 import ./routes
 import ./water { Route, flood, reaches }
 
-pub data Shutoff { valves: List<Size>, also_dry: List<Size> }
+pub data Shutoff { valves: List<Size>, losses: Losses }
 
 // What it would take to get a shutoff. Each list is in the order of the records.
 pub type Remedy =
@@ -78,30 +80,30 @@ pub spec fn is_in_order(ids: [Size]) -> Bool {
   }
 }
 
-pub fn plan(building: Building, feeds: [Size]) -> Outcome {
-  require feeds.all(id => id < building.parts.size and building.parts[id].kind == :apartment)
+pub fn plan(building: Building, job: Job) -> Outcome {
+  require job.is_in(building)
   claim never panics
   claim terminates
 
   // If no supply leads to some feed, it names the first such feed.
-  claim (result is :no_supply(_)) == any id in feeds { not has_water(building, [], id) }
+  claim (result is :no_supply(_)) == any id in job.feeds { not has_water(building, [], id) }
   claim if result is :no_supply(first) {
-    not has_water(building, [], first) and any at in 0..feeds.size {
-      feeds[at] == first and every id in feeds[..at] { has_water(building, [], id) }
+    not has_water(building, [], first) and any at in 0..job.feeds.size {
+      job.feeds[at] == first and every id in job.feeds[..at] { has_water(building, [], id) }
     }
   }
 
   // It only gives up if no choice of working valves would do.
   claim if result is :unstoppable(_) {
-    every valves: List<Size> { not isolates(building, valves, feeds) }
+    every valves: List<Size> { not isolates(building, valves, job.feeds) }
   }
 
   // It then gives a shortest way that water gets in, with its supply and just its stuck valves.
   claim if result is :unstoppable(way) {
-    is_unvalved(building, Route { parts: way.route }, feeds)
+    is_unvalved(building, Route { parts: way.route }, job.feeds)
       and way.route.last() == way.supply
       and every other: Route {
-        if is_unvalved(building, other, feeds) { way.route.size <= other.parts.size }
+        if is_unvalved(building, other, job.feeds) { way.route.size <= other.parts.size }
       }
   }
 
@@ -111,30 +113,22 @@ pub fn plan(building: Building, feeds: [Size]) -> Outcome {
     }
   }
 
-  claim if result is :unstoppable(way) { way.remedy == find_remedy(building, feeds) }
+  claim if result is :unstoppable(way) { way.remedy == find_remedy(building, job.feeds) }
 
   // The valves all work, and they cut every supply.
-  claim if result is :shutoff(found) { isolates(building, found.valves, feeds) }
+  claim if result is :shutoff(found) { isolates(building, found.valves, job.feeds) }
 
-  // The notice lists exactly the other apartments that lose water.
-  claim if result is :shutoff(found) {
-    every id: Size {
-      found.also_dry.has(id)
-        == (id < building.parts.size
-          and building.parts[id].kind == :apartment
-          and not feeds.has(id)
-          and loses_water(building, found.valves, id))
-    }
-  }
+  // The losses are those that closing these valves would cause.
+  claim if result is :shutoff(found) { found.losses == losses.find(building, job, found.valves) }
 
   // Each valve is a nearest one, and none can be left open.
   claim if result is :shutoff(found) {
-    every valve in found.valves { is_nearest(building, valve, feeds) }
+    every valve in found.valves { is_nearest(building, valve, job.feeds) }
   }
 
   claim if result is :shutoff(found) {
     every fewer: List<Size> {
-      if (every id in fewer { found.valves.has(id) }) and isolates(building, fewer, feeds) {
+      if (every id in fewer { found.valves.has(id) }) and isolates(building, fewer, job.feeds) {
         every valve in found.valves { fewer.has(valve) }
       }
     }
@@ -143,25 +137,28 @@ pub fn plan(building: Building, feeds: [Size]) -> Outcome {
   // Nobody loses water who could have kept it with some other choice of valves.
   claim if result is :shutoff(found) {
     every valves: List<Size> {
-      if isolates(building, valves, feeds) {
-        every id in found.also_dry { loses_water(building, valves, id) }
+      if isolates(building, valves, job.feeds) {
+        every id in 0..building.parts.size {
+          if loses_water(building, found.valves, id) { loses_water(building, valves, id) }
+        }
       }
     }
   }
 
   supplies = building.ids_of(:supply)
   had_water = flood(building, supplies, [])
-  if feeds.first_where(id => not had_water[id]) is some(id) { return :no_supply(id) }
+  if job.feeds.first_where(id => not had_water[id]) is some(id) { return :no_supply(id) }
 
-  // The zone is all that no working valve can separate from the feeds.
+  // The zone is all that no working valve can separate from the job.feeds.
   working = building.ids_of(:valve)
-  zone = flood(building, feeds, working)
-  proof zone_shares_water(building, feeds, zone)
+  zone = flood(building, job.feeds, working)
+  proof zone_shares_water(building, job.feeds, zone)
   if supplies.first_where(id => zone[id]) is some(supply) {
     proof supply_has_water(building, supply)
-    route = routes.shortest(building, feeds, working, supplies) else panic("the zone has a supply")
+    route =
+      routes.shortest(building, job.feeds, working, supplies) else panic("the zone has a supply")
     stuck = route.filter(id => building.parts[id].kind == :stuck_valve)
-    remedy = find_remedy(building, feeds)
+    remedy = find_remedy(building, job.feeds)
     return :unstoppable(OpenWay { supply: route[route.size - 1], route, stuck, remedy })
   }
 
@@ -169,14 +166,12 @@ pub fn plan(building: Building, feeds: [Size]) -> Outcome {
   border = touching(building, working, zone)
   keeps_water = flood(building, supplies, border)
   valves = touching(building, border, keeps_water)
-  also_dry = building.ids_of(:apartment)
-    .filter(id => not feeds.has(id) and had_water[id] and not keeps_water[id])
 
-  proof border_is_nearest(building, feeds, zone, border)
-  proof border_is_best(building, feeds, zone, border, keeps_water)
+  proof border_is_nearest(building, job.feeds, zone, border)
+  proof border_is_best(building, job.feeds, zone, border, keeps_water)
   proof wet_border_is_enough(building, border, keeps_water, valves)
-  proof wet_border_is_needed(building, feeds, zone, border, keeps_water, valves)
-  :shutoff(Shutoff { valves, also_dry })
+  proof wet_border_is_needed(building, job.feeds, zone, border, keeps_water, valves)
+  :shutoff(Shutoff { valves, losses: losses.find(building, job, valves) })
 }
 
 fn find_remedy(building: Building, feeds: [Size]) -> Remedy {

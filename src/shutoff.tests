@@ -1,5 +1,6 @@
 import random
-import ./building { Apartment, Kind }
+import ./building { Kind }
+import ./losses { PartialLoss }
 import ./records
 import ./samples { names }
 
@@ -21,15 +22,22 @@ const twins = """
 
   """
 
-fn feeds_of(building: Building, name: Str) -> List<Size> {
-  building.apartments.first_where(each => each.name == name)?.feeds else panic("it's listed")
+fn job_for(building: Building, name: Str) -> Job {
+  at = building.apartments.find_where(apartment => apartment.name == name) else panic("it's listed")
+  jobs.for_apartment(building, at)
+}
+
+// The apartments that are left with no water, and then the feeds that others lose.
+fn dry_names(building: Building, found: Losses) -> Text {
+  total = found.total.map(at => building.apartments[at].name)
+  (total + found.partial.map(loss => names(building, loss.feeds))).join(" ")
 }
 
 fn outcome_for(text: Str, apartment: Str) -> Text {
   building = records.parse(text)
-  match plan(building, feeds_of(building, apartment)) {
+  match plan(building, job_for(building, apartment)) {
     :shutoff(found) =>
-      "close {names(building, found.valves)}; dry {names(building, found.also_dry)}"
+      "close {names(building, found.valves)}; dry {dry_names(building, found.losses)}"
     :unstoppable(way) => "fed by {names(building, way.route)}; stuck {names(building, way.stuck)}"
     :no_supply(feed) => "no supply to {names(building, [feed])}"
   }
@@ -68,7 +76,7 @@ const split = twins + "apartment 4\nfeeds 4 a b\nvalve V4 W4\npipe A V4 4:a\npip
 
 test "water doesn't pass between feeds, except by a pipe" {
   expect outcome_for(split + "stuck V3 W4", "3") == "close VB Cross; dry 4:b"
-  expect outcome_for(split + "stuck V3 W4\npipe 4:a 4:b", "3") == "close VB Cross V4; dry 4:a 4:b"
+  expect outcome_for(split + "stuck V3 W4\npipe 4:a 4:b", "3") == "close VB Cross V4; dry 4"
 }
 
 test "one feed's valve stays open if the others' make it needless" {
@@ -95,6 +103,26 @@ fn served(building: Building, closed: [Size]) -> List<Size> {
   building.ids_of(:apartment).filter(id => wet[id])
 }
 
+fn losses_between(building: Building, job: Job, before: [Size], after: [Size]) -> Losses {
+  var expected = Losses {}
+  for at, apartment in building.apartments {
+    had = before.filter(id => apartment.feeds.has(id))
+    lost = had.filter(id => not after.has(id))
+    if at == job.apartment { continue }
+    if 0 < lost.size < had.size {
+      expected.partial.push(PartialLoss { apartment: at, feeds: lost })
+    }
+
+    if 0 < lost.size and lost == had { expected.total.push(at) }
+  }
+
+  expected
+}
+
+fn all_jobs(building: Building) -> List<Job> {
+  List.filled_by(building.apartments.size, at => jobs.for_apartment(building, at))
+}
+
 fn subsets(ids: [Size]) -> List<List<Size>> {
   var sets: List<List<Size>> = [[]]
   for id in ids { sets += sets.map(set => set + [id]) }
@@ -107,17 +135,17 @@ test "agrees with trying every choice of working valves" (seed: u32) {
   building = each(tangle, samples.with_feeds(edit rng, tangle))
   choices = subsets(building.ids_of(:valve)).map(valves => served(building, valves))
   before = served(building, [])
-  for apartment in building.apartments {
-    feeds = apartment.feeds
+  for job in all_jobs(building) {
+    feeds = job.feeds
     cuts = choices.filter(left => not feeds.any(id => left.has(id)))
     unsupplied = feeds.first_where(id => not before.has(id))
-    match plan(building, feeds) {
+    match plan(building, job) {
       :no_supply(feed) => expect unsupplied == feed
       :unstoppable(_) => expect unsupplied is none and cuts.is_empty()
       :shutoff(found) => {
         after = served(building, found.valves)
         expect unsupplied is none and cuts.max_by(left => left.size) == after
-        expect found.also_dry == before.filter(id => not feeds.has(id) and not after.has(id))
+        expect found.losses == losses_between(building, job, before, after)
         for valve in found.valves {
           expect building.parts[valve].kind == :valve
           expect served(building, found.valves.filter(id => id != valve)).any(id => feeds.has(id))
@@ -129,7 +157,7 @@ test "agrees with trying every choice of working valves" (seed: u32) {
 
 fn remedy_for(text: Str, apartment: Str) -> Text {
   building = records.parse(text)
-  :unstoppable(way) = plan(building, feeds_of(building, apartment)) else return "none"
+  :unstoppable(way) = plan(building, job_for(building, apartment)) else return "none"
   match way.remedy {
     :free_valves(valves) => "free {names(building, valves)}"
     :valveless(supplies) => "no valve from {names(building, supplies)}"
@@ -155,8 +183,8 @@ fn with_kind(building: Building, ids: [Size], kind: Kind) -> Building {
   Building(building.name, building.floors, parts, building.pipes)
 }
 
-fn has_shutoff_once_freed(building: Building, valves: [Size], apartment: Apartment) -> Bool {
-  plan(with_kind(building, valves, :valve), apartment.feeds) is :shutoff(_)
+fn has_shutoff_once_freed(building: Building, valves: [Size], job: Job) -> Bool {
+  plan(with_kind(building, valves, :valve), job) is :shutoff(_)
 }
 
 test "freeing the named valves gives a shutoff, and leaving one out doesn't" (seed: u32) {
@@ -164,15 +192,15 @@ test "freeing the named valves gives a shutoff, and leaving one out doesn't" (se
   plain = samples.tangle(edit rng, 24, 1, Int(seed % 9))
   tangle = each(plain, samples.with_feeds(edit rng, plain))
   building = with_kind(tangle, tangle.ids_of(:valve).filter(_ => rng.below(4) > 0), :stuck_valve)
-  for apartment in building.apartments {
-    :unstoppable(way) = plan(building, apartment.feeds) else continue
+  for job in all_jobs(building) {
+    :unstoppable(way) = plan(building, job) else continue
     match way.remedy {
       :valveless(_) =>
-        expect not has_shutoff_once_freed(building, building.ids_of(:stuck_valve), apartment)
+        expect not has_shutoff_once_freed(building, building.ids_of(:stuck_valve), job)
       :free_valves(valves) => {
-        expect has_shutoff_once_freed(building, valves, apartment)
+        expect has_shutoff_once_freed(building, valves, job)
         for valve in valves {
-          expect not has_shutoff_once_freed(building, valves.filter(id => id != valve), apartment)
+          expect not has_shutoff_once_freed(building, valves.filter(id => id != valve), job)
         }
       }
     }
