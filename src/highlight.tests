@@ -14,7 +14,7 @@ fn flows_for(stuck: Str) -> List<Flow> {
     pipe X C
     {stuck}
     """)
-  job = jobs.for_apartment(building, 0)
+  job = jobs.for_apartments(building)[0]
   highlight = for_outcome(building, job.feeds, shutoff.plan(building, job))
   building.pipes.map(pipe => highlight.flow_in(:pipe(pipe)))
 }

@@ -6,7 +6,7 @@ import unicode
 import ./building { Building }
 import ./filenames
 import ./highlight
-import ./jobs
+import ./jobs { Job }
 import ./layout
 import ./notice
 import ./ordering
@@ -19,9 +19,12 @@ import ./svg
 data Options {
   records: cli.File,  // the building's floors, parts and pipes
   folder: cli.File,   // where the pictures are saved
+  only: Text?,        // just the notice and picture for this apartment or feed
 }
 
-Options is cli.Cli { records as "RECORDS", folder as "FOLDER" }
+Options is cli.Cli {
+  records as "RECORDS", folder as "FOLDER", only as "--only NAME"
+}
 
 // What ends a run before any picture is saved.
 data Failure { exit_code: u8, message: Text }
@@ -29,6 +32,11 @@ data Failure { exit_code: u8, message: Text }
 fn read_building(path: Path) -> Building {
   text = io.read_text(path) catch e { fail Failure { exit_code: 2, message: "{e}" } }
   records.parse(text) catch mistake { fail Failure { exit_code: 2, message: mistake.message() } }
+}
+
+fn find_job(building: Building, name: Str) -> Job {
+  jobs.named(building, name)
+    else fail Failure { exit_code: 2, message: "there's no apartment or feed called {name}" }
 }
 
 fn path_in(folder: Path, name: Str) -> Path { "{folder}/{name}" }
@@ -56,6 +64,7 @@ fn save(source: Path, folder: Path, name: Str, picture: Str) {
 // the folder is the user's.
 fn warn_of_leftovers(building: Building, folder: Path) {
   saved = building.apartments.map(apartment => filenames.for_shutoff(apartment.name))
+  for_feeds = jobs.for_feeds(building).map(job => filenames.for_shutoff(job.name))
   for name in io.list_names(folder) {
     if not name.starts_with("shutoff-") or not name.ends_with(".svg") or saved.has(name) {
       continue
@@ -69,40 +78,51 @@ fn warn_of_leftovers(building: Building, folder: Path) {
       if is_replaced { continue }
     }
 
-    Log.line("risers: warning: {name} isn't from these records, and may be out of date")
+    origin: LogLine = if for_feeds.has(name) { "this run" } else { "these records" }
+    Log.line("risers: warning: {name} isn't from {origin}, and may be out of date")
   }
 }
 
 data Report { text: Text, without_shutoff: List<Text> = [], errors: List<Text> = [] }
 
-fn save_pictures(building: Building, source: Path, folder: Path) -> Report {
+fn save_pictures(building: Building, only: Job?, source: Path, folder: Path) -> Report {
   claim before io.save(target, _, _) { io.is_same_file(source, target) returned false }
 
   // An old picture may show the wrong valves, so it only gives up if there's no folder to save in.
   claim if fails { io.make_folders failed _ }
 
-  // No picture replaces another of the same run. Each apartment's is tried, and is saved unless an
-  // error is reported.
+  // No picture replaces another of the same run. Each that's asked for is tried, and is saved
+  // unless an error is reported.
   claim before save(_, _, file, _) { not save(name: file) called }
-  claim if succeeds {
+  claim if succeeds and only is none {
     every apartment in building.apartments { is_saved_or_reported(apartment.name, result) }
+  }
+
+  claim if succeeds and only is some(job) { is_saved_or_reported(job.name, result) }
+
+  // For one job, no other picture is touched.
+  claim before save(_, _, file, _) {
+    if only is some(job) { file == filenames.for_shutoff(job.name) }
   }
 
   pipework = ordering.arrange(risers.identify(building))
   plan = layout.draw_up(building, pipework)
   io.make_folders(folder)
 
-  var report = Report { text: "{building.title()}\n{pipework.summary(building)}" }
-  overview = svg.picture(building, plan, highlight.everyday(building), none)
-  save(source, folder, filenames.overview, overview) catch e { report.errors.push(e.message()) }
+  var report = Report { text: "" }
+  if only is none {
+    report.text = "{building.title()}\n{pipework.summary(building)}"
+    overview = svg.picture(building, plan, highlight.everyday(building), none)
+    save(source, folder, filenames.overview, overview) catch e { report.errors.push(e.message()) }
+  }
 
-  for at in 0..building.apartments.size {
-    invariant every done in building.apartments[..at] { is_saved_or_reported(done.name, report) }
-    invariant every later in building.apartments[at..] {
+  wanted: List<Job> = if only is some(job) { [job] } else { jobs.for_apartments(building) }
+  for at, job in wanted {
+    invariant every done in wanted[..at] { is_saved_or_reported(done.name, report) }
+    invariant every later in wanted[at..] {
       not save(name: filenames.for_shutoff(later.name)) called
     }
 
-    job = jobs.for_apartment(building, at)
     outcome = shutoff.plan(building, job)
     words = notice.write(building, job, outcome)
     marks = highlight.for_outcome(building, job.feeds, outcome)
@@ -111,11 +131,15 @@ fn save_pictures(building: Building, source: Path, folder: Path) -> Report {
       report.errors.push(e.message())
     }
 
-    report.text.add("\n{words.text()}")
+    if not report.text.is_empty() { report.text.add("\n") }
+    report.text.add(words.text())
     if outcome is not :shutoff(_) { report.without_shutoff.push(job.title()) }
   }
 
-  warn_of_leftovers(building, folder) catch e { report.errors.push("{e}") }
+  if only is none {
+    warn_of_leftovers(building, folder) catch e { report.errors.push("{e}") }
+  }
+
   report
 }
 
@@ -143,9 +167,10 @@ fn run(options: Options) -> u8 {
 
   source = options.records.path()
   building = read_building(source)
+  only = options.only.map(name => find_job(building, name))
 
   // Printing comes last, so that a closed pipe can't leave old pictures among the new.
-  var report = save_pictures(building, source, options.folder.path()) catch e {
+  var report = save_pictures(building, only, source, options.folder.path()) catch e {
     fail Failure { exit_code: 3, message: "{e}" }
   }
 

@@ -553,3 +553,121 @@ test "an apartment that loses every feed is listed apart from one that keeps som
 
     """)
 }
+
+test "a bath repair leaves the kitchens alone" with scenarios {
+  with_records(kitchens_and_baths, () => {
+    expect run_command("in out --only 2:BATH") == CommandResult {
+      stdout: """
+        Shutoff for feed 2:bath (Floor 2)
+          Close 1 valve: VB2 (Floor 2)
+          No other apartment loses water.
+
+        """,
+    }
+
+    expect read_file("out/shutoff-2%3Abath.svg")?.count("'apartment chosen'") == 1
+    expect read_file("out/building.svg") is none and read_file("out/shutoff-2.svg") is none
+  })
+}
+
+test "a feed's notice says what else is off in its apartment" with scenarios {
+  with_records(street_and_tank, () => {
+    expect run_command("in out --only 1:kitchen") == CommandResult {
+      stdout: """
+        Shutoff for feed 1:kitchen (Floor 0)
+          Close 1 valve: Main (Floor 0)
+          Also off in apartment 1: bath, hot
+          2 other apartments lose water: 3, 4
+          1 other apartment loses some water: 2 (kitchen, hot)
+
+        """,
+    }
+
+    expect run_command("in out --only 3:bath").stdout
+      .ends_with("  Also off in apartment 3: kitchen\n  No other apartment loses water.\n")
+  })
+}
+
+const unsupplied_bath = """
+  floor 0
+  supply Street
+  valve Main VX
+  junction J
+  apartment 4 5
+  feeds 5 kitchen bath
+  pipe Street Main J 4
+  pipe J 5:kitchen
+  pipe VX 5:bath
+  """
+
+test "a feed with no supply isn't kept, and only fails a job that's for it" with scenarios {
+  with_records(unsupplied_bath, () => {
+    expect run_command("in out --only 4") == CommandResult {
+      stdout: """
+        Shutoff for apartment 4 (Floor 0)
+          Close 1 valve: Main (Floor 0)
+          1 other apartment loses water: 5
+
+        """,
+    }
+
+    expect run_command("in out --only 5").exit_code == 1
+    expect run_command("in out --only 5:kitchen").exit_code == 0
+    expect run_command("in out --only 5:bath") == CommandResult {
+      exit_code: 1,
+      stdout: """
+        NO SHUTOFF for feed 5:bath (Floor 0)
+          The records show no pipe from a supply to it. Don't assume that it's dry.
+
+        """,
+      stderr: "risers: there's no shutoff for 5:bath\n",
+    }
+  })
+}
+
+test "a job has to be an apartment or a feed" with scenarios {
+  with_records(unsupplied_bath, () => {
+    for name in ["Main", "6", "bath", "4:bath", "5:"] {
+      stderr = "risers: there's no apartment or feed called {name}\n"
+      expect run_command("in out --only {name}") == CommandResult { exit_code: 2, stderr }
+    }
+  })
+}
+
+test "a pipe to an apartment with feeds is refused" with scenarios {
+  text = """
+    floor 0
+    supply Street
+    valve VK VB VX
+    apartment 4
+    feeds 4 kitchen bath
+    pipe Street VK 4:kitchen
+    pipe Street VB 4:bath
+    pipe Street VX 4
+    """
+  stderr = "risers: line 8: apartment 4 has separate feeds, so a pipe has to name one\n"
+  with_records(text, () => {
+    expect run_command("in out") == CommandResult { exit_code: 2, stderr }
+  })
+}
+
+test "only a full run warns of a feed's picture, and it leaves it there" with scenarios {
+  with_records(kitchens_and_baths, () => {
+    expect run_command("in out --only 2:bath").stderr == ""
+    picture = read_file("out/shutoff-2%3Abath.svg")
+    expect run_command("in out --only 3").stderr == ""
+    result = run_command("in out")
+    expect result.exit_code == 0 and read_file("out/shutoff-2%3Abath.svg") == picture
+    expect result.stderr
+      == "risers: warning: \"shutoff-2%3Abath.svg\" isn't from this run, and may be out of date\n"
+  })
+}
+
+test "one job's picture never replaces the records" with scenarios {
+  path = "out/shutoff-2%3Abath.svg"
+  scenarios.run(main, autostart: false, files: [(path, kitchens_and_baths)], () => {
+    result = run_command("{path} out --only 2:bath")
+    expect result.exit_code == 3 and result.stdout.starts_with("Shutoff for feed 2:bath")
+    expect read_file(path) == kitchens_and_baths
+  })
+}

@@ -8,11 +8,11 @@ pub data Notice { title: Text, lines: List<Text> }
 pub fn Notice.text(self) -> Text { "{@title}\n" + @lines.map(line => "  {line}\n").join("") }
 
 pub fn write(building: Building, job: Job, outcome: Outcome) -> Notice {
-  subject = "apartment {job.title()} ({building.floor_of(job.feeds[0]).title()})"
+  subject = "{job.scope.name} {job.title()} ({building.floor_of(job.feeds[0]).title()})"
   match outcome {
     :shutoff(found) => Notice {
       title: "Shutoff for {subject}",
-      lines: shutoff_lines(building, found),
+      lines: shutoff_lines(building, job, found),
     }
     :unstoppable(way) => Notice {
       title: "NO SHUTOFF for {subject}",
@@ -37,13 +37,18 @@ fn counted_valves(building: Building, valves: [Size]) -> Text {
   "{valves.size.with_noun("valve", "valves")}: {all_located(building, valves)}"
 }
 
-fn shutoff_lines(building: Building, found: Shutoff) -> List<Text> {
+fn shutoff_lines(building: Building, job: Job, found: Shutoff) -> List<Text> {
   total = found.losses.total.map(at => building.apartments[at].title())
   partial = found.losses.partial.map(
     loss => "{building.apartments[loss.apartment].title()} ({feed_names(building, loss.feeds)})"
   )
 
   var lines: List<Text> = ["Close {counted_valves(building, found.valves)}"]
+  if not found.losses.own_feeds.is_empty() {
+    apartment = building.apartments[job.apartment].title()
+    lines.push("Also off in apartment {apartment}: {feed_names(building, found.losses.own_feeds)}")
+  }
+
   if not total.is_empty() { lines.push(others_line(total, "water")) }
   if not partial.is_empty() { lines.push(others_line(partial, "some water")) }
   if total.is_empty() and partial.is_empty() { lines.push("No other apartment loses water.") }

@@ -15,7 +15,7 @@ const house = """
 
 fn notice_for_a(text: Str) -> Text {
   building = records.parse(text)
-  job = jobs.for_apartment(building, 0)
+  job = jobs.for_apartments(building)[0]
   write(building, job, shutoff.plan(building, job)).text()
 }
 

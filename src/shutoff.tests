@@ -23,8 +23,7 @@ const twins = """
   """
 
 fn job_for(building: Building, name: Str) -> Job {
-  at = building.apartments.find_where(apartment => apartment.name == name) else panic("it's listed")
-  jobs.for_apartment(building, at)
+  jobs.named(building, name) else panic("the test lists that name")
 }
 
 // The apartments that are left with no water, and then the feeds that others lose.
@@ -108,7 +107,11 @@ fn losses_between(building: Building, job: Job, before: [Size], after: [Size]) -
   for at, apartment in building.apartments {
     had = before.filter(id => apartment.feeds.has(id))
     lost = had.filter(id => not after.has(id))
-    if at == job.apartment { continue }
+    if at == job.apartment {
+      expected.own_feeds = lost.filter(id => not job.feeds.has(id))
+      continue
+    }
+
     if 0 < lost.size < had.size {
       expected.partial.push(PartialLoss { apartment: at, feeds: lost })
     }
@@ -120,7 +123,7 @@ fn losses_between(building: Building, job: Job, before: [Size], after: [Size]) -
 }
 
 fn all_jobs(building: Building) -> List<Job> {
-  List.filled_by(building.apartments.size, at => jobs.for_apartment(building, at))
+  jobs.for_apartments(building) + jobs.for_feeds(building)
 }
 
 fn subsets(ids: [Size]) -> List<List<Size>> {

@@ -33,3 +33,9 @@ ln -s ../in pictures/shutoff-a.svg
 expect_exit 0 "$PROGRAM" in pictures
 expect_text out 'Close 1 valve: V'
 expect_text err "shutoff-a.svg isn't from these records"
+
+# A job that isn't there leaves not even a folder. The option may come first.
+expect_exit 2 "$PROGRAM" in job --only V
+[ ! -e job ] || { echo "a refused job made its folder"; exit 1; }
+expect_exit 0 "$PROGRAM" --only a in job
+[ "$(ls job)" = shutoff-A.svg ] || { echo "one job saved: $(ls job)"; exit 1; }
