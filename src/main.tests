@@ -671,3 +671,15 @@ test "one job's picture never replaces the records" with scenarios {
     expect read_file(path) == kitchens_and_baths
   })
 }
+
+test "feeds are drawn, and their risers listed, as apartments with their names are" with scenarios {
+  pipes = "floor 0\nsupply S\nvalve V\npipe S V A:hot B\npipe S A:cold\nfloor 2\napartment B\n"
+  with_records(pipes + "floor 1\napartment A\nfeeds A hot cold", () => {
+    split = run_command("in split").stdout
+    write_file("in", pipes + "floor 1\napartment A:hot A:cold")
+    (heading, _) = run_command("in plain").stdout.cut_text("\n\n")
+    expect heading.contains("A:hot") and split.starts_with("{heading}\n\n")
+    expect read_file("split/building.svg") is some(picture)
+      and read_file("plain/building.svg") == picture
+  })
+}

@@ -2,8 +2,10 @@
 # What's right is worked out here, by code that shares nothing with the program.
 import os
 import re
+import shutil
 import subprocess
 from collections import Counter, defaultdict
+from pathlib import Path
 from urllib.parse import quote
 
 from pictures import Picture, as_read, ends_of, find_stretches, is_inside, join_up, overlap
@@ -13,10 +15,18 @@ class Building:
     def __init__(self):
         self.kinds, self.floors, self.pipes, self.neighbors = {}, {}, [], {}
         self.name, self.floor_names = "Building", {}
+        self.feeds = {}  # For each feed's full name, its apartment and its short name.
 
     def add(self, kind, name, floor):
         self.kinds[name], self.floors[name], self.neighbors[name] = kind, floor, []
         return name
+
+    def add_feed(self, apartment, feed, floor):
+        self.feeds[f"{apartment}:{feed}"] = apartment, feed
+        return self.add("apartment", f"{apartment}:{feed}", floor)
+
+    def apartment_of(self, name):
+        return self.feeds[name][0] if name in self.feeds else name
 
     def join(self, *names):
         for a, b in zip(names, names[1:]):
@@ -49,22 +59,38 @@ class Building:
     def in_order(self, names):
         return [name for name in self.listed if name in names]
 
-    # The floors are listed in a random order.
+    # The parts that a notice for this apartment or feed has to cut off.
+    def targets(self, job):
+        return self.apartments.get(job, [job])
+
+    def short_names(self, feeds):
+        return [self.feeds[name][1] for name in feeds]
+
+    def all_names(self):
+        return {self.name, *self.floor_names.values(), *self.kinds, *self.apartments, *self.short_names(self.feeds)}
+
+    # The floors are listed in a random order, and the `feeds` lines go anywhere.
     def write(self, path, rng):
         floors = sorted(set(self.floors.values()))
         rng.shuffle(floors)
         self.listed = sorted(self.kinds, key=lambda name: floors.index(self.floors[name]))
+        self.apartments = {}
+        for name in self.in_order(self.named("apartment")):
+            self.apartments.setdefault(self.apartment_of(name), []).append(name)
+
+        lines = [("building", self.name)]
+        for floor in floors:
+            lines.append(("floor", floor, self.floor_names.get(floor, "")))
+            here = [name for name in self.listed if self.floors[name] == floor]
+            lines += dict.fromkeys((self.kinds[name].removeprefix("stuck_"), self.apartment_of(name)) for name in here)
+        lines += [("pipe", *pipe) for pipe in self.pipes]
+        lines += [("stuck", name) for name in sorted(self.named("stuck_valve"))]
+        for apartment, feeds in self.apartments.items():
+            if feeds != [apartment]:
+                lines.insert(rng.randint(0, len(lines)), ("feeds", apartment, *self.short_names(feeds)))
         with open(path, "w", encoding="utf-8") as records:
-            print("building", self.name, file=records)
-            for floor in floors:
-                print("floor", floor, self.floor_names.get(floor, ""), file=records)
-                for name, kind in self.kinds.items():
-                    if self.floors[name] == floor:
-                        print(kind.removeprefix("stuck_"), name, file=records)
-            for pipe in self.pipes:
-                print("pipe", *pipe, file=records)
-            for name in sorted(self.named("stuck_valve")):
-                print("stuck", name, file=records)
+            for line in lines:
+                print(*line, file=records)
 
 
 # Each part is drawn once, as what it is, on its floor. The floors are in order, and on the page.
@@ -126,7 +152,7 @@ MEANINGS = {"dry": "loses water", "unvalved": "no working valve", "unsupplied": 
 
 # Lets water into the drawn lines at the drawn supplies, and compares where it gets to with the
 # colors. `route` has the parts on the way to an apartment that can't be shut off.
-def check_colors(building, picture, stretches, apartment=None, closed=(), route=(), to_free=()):
+def check_colors(building, picture, stretches, targets=(), closed=(), route=(), to_free=()):
     name_at = {symbol.at: symbol.name for symbol in picture.symbols}
     supplies = {symbol.at for symbol in picture.symbols if symbol.kind == "supply"}
 
@@ -154,7 +180,7 @@ def check_colors(building, picture, stretches, apartment=None, closed=(), route=
 
     before, after = building.wet(), building.wet(closed)
     for name, kind in building.kinds.items():
-        is_chosen = name == apartment or name in closed
+        is_chosen = name in targets or name in closed
         state = "chosen" if is_chosen else "unvalved" if name in route else color(name, before, after)
         usual_remarks = ["stuck"] if kind == "stuck_valve" else []
         remarks = ["CLOSE"] if name in closed else ["FREE"] if name in to_free else usual_remarks
@@ -172,101 +198,149 @@ def counted(names, one, many):
     return f"{len(names)} {one if len(names) == 1 else many}"
 
 
-# Returns the lines that the notice should have. The valves are read from the picture.
-def check_shutoff(building, apartment, picture, stretches):
+# Returns the lines of a notice that say who else loses water.
+def find_losses(building, job, closed):
+    kept = building.wet(closed)
+    lost = building.wet() - kept - set(building.targets(job))
+    lines, others = [], {"water": [], "some water": []}
+    for apartment, feeds in building.apartments.items():
+        dry = [name for name in feeds if name in lost]
+        if dry and apartment == building.apartment_of(job):
+            lines.append(f"Also off in apartment {apartment}: {', '.join(building.short_names(dry))}")
+        elif dry and kept.isdisjoint(feeds):
+            others["water"].append(apartment)
+        elif dry:
+            others["some water"].append(f"{apartment} ({', '.join(building.short_names(dry))})")
+    for what, names in others.items():
+        if names:
+            lines.append(f"{counted(names, 'other apartment loses', 'other apartments lose')} {what}: {', '.join(names)}")
+    return lines if any(others.values()) else lines + ["No other apartment loses water."]
+
+
+# Returns the lines that the notice should have under its title. The valves are read from the picture.
+def check_shutoff(building, job, picture, stretches):
+    targets = set(building.targets(job))
     closed = {name for name, remarks in picture.remarks.items() if remarks == ["CLOSE"]}
-    check_colors(building, picture, stretches, apartment, closed)
+    check_colors(building, picture, stretches, targets, closed)
     working = building.named("valve")
-    zone = building.reached([apartment], working)
-    assert closed <= working and apartment not in building.wet(closed), closed
+    zone = building.reached(targets, working)
+    assert closed <= working and not targets & building.wet(closed), closed
     for valve in closed:
         assert zone & set(building.neighbors[valve]), f"{valve} isn't a nearest valve"
-        assert apartment in building.wet(closed - {valve}), f"{valve} could stay open"
+        assert targets & building.wet(closed - {valve}), f"{valve} could stay open"
 
-    others = building.named("apartment") & (building.wet() - building.wet(closed)) - {apartment}
     valves = ", ".join(map(building.located, building.in_order(closed)))
-    losers = counted(others, "other apartment loses", "other apartments lose")
-    return [
-        f"Shutoff for apartment {building.located(apartment)}",
-        f"Close {counted(closed, 'valve', 'valves')}: {valves}",
-        f"{losers} water: {', '.join(building.in_order(others))}" if others else "No other apartment loses water.",
-    ]
+    return [f"Close {counted(closed, 'valve', 'valves')}: {valves}"] + find_losses(building, job, closed)
 
 
 # Returns the valves to free, and the last line of a notice that has no shutoff.
-def find_remedy(building, apartment):
+def find_remedy(building, targets):
     working, stuck = building.named("valve"), building.named("stuck_valve")
-    valveless = [s for s in building.named("supply") if apartment in building.reached([s], working | stuck)]
+    valveless = [s for s in building.named("supply") if targets & building.reached([s], working | stuck)]
     if valveless:
         sources = ", ".join(map(building.located, building.in_order(valveless)))
         return set(), f"Freeing valves won't do. Water gets in past no valve at all from: {sources}"
 
-    nearest = {valve for valve in stuck if valve in building.reached([apartment], working | stuck - {valve})}
-    needed = {valve for valve in nearest if apartment in building.wet(working | nearest - {valve})}
+    nearest = {valve for valve in stuck if valve in building.reached(targets, working | stuck - {valve})}
+    needed = {valve for valve in nearest if targets & building.wet(working | nearest - {valve})}
     valves = ", ".join(map(building.located, building.in_order(needed)))
     return needed, f"To get a shutoff, free {counted(needed, 'valve', 'valves')}: {valves}"
 
 
 # Like check_shutoff, where there's no shutoff. The route is read from the picture.
-def check_open_feed(building, apartment, picture, stretches):
+def check_open_way(building, targets, picture, stretches):
     marked = {name for name in building.kinds if picture.states[name] == "unvalved"}
     working, supplies = building.named("valve"), building.named("supply")
-    route, nearby = [apartment], {apartment}
+    marked_ends = ends_of(stretch for stretch in stretches if picture.states[stretch[2]] == "unvalved")
+    (start,) = targets & {symbol.name for symbol in picture.symbols if symbol.at in marked_ends}
+    route, nearby = [start], set(targets)
     while not nearby & supplies:
         (step,) = marked & set(building.neighbors[route[-1]]) - set(route)
         route.append(step)
         nearby |= {other for name in nearby for other in building.neighbors[name]} - working
     assert route[-1] in supplies and not working & set(route), f"{route} isn't a shortest open route"
-    to_free, last_line = find_remedy(building, apartment)
-    check_colors(building, picture, stretches, apartment, route=route, to_free=to_free)
+    to_free, last_line = find_remedy(building, targets)
+    check_colors(building, picture, stretches, targets, route=route, to_free=to_free)
 
     stuck = [building.located(name) for name in route if building.kinds[name] == "stuck_valve"]
     return [
-        f"NO SHUTOFF for apartment {building.located(apartment)}",
         f"Water gets in from {building.located(route[-1])} without passing a working valve.",
     ] + ([f"Stuck on the way: {', '.join(stuck)}"] if stuck else []) + [last_line]
 
 
-def check_no_supply(building, apartment, picture, stretches):
-    check_colors(building, picture, stretches, apartment)
-    return [
-        f"NO SHUTOFF for apartment {building.located(apartment)}",
-        "The records show no pipe from a supply to it. Don't assume that it's dry.",
-    ]
+# Checks the notice for an apartment or a feed, and its picture. Returns whether it has a shutoff.
+def check_notice(building, job, notice, folder, overview, stretches):
+    picture = Picture(f"{folder}/{file_for(job)}", building.all_names())
+    check_parts(building, picture)
+    assert picture.shapes() == overview.shapes(), f"{job}'s picture has other pipework"
+
+    targets = set(building.targets(job))
+    if unsupplied := building.in_order(targets - building.wet()):
+        check_colors(building, picture, stretches, targets)
+        first = "it" if targets == {job} else unsupplied[0]
+        verdict, lines = "NO SHUTOFF", [f"The records show no pipe from a supply to {first}. Don't assume that it's dry."]
+    elif targets & building.wet(building.named("valve")):
+        verdict, lines = "NO SHUTOFF", check_open_way(building, targets, picture, stretches)
+    else:
+        verdict, lines = "Shutoff", check_shutoff(building, job, picture, stretches)
+
+    floor = building.floor_title(building.floors[min(targets)])
+    title = f"{verdict} for {'feed' if job in building.feeds else 'apartment'} {job} ({floor})"
+    assert notice == "\n  ".join([title] + lines), (notice, title, lines)
+    assert picture.notice.split() == notice.split(), notice
+    return verdict == "Shutoff"
+
+
+def file_for(job):
+    return "shutoff-" + "".join(c if c.isalpha() else quote(c, safe="") for c in job) + ".svg"
+
+
+def run_program(*args):
+    run = subprocess.run([os.environ["PROGRAM"], *args], capture_output=True, encoding="utf-8")
+    assert run.returncode in (0, 1), run.stderr
+    return run
+
+
+def check_ending(building, run, left_out):
+    ending = (1, f"risers: there's no shutoff for {', '.join(left_out)}\n") if left_out else (0, "")
+    assert (run.returncode, as_read(run.stderr, building.all_names())) == ending, run.stderr
 
 
 # Returns what's printed above the notices, the notices, and the picture of the building.
 def check_run(building, folder, rng):
     building.write("records", rng)
-    run = subprocess.run([os.environ["PROGRAM"], "records", folder], capture_output=True, encoding="utf-8")
-    assert run.returncode in (0, 1), run.stderr
-    names = {building.name, *building.floor_names.values(), *building.kinds}
-    heading, *notices = as_read(run.stdout, names).removesuffix("\n").split("\n\n")
-    apartments = building.in_order(building.named("apartment"))
-    assert len(os.listdir(folder)) - 1 == len(notices) == len(apartments)
+    run = run_program("records", folder)
+    heading, *notices = as_read(run.stdout, building.all_names()).removesuffix("\n").split("\n\n")
+    assert len(os.listdir(folder)) - 1 == len(notices) == len(building.apartments)
 
-    overview = Picture(f"{folder}/building.svg", names)
+    overview = Picture(f"{folder}/building.svg", building.all_names())
     check_parts(building, overview)
     stretches = find_stretches(overview)
     check_pipes(building, overview, stretches)
     check_colors(building, overview, stretches)
 
-    supplied, unstoppable = building.wet(), building.wet(building.named("valve"))
-    for apartment, notice in zip(apartments, notices):
-        escaped = "".join(c if c.isalpha() else quote(c, safe="") for c in apartment)
-        picture = Picture(f"{folder}/shutoff-{escaped}.svg", names)
-        check_parts(building, picture)
-        assert picture.shapes() == overview.shapes(), f"{apartment}'s picture has other pipework"
-        if apartment not in supplied:
-            lines = check_no_supply(building, apartment, picture, stretches)
-        elif apartment in unstoppable:
-            lines = check_open_feed(building, apartment, picture, stretches)
-        else:
-            lines = check_shutoff(building, apartment, picture, stretches)
-        assert notice == "\n  ".join(lines), (notice, lines)
-        assert picture.notice.split() == notice.split(), notice
-
-    left_out = ", ".join(name for name in apartments if name in unstoppable or name not in supplied)
-    ending = (1, f"risers: there's no shutoff for {left_out}\n") if left_out else (0, "")
-    assert (run.returncode, as_read(run.stderr, names)) == ending, run.stderr
+    left_out = []
+    for apartment, notice in zip(building.apartments, notices):
+        if not check_notice(building, apartment, notice, folder, overview, stretches):
+            left_out.append(apartment)
+    check_ending(building, run, left_out)
     return heading, notices, overview
+
+
+# Tries --only on each apartment and feed, after a full run into `folder`. Returns the feeds' notices.
+def check_jobs(building, folder, notices, overview):
+    stretches = find_stretches(overview)
+    feed_notices = []
+    for index, job in enumerate([*building.apartments, *building.feeds]):
+        run = run_program("records", "job", "--only", job.swapcase())
+        notice = as_read(run.stdout, building.all_names()).removesuffix("\n")
+        assert os.listdir("job") == [file_for(job)]
+        if job in building.feeds:
+            check_notice(building, job, notice, "job", overview, stretches)
+            feed_notices.append(notice)
+        else:
+            assert notice == notices[index], notice
+            assert Path("job", file_for(job)).read_bytes() == Path(folder, file_for(job)).read_bytes(), job
+        check_ending(building, run, [job] if notice.startswith("NO SHUTOFF") else [])
+        shutil.rmtree("job")
+    return feed_notices

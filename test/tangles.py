@@ -1,6 +1,7 @@
 #!/usr/bin/env python3
 # Runs the built program on small buildings that are piped at random, and checks every notice and
-# picture. To search further, give it a larger number of buildings as its argument.
+# picture. Some have separate feeds, and each of their apartments and feeds is tried with --only too.
+# To search further, give it a larger number of buildings as its argument.
 import random
 import re
 import shutil
@@ -8,7 +9,7 @@ import sys
 from collections import Counter
 from unicodedata import bidirectional
 
-from checks import Building, check_run
+from checks import Building, check_jobs, check_run
 
 KINDS = ["supply"] + ["junction"] * 8 + ["valve"] * 4 + ["stuck_valve"] * 2 + ["apartment"] * 7
 
@@ -22,11 +23,12 @@ REVERSED = [c for c in map(chr, range(0x20000)) if bidirectional(c) in ("R", "AL
 CASES = [
     "Close 1 valve:", r"Close \d+ valves:", "lose water:", r"working valve\.\n  Freeing", "on the way: .*,.*,", "no pipe",
     "free 1 valve:", r"free \d+ valves:", "on the way: .*\n  Freeing", "at all from: .*,",
+    "some water:", "supply to .*:", "for feed .*\n  Close", "for feed .*\n  Water gets in",
 ]
 
 
 # Any parts on any floors. They're joined as a tree with a few gaps, and then by some more pipes.
-def tangle(rng, supply_count):
+def tangle(rng, supply_count, has_feeds):
     building = Building()
     floors = rng.sample(range(-3, 13), rng.randint(1, 5))
     stuck_share = rng.choice([0.1, 0.9])
@@ -37,8 +39,17 @@ def tangle(rng, supply_count):
     building.name = f"7 Elm Street{ending()}"
     building.floor_names = {floor: f"{floor} stairs up{ending()}" for floor in floors if rng.random() < 0.5}
 
+    def new_name():
+        return f"{rng.choice(PREFIXES)}{len(building.kinds)}{ending()}"
+
     def add(kind):
-        return building.add(kind, f"{rng.choice(PREFIXES)}{len(building.kinds)}{ending()}", rng.choice(floors))
+        return building.add(kind, new_name(), rng.choice(floors))
+
+    def add_with_feeds(kind):
+        if not has_feeds or kind != "apartment" or rng.random() < 0.4:
+            return [add(kind)]
+        apartment, floor = new_name(), rng.choice(floors)
+        return [building.add_feed(apartment, new_name(), floor) for _ in range(rng.randint(2, 4))]
 
     def has_room(name):
         return "valve" not in building.kinds[name] or len(building.neighbors[name]) < 2
@@ -49,15 +60,16 @@ def tangle(rng, supply_count):
             other = rng.choice(free)
 
             # Without these valves, few apartments could be shut off.
-            is_feed = "supply" in (building.kinds[name], building.kinds[other])
-            if rng.random() < (0.9 if is_feed else 0.3):
+            is_main = "supply" in (building.kinds[name], building.kinds[other])
+            if rng.random() < (0.9 if is_main else 0.3):
                 are_stuck = [rng.random() < stuck_share for _ in range(rng.choice([1, 1, 2]))]
                 valves = [add("stuck_valve" if is_stuck else "valve") for is_stuck in are_stuck]
                 building.join(name, *valves, other)
             else:
                 building.join(name, other)
 
-    names = [add(kind) for kind in ["supply"] * supply_count + ["apartment"] + rng.choices(KINDS, k=rng.randint(1, 25))]
+    kinds = ["supply"] * supply_count + ["apartment"] + rng.choices(KINDS, k=rng.randint(1, 25))
+    names = [name for kind in kinds for name in add_with_feeds(kind)]
     for index, name in enumerate(names):
         if rng.random() < 0.85:
             join_to_one_of(name, names[:index])
@@ -70,11 +82,14 @@ def tangle(rng, supply_count):
 
 
 seen = Counter()
-for seed in range(int(sys.argv[1]) if len(sys.argv) > 1 else 500):
+for seed in range(int(sys.argv[1]) if len(sys.argv) > 1 else 570):
     rng = random.Random(seed)
-    supply_count = 1 if seed % 500 < 300 else 4  # A tangle seldom has several by chance.
+    supply_count = 4 if 300 <= seed % 570 < 525 else 1  # A tangle seldom has several by chance.
+    building = tangle(rng, supply_count, has_feeds=seed % 570 >= 500)
     try:
-        _, notices, overview = check_run(tangle(rng, supply_count), "out", rng)
+        _, notices, overview = check_run(building, "out", rng)
+        if building.feeds:
+            notices += check_jobs(building, "out", notices, overview)
     except Exception:
         print(f"building {seed}:\n{open('records', encoding='utf-8').read()}", file=sys.stderr)
         raise
