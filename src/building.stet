@@ -47,6 +47,29 @@ pub type Building {
   claim every pipe in @pipes {
     @neighbors[pipe.from].has(pipe.to) and @neighbors[pipe.to].has(pipe.from)
   }
+  claim are_apartments_of(@apartments, @parts)
+
+pub spec fn belongs_to(part: Part, apartment: Str) -> Bool {
+  part.kind == :apartment
+    and if part.feed is some(feed) { feed.apartment == apartment } else { part.name == apartment }
+}
+
+// Whether each apartment is there once, with just its own feeds.
+pub spec fn are_apartments_of(apartments: [Apartment], parts: [Part]) -> Bool {
+  (every a in 0..apartments.size {
+    every b in 0..a { apartments[a].name != apartments[b].name }
+  })
+    and (every apartment in apartments {
+      not apartment.feeds.is_empty() and every id in apartment.feeds {
+        id < parts.size and belongs_to(parts[id], apartment.name)
+      }
+    })
+    and every id, part in parts {
+      if part.kind == :apartment {
+        any apartment in apartments { apartment.feeds.has(id) }
+      }
+    }
+}
 
 pub spec fn have_distinct_names(parts: [Part]) -> Bool {
   every a in 0..parts.size {
@@ -79,6 +102,8 @@ pub fn Building.new(name: Str, floors: [Floor], take parts: List<Part>, pipes: [
 }
 
 fn group_feeds(parts: [Part]) -> List<Apartment> {
+  claim are_apartments_of(result, parts)
+
   var groups = Map<Text, List<Size>>()
   for id, part in parts {
     if part.kind == :apartment {

@@ -1,8 +1,8 @@
 // Decides what a picture says about each part and pipe.
 import ./building { Building }
 import ./risers { Owner }
-import ./shutoff { Outcome, has_water, loses_water }
-import ./water
+import ./shutoff { Outcome }
+import ./water { has_water, loses_water }
 
 pub type Flow =
   | wet

@@ -14,7 +14,20 @@ pub fn Job.is_in(self, building: Building) -> Bool {
   building.apartments.get(@apartment) is some(whole) and @feeds.all(id => whole.feeds.has(id))
 }
 
+// Whether the job has all the feeds of the apartment that it names, or just the feed that it names.
+pub spec fn is_as_named(building: Building, job: Job) -> Bool {
+  building.apartments.get(job.apartment) is some(whole) and match job.scope {
+    :apartment => job.name == whole.name and job.feeds == whole.feeds
+    :feed => job.feeds is [id] and whole.feeds.has(id) and job.name == building.parts[id].name
+  }
+}
+
 pub fn for_apartments(building: Building) -> List<Job> {
+  claim result.size == building.apartments.size
+  claim every at, job in result {
+    job.scope == :apartment and job.apartment == at and is_as_named(building, job)
+  }
+
   var jobs = List<Job>()
   for at, whole in building.apartments {
     jobs.push(Job { scope: :apartment, name: whole.name, apartment: at, feeds: whole.feeds })
@@ -24,6 +37,8 @@ pub fn for_apartments(building: Building) -> List<Job> {
 }
 
 pub fn for_feeds(building: Building) -> List<Job> {
+  claim every job in result { is_as_named(building, job) }
+
   var jobs = List<Job>()
   for at, whole in building.apartments {
     for id in whole.feeds {
@@ -37,6 +52,10 @@ pub fn for_feeds(building: Building) -> List<Job> {
 }
 
 pub fn named(building: Building, name: Str) -> Job? {
+  claim if result is some(job) {
+    unicode.name_key(job.name) == unicode.name_key(name) and is_as_named(building, job)
+  }
+
   key = unicode.name_key(name)
   jobs = for_apartments(building) + for_feeds(building)
   jobs.first_where(job => unicode.name_key(job.name) == key)

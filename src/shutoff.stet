@@ -5,7 +5,7 @@ import ./building { Building, joins }
 import ./jobs { Job }
 import ./losses { Losses }
 import ./routes
-import ./water { Route, flood, reaches }
+import ./water { Route, flood, has_water, loses_water, reaches }
 
 pub data Shutoff { valves: List<Size>, losses: Losses }
 
@@ -23,10 +23,6 @@ pub type Outcome =
   | unstoppable(OpenWay)  // Water would still get in with every working valve closed.
   | no_supply(Size)       // No supply leads to this feed, so the records must be missing a pipe.
 
-pub spec fn has_water(building: Building, closed: [Size], id: Size) -> Bool {
-  reaches(building, building.ids_of(:supply), closed, id)
-}
-
 pub spec fn all_work(building: Building, valves: [Size]) -> Bool {
   every id in valves {
     id < building.parts.size and building.parts[id].kind == :valve
@@ -36,10 +32,6 @@ pub spec fn all_work(building: Building, valves: [Size]) -> Bool {
 // Whether these are all working valves, and closing them leaves the feeds with no water.
 pub spec fn isolates(building: Building, valves: [Size], feeds: [Size]) -> Bool {
   all_work(building, valves) and every id in feeds { not has_water(building, valves, id) }
-}
-
-pub spec fn loses_water(building: Building, valves: [Size], id: Size) -> Bool {
-  has_water(building, [], id) and not has_water(building, valves, id)
 }
 
 // Whether pipes lead from the feeds to the valve without passing another working valve.

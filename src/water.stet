@@ -23,6 +23,14 @@ pub spec fn reaches(building: Building, starts: [Size], closed: [Size], end: Siz
   any route: Route { is_open(route, building, starts, closed, end) }
 }
 
+pub spec fn has_water(building: Building, closed: [Size], id: Size) -> Bool {
+  reaches(building, building.ids_of(:supply), closed, id)
+}
+
+pub spec fn loses_water(building: Building, valves: [Size], id: Size) -> Bool {
+  has_water(building, [], id) and not has_water(building, valves, id)
+}
+
 // For each part, whether water that's let in at `starts` gets to it. A closed valve counts as dry.
 pub fn flood(building: Building, starts: [Size], closed: [Size]) -> List<Bool> {
   require every id in starts { id < building.parts.size }
