@@ -93,12 +93,21 @@ pub fn parse(text: Str) -> Building {
     }
   }
 
+  // Nor does an apartment with feeds share one, so they're never taken for another's.
+  claim if succeeds {
+    listed = listed_parts(split_statements(text))
+    every a in 0..listed.size {
+      every b in 0..a { listed[a].key != listed[b].key }
+    }
+  }
+
   // A misspelled `stuck` is never passed over.
   claim if succeeds { are_understood(split_statements(text)) }
 
   // Shutoffs take it that a closed valve parts all its pipes, which is only so if it has two.
   claim if succeeds { has_no_branching_valve(result) }
 
+  claim if succeeds { are_feeds_lines_sound(split_statements(text)) }
   claim if succeeds { has_stated_stuck_valves(result, split_statements(text)) }
   claim if succeeds { has_stated_pipes(result, split_statements(text)) }
   claim if succeeds { has_named_parts(result, split_statements(text)) }
@@ -108,9 +117,7 @@ pub fn parse(text: Str) -> Building {
   statements = split_statements(text)
 
   // The parts are read first, so that a line may name one that's listed further down.
-  var declared = read_declarations(statements)
-  declared.read_feeds(statements)
-  var records = declared.with_feeds_as_parts()
+  var records = read_declarations(statements).with_feeds(statements)
   records.read_connections(statements)
   building = records.finish()
   proof floors_carry_over(building, records, statements)
@@ -167,16 +174,14 @@ fn has_stray_break(line: Str) -> Bool {
 
 fn read_declarations(statements: [Statement]) -> Records {
   claim if succeeds {
-    are_declarations_of(result, statements)
-      and is_unconnected(result)
-      and are_understood(statements)
+    are_listings_of(result, statements) and is_unconnected(result) and are_understood(statements)
   }
 
   var records = Records {}
   for at, statement in statements {
     invariant records.current_floor == last_floor(statements[..at])
       and are_understood(statements[..at])
-    invariant are_declarations_of(records, statements[..at]) and is_unconnected(records)
+    invariant are_listings_of(records, statements[..at]) and is_unconnected(records)
 
     records.declare(statement) catch problem { fail Mistake.on_line(statement.line, problem) }
   }
@@ -185,17 +190,44 @@ fn read_declarations(statements: [Statement]) -> Records {
 }
 
 fn Records.read_feeds(edit self, statements: [Statement]) {
-  for statement in statements {
+  proved require are_listings_of(self, statements)
+  claim identical(self, Records { ..old self, feeds: @feeds })
+  claim if succeeds {
+    are_feeds_of(@feeds, statements) and are_feeds_lines_sound(statements)
+  }
+
+  for at, statement in statements {
+    invariant are_feeds_of(@feeds, statements[..at])
+    invariant are_feeds_lines_known(self, statements[..at])
+
     if statement.keyword != "feeds" { continue }
     @add_feeds(statement) catch problem { fail Mistake.on_line(statement.line, problem) }
   }
 }
 
 // Lists each apartment's separate feeds in its place.
-fn Records.with_feeds_as_parts(self) -> Records {
+fn Records.with_feeds(take self, statements: [Statement]) -> Records {
+  proved require are_listings_of(self, statements), is_unconnected(self)
+  claim if succeeds {
+    are_declarations_of(result, statements) and is_unconnected(result)
+  }
+
+  claim if succeeds { are_feeds_lines_sound(statements) }
+
+  @read_feeds(statements)
+  spec listed = listed_parts(statements)
   var records = Records { ..self, listings: [], ids: Map() }
-  for listing in @listings {
-    for part in @parts_for(listing) {
+  for at, listing in @listings {
+    invariant identical(records.floors, @floors) and is_unconnected(records)
+    invariant are_parts_of(records.listings, with_stated_feeds(listed[..at], statements))
+
+    parts = @parts_for(listing)
+    prove are_parts_of(parts, feeds_or_itself(listed[at], statements))
+    spec earlier = records.listings
+    for done, part in parts {
+      invariant identical(records.floors, @floors) and records.pipes.is_empty()
+      invariant records.listings == earlier + parts[..done]
+
       records.add_listing(part) catch problem { fail Mistake.on_line(part.line, problem) }
     }
   }

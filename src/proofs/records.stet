@@ -6,6 +6,17 @@ spec fn are_declarations_of(records: Records, statements: [Statement]) -> Bool {
     and are_parts_of(records.listings, stated_parts(statements))
 }
 
+// What's known before the `feeds` lines are read.
+spec fn are_listings_of(records: Records, statements: [Statement]) -> Bool {
+  listed = listed_parts(statements)
+  records.feeds.is_empty()
+    and are_floors_of(records.floors, statements)
+    and are_parts_of(records.listings, listed)
+    and every id, listing in records.listings {
+      listed[id].key == unicode.name_key(listing.name) and listed[id].feed is none
+    }
+}
+
 spec fn is_unconnected(records: Records) -> Bool {
   records.pipes.is_empty() and every listing in records.listings { listing.kind != :stuck_valve }
 }
@@ -33,9 +44,33 @@ spec fn are_floors_of(floors: Map<Int, Text>, statements: [Statement]) -> Bool {
 
 spec fn are_parts_of(listings: [Listing], stated: [StatedPart]) -> Bool {
   listings.size == stated.size and every id, listing in listings {
-    listing.name == stated[id].name
+    is_named_as_stated(listing.name, listing.feed, stated[id])
       and keyword_for(listing.kind) == stated[id].keyword
       and stated[id].floor == listing.floor
+  }
+}
+
+spec fn are_feeds_of(feeds: Map<Text, FeedList>, statements: [Statement]) -> Bool {
+  every key: Text {
+    stated = stated_feeds(statements, key)
+    if feeds.get(key) is some(list) {
+      list.names.size == stated.size
+        and stated.size > 0
+        and every at, feed in list.names { feed == stated[at] }
+    } else {
+      stated.is_empty()
+    }
+  }
+}
+
+spec fn are_feeds_lines_known(records: Records, statements: [Statement]) -> Bool {
+  every statement in statements {
+    if statement.keyword == "feeds" {
+      statement.words.size >= 3
+        and stated_feeds(statements, unicode.name_key(statement.words[0])) == statement.words[1..]
+        and records.ids.get(unicode.name_key(statement.words[0])) is some(id)
+        and records.listings[id].kind == :apartment
+    }
   }
 }
 
@@ -68,6 +103,7 @@ spec fn is_built_from(building: Building, records: Records) -> Bool {
     and building.parts.size == records.listings.size
     and every id, part in building.parts {
       part.name == records.listings[id].name
+        and part.feed == records.listings[id].feed
         and part.kind == records.listings[id].kind
         and building.floors[part.level].number == records.listings[id].floor
     }

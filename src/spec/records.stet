@@ -27,7 +27,8 @@ spec fn has_no_branching_valve(building: Building) -> Bool {
   }
 }
 
-spec data StatedPart { name: [u8], keyword: [u8], floor: Int? }
+// For a feed, `name` and its `key` are the apartment's.
+spec data StatedPart { name: [u8], key: [u8], keyword: [u8], floor: Int?, feed: [u8]? = none }
 
 // The number on the last of these that's a `floor` line.
 spec fn last_floor(statements: [Statement]) -> Int? {
@@ -44,15 +45,65 @@ spec fn floor_number(statement: Statement) -> Int? {
 }
 
 // Each name on a line of parts, in order, with the floor that's listed above it.
-spec fn stated_parts(statements: [Statement]) -> [StatedPart] {
+spec fn listed_parts(statements: [Statement]) -> [StatedPart] {
   last = statements.last() else return []
   above = statements[..statements.size - 1]
   if last.keyword is not "supply" | "junction" | "valve" | "apartment" {
-    return stated_parts(above)
+    return listed_parts(above)
   }
 
-  stated_parts(above)
-    + last.words.map(name => StatedPart { name, keyword: last.keyword, floor: last_floor(above) })
+  listed_parts(above) + last.words.map(name => StatedPart {
+    name,
+    key: unicode.name_key(name),
+    keyword: last.keyword,
+    floor: last_floor(above),
+  })
+}
+
+// The feeds on the last `feeds` line for the name with this key, if there's one.
+spec fn stated_feeds(statements: [Statement], key: [u8]) -> [Str] {
+  last = statements.last() else return []
+  if last.keyword == "feeds" and last.words.size > 0 and unicode.name_key(last.words[0]) == key {
+    last.words[1..]
+  } else {
+    stated_feeds(statements[..statements.size - 1], key)
+  }
+}
+
+// Whether each `feeds` line gives a listed apartment at least two, and no other line overrules it.
+spec fn are_feeds_lines_sound(statements: [Statement]) -> Bool {
+  every statement in statements {
+    if statement.keyword == "feeds" {
+      statement.words.size >= 3
+        and stated_feeds(statements, unicode.name_key(statement.words[0])) == statement.words[1..]
+        and any part in listed_parts(statements) {
+          part.keyword == "apartment" and part.key == unicode.name_key(statement.words[0])
+        }
+    }
+  }
+}
+
+spec fn feeds_or_itself(part: StatedPart, statements: [Statement]) -> [StatedPart] {
+  feeds = stated_feeds(statements, part.key)
+  if feeds.is_empty() { [part] } else { feeds.map(feed => StatedPart { ..part, feed: feed.bytes }) }
+}
+
+spec fn with_stated_feeds(listed: [StatedPart], statements: [Statement]) -> [StatedPart] {
+  last = listed.last() else return []
+  with_stated_feeds(listed[..listed.size - 1], statements) + feeds_or_itself(last, statements)
+}
+
+// The listed parts, with each apartment's feeds in its place.
+spec fn stated_parts(statements: [Statement]) -> [StatedPart] {
+  with_stated_feeds(listed_parts(statements), statements)
+}
+
+spec fn is_named_as_stated(name: Str, feed: Feed?, stated: StatedPart) -> Bool {
+  short_name = stated.feed else return name == stated.name and feed is none
+  name.bytes == stated.name + ":".bytes + short_name
+    and feed is some(halves)
+    and halves.apartment == stated.name
+    and halves.name == short_name
 }
 
 spec fn keyword_for(kind: Kind) -> Str {
@@ -64,11 +115,11 @@ spec fn keyword_for(kind: Kind) -> Str {
   }
 }
 
-// Whether the building has just the listed parts, in their order, each on its stated floor.
+// Whether the building has just the stated parts, in their order, each on its stated floor.
 spec fn has_stated_parts(building: Building, statements: [Statement]) -> Bool {
   stated = stated_parts(statements)
   building.parts.size == stated.size and every id, part in building.parts {
-    part.name == stated[id].name
+    is_named_as_stated(part.name, part.feed, stated[id])
       and keyword_for(part.kind) == stated[id].keyword
       and stated[id].floor == building.floors[part.level].number
   }
