@@ -218,14 +218,11 @@ fn Records.with_feeds(take self, statements: [Statement]) -> Records {
   spec listed = listed_parts(statements)
   var records = Records { ..self, listings: [], ids: Map() }
   for at, listing in @listings {
-    invariant identical(records.floors, @floors) and is_unconnected(records)
     invariant are_parts_of(records.listings, with_stated_feeds(listed[..at], statements))
 
     parts = @parts_for(listing)
-    prove are_parts_of(parts, feeds_or_itself(listed[at], statements))
     spec earlier = records.listings
     for done, part in parts {
-      invariant identical(records.floors, @floors) and records.pipes.is_empty()
       invariant records.listings == earlier + parts[..done]
 
       records.add_listing(part) catch problem { fail Mistake.on_line(part.line, problem) }

@@ -141,7 +141,7 @@ pub fn plan(building: Building, job: Job) -> Outcome {
   had_water = flood(building, supplies, [])
   if job.feeds.first_where(id => not had_water[id]) is some(id) { return :no_supply(id) }
 
-  // The zone is all that no working valve can separate from the job.feeds.
+  // The zone is all that no working valve can separate from the feeds.
   working = building.ids_of(:valve)
   zone = flood(building, job.feeds, working)
   proof zone_shares_water(building, job.feeds, zone)
