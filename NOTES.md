@@ -1,7 +1,9 @@
 # Notes
 
 ## Open questions
-None.
+- What should the pictures be called when two would get the same plain name, as for `2/1` and `2-1`?
+  The ticket for plain names doesn't say, and rule 9 forbids sharing a file. For now `2/1` then has
+  `shutoff-2-1~2f.svg`, as set out below.
 
 ## Rules that must always hold
 1. When I close the valves on a notice, no water reaches any feed that it's for, from any supply or
@@ -24,7 +26,8 @@ None.
 12. I'm told that freeing valves won't do only if there would be no shutoff with every valve working.
 13. Which pipe counts as the riser never changes a shutoff, a part's floor, or what's joined in the
     picture.
-14. An apartment's notice and picture are the same with `--only` as in the full run.
+14. An apartment's notice, picture and file name are the same with `--only` as in the full run.
+15. Whatever an apartment or feed is called, its picture is saved straight in the folder that I gave.
 
 ## Other rules
 - A stuck valve is stuck open. One that's stuck shut is recorded by leaving out one of its pipes.
@@ -69,8 +72,16 @@ None.
   floor, and length is counted in listed floors. An apartment or a supply with several pipes counts
   as a junction, and a junction with only one pipe is a dead end.
 - Headers that branch may be drawn with a few crossings that could have been avoided.
-- In a file's name, whatever isn't a letter, a digit or one of `-._~` is written as in a URL, so
-  apartment 2/1 has `shutoff-2%2F1.svg`. A name that's then too long for the disk gets no picture.
+- In a file's name, a character is one Unicode code point, and a mark that isn't on a letter becomes
+  a hyphen. So does a zero-width joiner or non-joiner, but a mark after it is still on its letter.
+- Two file names clash even if they differ in case, or in how an accent was typed, since many disks
+  ignore that. Every apartment and feed in the records counts, whichever pictures a run saves.
+- In a clash, the plain name goes to the apartment that's spelled that way, or else to the only
+  apartment among them, or else to nobody. Each of the others adds `~` and the hex UTF-8 of what its
+  hyphens stand for, and then more `~` while that's taken.
+- So a picture's name can change when a clashing name is added to the records or removed, and its
+  old name can pass to the newcomer.
+- A name that's too long for the disk gets no picture.
 - A picture that can't be saved is named in an error, and any old one of that name stays. The other
   pictures are still saved, all the notices are printed, and the exit code is 3.
 - Pictures from an earlier run are replaced one at a time, so after a run that's killed some may be
