@@ -1,44 +1,78 @@
 // Names the saved pictures. If two had the same name, one apartment's valves would replace
 // another's.
+import codec
 import unicode
+import ./jobs { Job }
 
 pub const overview = "building.svg"
 
-// Whatever a file system might not take is written as in a URL, so 2/1 is shutoff-2%2F1.svg.
-pub fn for_shutoff(apartment: Str) -> Text {
-  claim decodes_to(result, "shutoff-".bytes + apartment.bytes + ".svg".bytes)
+// The file for each job's name. Where plain names clash, as for 2/1 and 2-1, one job at most keeps
+// its own, and the others get an ending.
+pub fn for_shutoffs(jobs: [Job]) -> Map<Text, Text> {
+  rivals = jobs.group_by(job => disk_key(plain(job.name)))
+  var files = Map<Text, Text>(), taken = Set<Text>()
+  for job in jobs {
+    var stem = plain(job.name)
+    if rivals[disk_key(stem)].any(rival => gives_way(job, rival)) {
+      stem += ending(job.name)
+      while rivals.has(disk_key(stem)) or taken.has(disk_key(stem)) { stem += "~" }
+      taken.add(disk_key(stem))
+    }
 
-  var name = "shutoff-"
-  spec var plain: [u8] = name.bytes
-  for c in apartment.chars {
-    invariant decodes_to(name, plain) and plain + _rest.bytes == "shutoff-".bytes + apartment.bytes
-
-    piece = if unicode.is_letter(c) { "{c}" } else { "{c}".percent_encode() }
-    proof decodes_in_pieces(name, plain, piece, "{c}")
-    spec plain += "{c}".bytes
-    name.add(piece)
+    files[job.name] = file_name(stem)
   }
 
-  proof decodes_in_pieces(name, plain, ".svg", ".svg")
-  name + ".svg"
+  files
 }
 
-pub spec fn decodes_to(encoded: [u8], plain: [u8]) -> Bool {
-  encoded.percent_decoded(false) == some(plain)
-}
+fn file_name(stem: Str) -> Text { "shutoff-{stem}.svg" }
 
-proof fn decodes_in_pieces(head: [u8], plain_head: [u8], tail: [u8], plain_tail: [u8]) {
-  require decodes_to(head, plain_head), decodes_to(tail, plain_tail)
-  claim decodes_to(head + tail, plain_head + plain_tail)
-  decreases head.size
+// Many disks ignore case, and how an accent was typed.
+fn disk_key(stem: Str) -> Text { unicode.name_key(file_name(stem)) }
 
-  if head.size > 0 {
-    spec width = if head[0] == '%' { 3 } else { 1 }
-    decodes_in_pieces(head[width..], plain_head[1..], tail, plain_tail)
+// The name with a hyphen for each character that a file's name doesn't keep.
+fn plain(name: Str) -> Text {
+  var stem = "", is_on_letter = false
+  for c in name.chars {
+    if not is_mark(c) and not is_joiner(c) { is_on_letter = unicode.is_letter(c) }
+    is_kept = unicode.is_letter(c)
+      or (is_mark(c) and is_on_letter)
+      or is_number(c)
+      or c is '-' | '.' | '_' | '~'
+    stem.push_char(if is_kept { c } else { '-' })
   }
+
+  stem
 }
 
-pub proof fn names_differ(one: Str, other: Str) {
-  claim for_shutoff(one) != overview
-  claim if one != other { for_shutoff(one) != for_shutoff(other) }
+fn is_mark(c: Char) -> Bool {
+  unicode.category(c) is :nonspacing_mark | :spacing_mark | :enclosing_mark
+}
+
+// Some scripts put one of these between a letter and its mark.
+fn is_joiner(c: Char) -> Bool { c is '\u{200c}' | '\u{200d}' }
+
+fn is_number(c: Char) -> Bool {
+  unicode.category(c) is :decimal_number | :letter_number | :other_number
+}
+
+// Work orders link to the pictures. So neither this nor the ending goes by the order of the
+// records, or moving a line would swap two apartments' files.
+fn gives_way(job: Job, rival: Job) -> Bool {
+  rival.name != job.name and precedence(rival) >= precedence(job)
+}
+
+fn precedence(job: Job) -> Int {
+  if plain(job.name) == job.name { 2 } else if job.scope == :apartment { 1 } else { 0 }
+}
+
+// Says in hex what the hyphens of the plain name stand for, as in ~2f for 2/1.
+fn ending(name: Str) -> Text {
+  chars = name.char_list()
+  var codes = "~"
+  for at, c in plain(name).char_list() {
+    if c == '-' { codes += codec.hex("{chars[at]}") }
+  }
+
+  codes
 }

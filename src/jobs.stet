@@ -51,12 +51,13 @@ pub fn for_feeds(building: Building) -> List<Job> {
   jobs
 }
 
+pub fn all(building: Building) -> List<Job> { for_apartments(building) + for_feeds(building) }
+
 pub fn named(building: Building, name: Str) -> Job? {
   claim if result is some(job) {
     unicode.name_key(job.name) == unicode.name_key(name) and is_as_named(building, job)
   }
 
   key = unicode.name_key(name)
-  jobs = for_apartments(building) + for_feeds(building)
-  jobs.first_where(job => unicode.name_key(job.name) == key)
+  all(building).first_where(job => unicode.name_key(job.name) == key)
 }

@@ -39,6 +39,12 @@ fn find_job(building: Building, name: Str) -> Job {
     else fail Failure { exit_code: 2, message: "there's no apartment or feed called {name}" }
 }
 
+// Every job is named, whichever are asked for, so that one run's picture can't replace another
+// job's.
+fn shutoff_files(building: Building) -> Map<Text, Text> {
+  filenames.for_shutoffs(jobs.all(building))
+}
+
 fn path_in(folder: Path, name: Str) -> Path { "{folder}/{name}" }
 
 data NotSaved { name: Text, why: Text }
@@ -62,9 +68,9 @@ fn save(source: Path, folder: Path, name: Str, picture: Str) {
 
 // A picture that this run didn't replace may show the wrong valves. It's only pointed out, since
 // the folder is the user's.
-fn warn_of_leftovers(building: Building, folder: Path) {
-  saved = building.apartments.map(apartment => filenames.for_shutoff(apartment.name))
-  for_feeds = jobs.for_feeds(building).map(job => filenames.for_shutoff(job.name))
+fn warn_of_leftovers(building: Building, files: Map<Text, Text>, folder: Path) {
+  saved = building.apartments.map(apartment => files[apartment.name])
+  for_feeds = jobs.for_feeds(building).map(job => files[job.name])
   for name in io.list_names(folder) {
     if not name.starts_with("shutoff-") or not name.ends_with(".svg") or saved.has(name) {
       continue
@@ -95,14 +101,18 @@ fn save_pictures(building: Building, only: Job?, source: Path, folder: Path) -> 
   // unless an error is reported.
   claim before save(_, _, file, _) { not save(name: file) called }
   claim if succeeds and only is none {
-    every apartment in building.apartments { is_saved_or_reported(apartment.name, result) }
+    every apartment in building.apartments {
+      is_saved_or_reported(shutoff_files(building)[apartment.name], result)
+    }
   }
 
-  claim if succeeds and only is some(job) { is_saved_or_reported(job.name, result) }
+  claim if succeeds and only is some(job) {
+    is_saved_or_reported(shutoff_files(building)[job.name], result)
+  }
 
   // For one job, no other picture is touched.
   claim before save(_, _, file, _) {
-    if only is some(job) { file == filenames.for_shutoff(job.name) }
+    if only is some(job) { file == shutoff_files(building)[job.name] }
   }
 
   pipework = ordering.arrange(risers.identify(building))
@@ -116,20 +126,17 @@ fn save_pictures(building: Building, only: Job?, source: Path, folder: Path) -> 
     save(source, folder, filenames.overview, overview) catch e { report.errors.push(e.message()) }
   }
 
+  files = shutoff_files(building)
   wanted: List<Job> = if only is some(job) { [job] } else { jobs.for_apartments(building) }
   for at, job in wanted {
-    invariant every done in wanted[..at] { is_saved_or_reported(done.name, report) }
-    invariant every later in wanted[at..] {
-      not save(name: filenames.for_shutoff(later.name)) called
-    }
+    invariant every done in wanted[..at] { is_saved_or_reported(files[done.name], report) }
+    invariant every later in wanted[at..] { not save(name: files[later.name]) called }
 
     outcome = shutoff.plan(building, job)
     words = notice.write(building, job, outcome)
     marks = highlight.for_outcome(building, job.feeds, outcome)
     picture = svg.picture(building, plan, marks, words)
-    save(source, folder, filenames.for_shutoff(job.name), picture) catch e {
-      report.errors.push(e.message())
-    }
+    save(source, folder, files[job.name], picture) catch e { report.errors.push(e.message()) }
 
     if not report.text.is_empty() { report.text.add("\n") }
     report.text.add(words.text())
@@ -137,14 +144,13 @@ fn save_pictures(building: Building, only: Job?, source: Path, folder: Path) -> 
   }
 
   if only is none {
-    warn_of_leftovers(building, folder) catch e { report.errors.push("{e}") }
+    warn_of_leftovers(building, files, folder) catch e { report.errors.push("{e}") }
   }
 
   report
 }
 
-spec fn is_saved_or_reported(name: Str, report: Report) -> Bool {
-  file = filenames.for_shutoff(name)
+spec fn is_saved_or_reported(file: Str, report: Report) -> Bool {
   save(name: file) called and (save(name: file) returned _ or not report.errors.is_empty())
 }
 

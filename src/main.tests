@@ -57,7 +57,7 @@ test "a folder that can't be made exits with 3" with scenarios {
 test "each apartment gets a highlighted copy, with its notice" with scenarios {
   with_records(cottage + "apartment ../2 Ü\npipe A ../2 Ü", () => {
     expect run_command("in out").exit_code == 0
-    for (file, others) in [("A", "../2, Ü"), ("..%2F2", "A, Ü"), ("Ü", "A, ../2")] {
+    for (file, others) in [("A", "../2, Ü"), ("..-2", "A, Ü"), ("Ü", "A, ../2")] {
       picture = read_file("out/shutoff-{file}.svg") else panic("no picture for {file}")
       expect picture.contains(">2 other apartments lose water: {others}</text>")
       expect picture.count("'apartment chosen'") == 1 and picture.count("'apartment dry'") == 2
@@ -452,7 +452,7 @@ test "an apartment has one picture, which highlights all its feeds" with scenari
   with_records(cottage.replace("V A", "V A:hot A:cold") + "feeds A hot cold", () => {
     expect run_command("in out").exit_code == 0
     expect read_file("out/shutoff-A.svg")?.count("'apartment chosen'") == 2
-    expect read_file("out/shutoff-A%3Ahot.svg") is none
+    expect read_file("out/shutoff-A-hot.svg") is none
   })
 }
 
@@ -565,7 +565,7 @@ test "a bath repair leaves the kitchens alone" with scenarios {
         """,
     }
 
-    expect read_file("out/shutoff-2%3Abath.svg")?.count("'apartment chosen'") == 1
+    expect read_file("out/shutoff-2-bath.svg")?.count("'apartment chosen'") == 1
     expect read_file("out/building.svg") is none and read_file("out/shutoff-2.svg") is none
   })
 }
@@ -654,17 +654,17 @@ test "a pipe to an apartment with feeds is refused" with scenarios {
 test "only a full run warns of a feed's picture, and it leaves it there" with scenarios {
   with_records(kitchens_and_baths, () => {
     expect run_command("in out --only 2:bath").stderr == ""
-    picture = read_file("out/shutoff-2%3Abath.svg")
+    picture = read_file("out/shutoff-2-bath.svg")
     expect run_command("in out --only 3").stderr == ""
     result = run_command("in out")
-    expect result.exit_code == 0 and read_file("out/shutoff-2%3Abath.svg") == picture
+    expect result.exit_code == 0 and read_file("out/shutoff-2-bath.svg") == picture
     expect result.stderr
-      == "risers: warning: \"shutoff-2%3Abath.svg\" isn't from this run, and may be out of date\n"
+      == "risers: warning: shutoff-2-bath.svg isn't from this run, and may be out of date\n"
   })
 }
 
 test "one job's picture never replaces the records" with scenarios {
-  path = "out/shutoff-2%3Abath.svg"
+  path = "out/shutoff-2-bath.svg"
   scenarios.run(main, autostart: false, files: [(path, kitchens_and_baths)], () => {
     result = run_command("{path} out --only 2:bath")
     expect result.exit_code == 3 and result.stdout.starts_with("Shutoff for feed 2:bath")
@@ -681,5 +681,120 @@ test "feeds are drawn, and their risers listed, as apartments with their names a
     expect heading.contains("A:hot") and split.starts_with("{heading}\n\n")
     expect read_file("split/building.svg") is some(picture)
       and read_file("plain/building.svg") == picture
+  })
+}
+
+// Records in which the valve VA leads to `first`, and VB to `second`.
+fn two_branches(apartments: Str, first: Str, second: Str) -> Text {
+  """
+    floor 0
+    supply Street
+    valve Main
+    junction J0
+    floor 1
+    junction J1
+    valve VA VB
+    apartment {apartments}
+    pipe Street Main J0 J1 VA {first}
+    pipe J1 VB {second}
+
+    """
+}
+
+const two_branches_heading = "Building\nRiser 1 (Floor 0 to Floor 1): J0, J1\n"
+
+fn branch_notice(job: Str, valve: Str) -> Text {
+  """
+    Shutoff for {job} (Floor 1)
+      Close 1 valve: {valve} (Floor 1)
+      No other apartment loses water.
+
+    """
+}
+
+fn two_branches_report(first: Str, second: Str) -> Text {
+  notices = [branch_notice("apartment {first}", "VA"), branch_notice("apartment {second}", "VB")]
+  "{two_branches_heading}\n{notices.join("\n")}"
+}
+
+fn leftover_warning(file: Str, origin: Str = "these records") -> Text {
+  "risers: warning: {file} isn't from {origin}, and may be out of date\n"
+}
+
+test "a picture under an old name is left there, and warned of like any leftover" with scenarios {
+  with_records(two_branches("2/1 33", "2/1", "33"), () => {
+    write_file("out/shutoff-2%2F1.svg", "<svg/>\n")
+    write_file("next", two_branches("7½ 33", "7½", "33"))
+    stdout = two_branches_report("2/1", "33")
+    old_name = leftover_warning("\"shutoff-2%2F1.svg\"")
+    expect run_command("in out") == CommandResult { stdout, stderr: old_name }
+    expect run_command("next out") == CommandResult {
+      stdout: two_branches_report("7½", "33"),
+      stderr: old_name + leftover_warning("shutoff-2-1.svg"),
+    }
+
+    expect run_command("in out")
+      == CommandResult { stdout, stderr: old_name + leftover_warning("\"shutoff-7½.svg\"") }
+    expect read_file("out/shutoff-2%2F1.svg") == "<svg/>\n"
+  })
+}
+
+test "a file's name is spelled as in the records, however the job was typed" with scenarios {
+  with_records(two_branches("3/2", "3/2:Küche", "3/2:Bad") + "feeds 3/2 Küche Bad", () => {
+    expect run_command("in out --only 3/2:KÜCHE")
+      == CommandResult { stdout: branch_notice("feed 3/2:Küche", "VA") }
+    expect run_command("in out") == CommandResult {
+      stdout: """
+        {two_branches_heading}
+        Shutoff for apartment 3/2 (Floor 1)
+          Close 2 valves: VA (Floor 1), VB (Floor 1)
+          No other apartment loses water.
+
+        """,
+      stderr: leftover_warning("\"shutoff-3-2-Küche.svg\"", "this run"),
+    }
+  })
+}
+
+test "a job isn't found by its file's spelling" with scenarios {
+  with_records(two_branches("4", "4:kitchen", "4:bath") + "feeds 4 kitchen bath", () => {
+    stderr = "risers: there's no apartment or feed called 4-bath\n"
+    expect run_command("in out --only 4-bath") == CommandResult { exit_code: 2, stderr }
+  })
+}
+
+test "an error gives a picture's plain name" with scenarios {
+  (path, text) = ("out/shutoff-5-A.svg", two_branches("5°A #12", "5°A", "#12"))
+  scenarios.run(main, autostart: false, files: [(path, text)], () => {
+    expect run_command("{path} out --only 5°a") == CommandResult {
+      exit_code: 3,
+      stdout: branch_notice("apartment 5°A", "VA"),
+      stderr: "risers: shutoff-5-A.svg wasn't saved: it would replace the records\n",
+    }
+
+    expect read_file(path) == text
+  })
+}
+
+test "apartments whose plain names clash get their own files, with --only too" with scenarios {
+  with_records(two_branches("2/1 2-1", "2/1", "2-1"), () => {
+    expect run_command("in out") == CommandResult { stdout: two_branches_report("2/1", "2-1") }
+    for (name, file) in [("2/1", "shutoff-2-1~2f.svg"), ("2-1", "shutoff-2-1.svg")] {
+      picture = read_file("out/{file}") else panic("no picture for {name}")
+      expect picture.contains("Shutoff for apartment {name} ")
+      expect run_command("in job --only {name}").exit_code == 0
+      expect read_file("job/{file}") == picture
+    }
+  })
+}
+
+test "a feed's picture never replaces an apartment's" with scenarios {
+  text = two_branches("4 4-bath", "4:kitchen 4:bath", "4-bath") + "feeds 4 kitchen bath"
+  with_records(text, () => {
+    expect run_command("in out").exit_code == 0
+    expect run_command("in out --only 4:bath").exit_code == 0
+    expect read_file("out/shutoff-4-bath.svg")?.contains("for apartment 4-bath") == true
+    expect read_file("out/shutoff-4-bath~3a.svg")?.contains("for feed 4:bath") == true
+    expect run_command("in out").stderr == leftover_warning("\"shutoff-4-bath~3a.svg\"", "this run")
   })
 }

@@ -6,7 +6,7 @@ import shutil
 import subprocess
 from collections import Counter, defaultdict
 from pathlib import Path
-from urllib.parse import quote
+from unicodedata import category
 
 from pictures import Picture, as_read, ends_of, find_stretches, is_inside, join_up, overlap
 
@@ -292,7 +292,9 @@ def check_notice(building, job, notice, folder, overview, stretches):
 
 
 def file_for(job):
-    return "shutoff-" + "".join(c if c.isalpha() else quote(c, safe="") for c in job) + ".svg"
+    kinds = "".join(category(c)[0] for c in job)
+    kept = {at for run in re.finditer("LM*|N", kinds) for at in range(*run.span())}
+    return "shutoff-" + "".join(c if at in kept or c in "._~" else "-" for at, c in enumerate(job)) + ".svg"
 
 
 def run_program(*args):
