@@ -9,13 +9,48 @@ pub const overview = "building.svg"
 // The file for each job's name. Where plain names clash, as for 2/1 and 2-1, one job at most keeps
 // its own, and the others get an ending.
 pub fn for_shutoffs(jobs: [Job]) -> Map<Text, Text> {
+  claim every job in jobs { result.has(job.name) and result[job.name] != overview }
+  claim every _, file in result { is_safe(file) }
+
+  // No two share a file, even on a disk that ignores case.
+  claim are_distinct(result)
+
+  // Only a clash costs a job its plain name.
+  claim every job in jobs {
+    result[job.name] == file_name(plain(job.name)) or any other in jobs { clash(job, other) }
+  }
+
   rivals = jobs.group_by(job => disk_key(plain(job.name)))
   var files = Map<Text, Text>(), taken = Set<Text>()
-  for job in jobs {
+  for at, job in jobs {
+    invariant are_distinct(files)
+    invariant every _, file in files { is_safe(file) and file != overview }
+    invariant every name, file in files {
+      if rivals.has(unicode.name_key(file)) {
+        file == file_name(plain(name))
+          and any owner in jobs { owner.name == name and not is_outranked(owner, jobs) }
+      } else {
+        taken.has(unicode.name_key(file))
+      }
+    }
+
+    invariant every done in jobs[..at] {
+      files.has(done.name)
+        and (files[done.name] == file_name(plain(done.name))
+          or any other in jobs { clash(done, other) })
+    }
+
     var stem = plain(job.name)
-    if rivals[disk_key(stem)].any(rival => gives_way(job, rival)) {
+    needs_ending = rivals[disk_key(stem)].any(rival => gives_way(job, rival))
+    prove needs_ending == is_outranked(job, jobs)
+    if needs_ending {
       stem += ending(job.name)
-      while rivals.has(disk_key(stem)) or taken.has(disk_key(stem)) { stem += "~" }
+      while rivals.has(disk_key(stem)) or taken.has(disk_key(stem)) {
+        invariant is_safe(stem)
+
+        stem += "~"
+      }
+
       taken.add(disk_key(stem))
     }
 
@@ -25,6 +60,29 @@ pub fn for_shutoffs(jobs: [Job]) -> Map<Text, Text> {
   files
 }
 
+spec fn clash(one: Job, other: Job) -> Bool {
+  one.name != other.name and disk_key(plain(one.name)) == disk_key(plain(other.name))
+}
+
+spec fn is_outranked(job: Job, jobs: [Job]) -> Bool {
+  any rival in jobs { clash(job, rival) and gives_way(job, rival) }
+}
+
+pub spec fn are_distinct(files: Map<Text, Text>) -> Bool {
+  every name, file in files {
+    every other, other_file in files {
+      if name != other { unicode.name_key(file) != unicode.name_key(other_file) }
+    }
+  }
+}
+
+// Whether it has nothing that could lead a path or a link elsewhere, such as / \ : % # or ?.
+pub spec fn is_safe(name: [u8]) -> Bool {
+  every byte in name {
+    byte >= 128 or byte is 'a'..='z' | 'A'..='Z' | '0'..='9' | '-' | '.' | '_' | '~'
+  }
+}
+
 fn file_name(stem: Str) -> Text { "shutoff-{stem}.svg" }
 
 // Many disks ignore case, and how an accent was typed.
@@ -32,6 +90,8 @@ fn disk_key(stem: Str) -> Text { unicode.name_key(file_name(stem)) }
 
 // The name with a hyphen for each character that a file's name doesn't keep.
 fn plain(name: Str) -> Text {
+  claim is_safe(result)
+
   var stem = "", is_on_letter = false
   for c in name.chars {
     if not is_mark(c) and not is_joiner(c) { is_on_letter = unicode.is_letter(c) }
@@ -68,6 +128,8 @@ fn precedence(job: Job) -> Int {
 
 // Says in hex what the hyphens of the plain name stand for, as in ~2f for 2/1.
 fn ending(name: Str) -> Text {
+  claim is_safe(result)
+
   chars = name.char_list()
   var codes = "~"
   for at, c in plain(name).char_list() {

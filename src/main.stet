@@ -42,6 +42,11 @@ fn find_job(building: Building, name: Str) -> Job {
 // Every job is named, whichever are asked for, so that one run's picture can't replace another
 // job's.
 fn shutoff_files(building: Building) -> Map<Text, Text> {
+  claim every apartment in building.apartments { result.has(apartment.name) }
+  claim every at, one in building.apartments {
+    every other in building.apartments[..at] { result[one.name] != result[other.name] }
+  }
+
   filenames.for_shutoffs(jobs.all(building))
 }
 
@@ -53,6 +58,7 @@ fn NotSaved.message(self) -> Text { "{@name} wasn't saved: {@why}" }
 
 fn save(source: Path, folder: Path, name: Str, picture: Str) {
   claim before io.save(target, _, _) { io.is_same_file(source, target) returned false }
+  claim before io.save(target, _, _) { identical(target, path_in(folder, name)) }
   claim if succeeds { io.save(path_in(folder, name), picture.bytes) returned _ }
 
   path = path_in(folder, name)
@@ -93,6 +99,9 @@ data Report { text: Text, without_shutoff: List<Text> = [], errors: List<Text> =
 
 fn save_pictures(building: Building, only: Job?, source: Path, folder: Path) -> Report {
   claim before io.save(target, _, _) { io.is_same_file(source, target) returned false }
+
+  // Whatever a job is called, its picture goes straight in the folder.
+  claim before save(_, place, file, _) { identical(place, folder) and filenames.is_safe(file) }
 
   // An old picture may show the wrong valves, so it only gives up if there's no folder to save in.
   claim if fails { io.make_folders failed _ }
