@@ -6,7 +6,7 @@ import shutil
 import subprocess
 from collections import Counter, defaultdict
 from pathlib import Path
-from unicodedata import category
+from unicodedata import category, normalize
 
 from pictures import Picture, as_read, ends_of, find_stretches, is_inside, join_up, overlap
 
@@ -270,7 +270,7 @@ def check_open_way(building, targets, picture, stretches):
 
 # Checks the notice for an apartment or a feed, and its picture. Returns whether it has a shutoff.
 def check_notice(building, job, notice, folder, overview, stretches):
-    picture = Picture(f"{folder}/{file_for(job)}", building.all_names())
+    picture = Picture(f"{folder}/{file_for(building, job)}", building.all_names())
     check_parts(building, picture)
     assert picture.shapes() == overview.shapes(), f"{job}'s picture has other pipework"
 
@@ -291,10 +291,26 @@ def check_notice(building, job, notice, folder, overview, stretches):
     return verdict == "Shutoff"
 
 
-def file_for(job):
+def plain(job):
     kinds = "".join(category(c)[0] for c in job)
     kept = {at for run in re.finditer("LM*|N", kinds) for at in range(*run.span())}
-    return "shutoff-" + "".join(c if at in kept or c in "._~" else "-" for at, c in enumerate(job)) + ".svg"
+    return "".join(c if at in kept or c in "._~" else "-" for at, c in enumerate(job))
+
+
+def folded(name):
+    return normalize("NFD", name).casefold()
+
+
+def file_for(building, job):
+    jobs, stem = [*building.apartments, *building.feeds], plain(job)
+    clashing = [name for name in jobs if folded(plain(name)) == folded(stem)]
+    spelled_so = [name for name in clashing if plain(name) == name]
+    apartments = [name for name in clashing if name in building.apartments]
+    if (spelled_so or apartments or clashing) != [job]:
+        stem += "~" + "".join(c for c, shown in zip(job, stem) if shown == "-").encode().hex()
+        while folded(stem) in {folded(plain(name)) for name in jobs}:
+            stem += "~"
+    return f"shutoff-{stem}.svg"
 
 
 def run_program(*args):
@@ -336,13 +352,13 @@ def check_jobs(building, folder, notices, overview):
     for index, job in enumerate([*building.apartments, *building.feeds]):
         run = run_program("records", "job", "--only", job.swapcase())
         notice = as_read(run.stdout, building.all_names()).removesuffix("\n")
-        assert os.listdir("job") == [file_for(job)]
+        assert os.listdir("job") == [file_for(building, job)]
         if job in building.feeds:
             check_notice(building, job, notice, "job", overview, stretches)
             feed_notices.append(notice)
         else:
             assert notice == notices[index], notice
-            assert Path("job", file_for(job)).read_bytes() == Path(folder, file_for(job)).read_bytes(), job
+            assert Path("job", file_for(building, job)).read_bytes() == Path(folder, file_for(building, job)).read_bytes(), job
         check_ending(building, run, [job] if notice.startswith("NO SHUTOFF") else [])
         shutil.rmtree("job")
     return feed_notices
