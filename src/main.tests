@@ -798,3 +798,79 @@ test "a feed's picture never replaces an apartment's" with scenarios {
     expect run_command("in out").stderr == leftover_warning("\"shutoff-4-bath~3a.svg\"", "this run")
   })
 }
+
+fn loose_end_warning(place: Str) -> Text {
+  "risers: warning: a pipe may be missing at {place}, which has only one\n"
+}
+
+test "a pipe that's left out gets a warning, though the notice can't know of it" with scenarios {
+  text = """
+    floor 0
+    supply Street
+    valve Main VK VB
+    junction H
+    floor 1
+    junction K1 B1
+    valve VK1 VB1
+    apartment 1
+    pipe Street Main H VK K1 VK1 1
+    pipe VB B1 VB1 1
+    """
+  with_records(text, () => {
+    expect run_command("in out") == CommandResult {
+      stdout: """
+        Building
+        Riser 1 (Floor 0 to Floor 1): H, VK, K1
+        Riser 2 (Floor 0 to Floor 1): B1
+
+        Shutoff for apartment 1 (Floor 1)
+          Close 1 valve: VK1 (Floor 1)
+          No other apartment loses water.
+
+        """,
+      stderr: loose_end_warning("VB (Floor 0)"),
+    }
+  })
+}
+
+const maple_house: Str = embed "../examples/maple-house.txt"
+
+test "one job warns of a neighbor's missing pipe" with scenarios {
+  with_records(maple_house.replace("Studio VS K3", "Studio VS\npipe K3"), () => {
+    expect run_command("in out --only 2") == CommandResult {
+      stdout: """
+        Shutoff for apartment 2 (Floor 2)
+          Close 2 valves: VK (Basement), VB2 (Floor 2)
+          2 other apartments lose some water: 1 (kitchen), 3 (kitchen)
+
+        """,
+      stderr: loose_end_warning("VS (Floor 3)"),
+    }
+  })
+}
+
+test "listing a loose end's pipe twice doesn't hide it" with scenarios {
+  text = """
+    floor -1 Cellar
+    supply Street
+    valve Main V1
+    junction J Stub
+    apartment 1
+    pipe Street Main J V1 1
+    pipe J Stub
+    pipe Stub J
+    """
+  with_records(text, () => {
+    expect run_command("in out") == CommandResult {
+      stdout: """
+        Building
+
+        Shutoff for apartment 1 (Cellar)
+          Close 1 valve: V1 (Cellar)
+          No other apartment loses water.
+
+        """,
+      stderr: loose_end_warning("Stub (Cellar)"),
+    }
+  })
+}
