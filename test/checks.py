@@ -59,6 +59,10 @@ class Building:
     def in_order(self, names):
         return [name for name in self.listed if name in names]
 
+    def loose_ends(self):
+        fittings = self.in_order(self.named("valve", "stuck_valve", "junction"))
+        return [name for name in fittings if len(self.neighbors[name]) == 1]
+
     # The parts that a notice for this apartment or feed has to cut off.
     def targets(self, job):
         return self.apartments.get(job, [job])
@@ -69,7 +73,7 @@ class Building:
     def all_names(self):
         return {self.name, *self.floor_names.values(), *self.kinds, *self.apartments, *self.short_names(self.feeds)}
 
-    # The floors are listed in a random order, and the `feeds` lines go anywhere.
+    # The floors are listed in a random order, some pipes are listed twice, and the `feeds` lines go anywhere.
     def write(self, path, rng):
         floors = sorted(set(self.floors.values()))
         rng.shuffle(floors)
@@ -84,6 +88,7 @@ class Building:
             here = [name for name in self.listed if self.floors[name] == floor]
             lines += dict.fromkeys((self.kinds[name].removeprefix("stuck_"), self.apartment_of(name)) for name in here)
         lines += [("pipe", *pipe) for pipe in self.pipes]
+        lines += [("pipe", b, a) for a, b in self.pipes[::3]]
         lines += [("stuck", name) for name in sorted(self.named("stuck_valve"))]
         for apartment, feeds in self.apartments.items():
             if feeds != [apartment]:
@@ -319,9 +324,16 @@ def run_program(*args):
     return run
 
 
+# The warnings are for the whole building, whichever jobs were run.
 def check_ending(building, run, left_out):
-    ending = (1, f"risers: there's no shutoff for {', '.join(left_out)}\n") if left_out else (0, "")
-    assert (run.returncode, as_read(run.stderr, building.all_names())) == ending, run.stderr
+    lines = [
+        f"warning: a pipe may be missing at {building.located(name)}, which has only one"
+        for name in building.loose_ends()
+    ]
+    if left_out:
+        lines.append(f"there's no shutoff for {', '.join(left_out)}")
+    assert as_read(run.stderr, building.all_names()) == "".join(f"risers: {line}\n" for line in lines), (run.stderr, lines)
+    assert run.returncode == (1 if left_out else 0)
 
 
 # Returns what's printed above the notices, the notices, and the picture of the building.

@@ -95,6 +95,8 @@ for seed in range(int(sys.argv[1]) if len(sys.argv) > 1 else 570):
         raise
     shutil.rmtree("out")
     seen["hops"] += sum(len(line.hops) for line in overview.lines)
+    for kind in ["valve", "stuck_valve", "junction"]:
+        seen[f"loose {kind}"] += len(building.named(kind).intersection(building.loose_ends()))
     for case in CASES:
         seen[case] += sum(bool(re.search(case, notice)) for notice in notices)
 
