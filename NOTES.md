@@ -28,6 +28,7 @@
     picture.
 14. An apartment's notice, picture and file name are the same with `--only` as in the full run.
 15. Whatever an apartment or feed is called, its picture is saved straight in the folder that I gave.
+16. I'm warned of exactly the valves and junctions that have one pipe, with or without `--only`.
 
 ## Other rules
 - A stuck valve is stuck open. One that's stuck shut is recorded by leaving out one of its pipes.
@@ -47,6 +48,8 @@
 - The records are refused, and nothing is saved, if a part has no pipe, a valve has more than two, or
   the building has no supply or no apartment.
 - A pipe that's listed twice is one pipe.
+- Warnings about the records come before anything is saved or printed, even if the folder then can't
+  be made. A run that exits with 2 gives none.
 - An apartment that no supply leads to gets no shutoff, and is on nobody else's notice.
 - If no supply leads to a feed, its own notice says "to it", as a plain apartment's does. The other
   feeds there can still be shut off one at a time, with `--only`.

@@ -14,6 +14,7 @@ import ./records
 import ./risers
 import ./shutoff
 import ./svg
+import ./warnings
 
 // Draws a building's water pipes, and says which valves shut off each apartment.
 data Options {
@@ -172,6 +173,11 @@ fn run(options: Options) -> u8 {
 
   claim never uses files except [files.read, io.make_folders, io.save]
 
+  // Every run that gets as far as the pictures has given the whole building's warnings.
+  claim before save_pictures(accepted, _, _, _) {
+    Stderr.write(warnings.text(accepted).bytes) called
+  }
+
   // Whatever became of the pictures, the notices go to standard output.
   claim after save_pictures returned report { io.write_stdout(report.text) called }
 
@@ -183,6 +189,7 @@ fn run(options: Options) -> u8 {
   source = options.records.path()
   building = read_building(source)
   only = options.only.map(name => find_job(building, name))
+  write_stderr(warnings.text(building))
 
   // Printing comes last, so that a closed pipe can't leave old pictures among the new.
   var report = save_pictures(building, only, source, options.folder.path()) catch e {
@@ -193,13 +200,15 @@ fn run(options: Options) -> u8 {
 
   for message in report.errors { log_error(message) }
   if not report.without_shutoff.is_empty() {
-    // A log would escape the marks in a title. The records allow no others in a name.
-    _ = Stderr.write("risers: there's no shutoff for {report.without_shutoff.join(", ")}\n")
+    write_stderr("risers: there's no shutoff for {report.without_shutoff.join(", ")}\n")
   }
 
   if not report.errors.is_empty() { return 3 }
   if report.without_shutoff.is_empty() { 0 } else { 1 }
 }
+
+// A log would escape the marks in a title. The records allow no others in a name.
+fn write_stderr(text: Str) { _ = Stderr.write(text) }
 
 fn log_error(message: Str) { Log.line("risers: {system.unquoted_line(message)}") }
 

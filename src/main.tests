@@ -601,6 +601,7 @@ const unsupplied_bath = """
   """
 
 test "a feed with no supply isn't kept, and only fails a job that's for it" with scenarios {
+  warning = loose_end_warning("VX (Floor 0)")
   with_records(unsupplied_bath, () => {
     expect run_command("in out --only 4") == CommandResult {
       stdout: """
@@ -609,6 +610,7 @@ test "a feed with no supply isn't kept, and only fails a job that's for it" with
           1 other apartment loses water: 5
 
         """,
+      stderr: warning,
     }
 
     expect run_command("in out --only 5").exit_code == 1
@@ -620,7 +622,7 @@ test "a feed with no supply isn't kept, and only fails a job that's for it" with
           The records show no pipe from a supply to it. Don't assume that it's dry.
 
         """,
-      stderr: "risers: there's no shutoff for 5:bath\n",
+      stderr: "{warning}risers: there's no shutoff for 5:bath\n",
     }
   })
 }

@@ -25,7 +25,7 @@ pub fn write(building: Building, job: Job, outcome: Outcome) -> Notice {
   }
 }
 
-fn located(building: Building, id: Size) -> Text {
+pub fn located(building: Building, id: Size) -> Text {
   "{building.parts[id].title()} ({building.floor_of(id).title()})"
 }
 

@@ -1,0 +1,52 @@
+// Points out what could mislead someone in records that were accepted. None of it depends on which
+// jobs are run.
+import ./building { Building, joins }
+import ./notice
+
+pub fn text(building: Building) -> Text {
+  messages = loose_ends(building).map(id => missing_pipe_message(building, id))
+  messages.map(message => "risers: warning: {message}\n").join("")
+}
+
+fn missing_pipe_message(building: Building, id: Size) -> Text {
+  "a pipe may be missing at {notice.located(building, id)}, which has only one"
+}
+
+// The valves and junctions that have one pipe, in the order of the records.
+fn loose_ends(building: Building) -> List<Size> {
+  claim never panics
+  claim every id in result { id < building.parts.size }
+  claim every id in 0..building.parts.size { result.has(id) == is_loose_end(building, id) }
+  claim every late in 0..result.size {
+    every early in 0..late { result[early] < result[late] }
+  }
+
+  var ids = List<Size>()
+  for id, part in building.parts {
+    invariant every done in 0..id { ids.has(done) == is_loose_end(building, done) }
+
+    if part.kind is not :supply | :apartment and has_one_pipe(building, id) { ids.push(id) }
+  }
+
+  ids
+}
+
+fn has_one_pipe(building: Building, id: Size) -> Bool {
+  require id < building.parts.size
+  claim result == any other in 0..building.parts.size { is_piped_only_to(building, id, other) }
+
+  first = building.neighbors[id].first() else return false
+  is_only = building.neighbors[id].all(other => other == first)
+  prove is_only == is_piped_only_to(building, id, first)
+  is_only
+}
+
+spec fn is_loose_end(building: Building, id: Int) -> Bool {
+  building.parts[id].kind is :valve | :stuck_valve | :junction
+    and any other in 0..building.parts.size { is_piped_only_to(building, id, other) }
+}
+
+// A pipe that's listed twice is one pipe, so this goes by the parts that the pipes lead to.
+spec fn is_piped_only_to(building: Building, id: Int, only: Int) -> Bool {
+  every other in 0..building.parts.size { joins(building.pipes, id, other) == (other == only) }
+}
