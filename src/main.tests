@@ -876,3 +876,17 @@ test "listing a loose end's pipe twice doesn't hide it" with scenarios {
     }
   })
 }
+
+test "a second job is refused, however it's written" with scenarios {
+  command = each(
+    "in out --only 2:kitchen --only 2:bath",
+    "in out --only=1 --only 1",
+    "--only 2:kitchen in --only=1 out --only=2:bath",
+  )
+  with_records(maple_house, () => {
+    result = run_command(command)
+    expect result.exit_code == 2 and result.stdout == ""
+    expect result.stderr.starts_with("risers: --only was given twice")
+    for stem in ["1", "2-kitchen", "2-bath"] { expect read_file("out/shutoff-{stem}.svg") is none }
+  })
+}
