@@ -29,6 +29,7 @@
 14. An apartment's notice, picture and file name are the same with `--only` as in the full run.
 15. Whatever an apartment or feed is called, its picture is saved straight in the folder that I gave.
 16. I'm warned of exactly the valves and junctions that have one pipe, with or without `--only`.
+17. A job that I ask for is never silently dropped.
 
 ## Other rules
 - A stuck valve is stuck open. One that's stuck shut is recorded by leaving out one of its pipes.

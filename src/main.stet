@@ -213,7 +213,7 @@ fn write_stderr(text: Str) { _ = Stderr.write(text) }
 fn log_error(message: Str) { Log.line("risers: {system.unquoted_line(message)}") }
 
 fn main() -> u8 {
-  options = cli.read<Options>("risers") catch e { return cli.report(e) }
+  options = cli.read<Options>("risers", reject_repeats: true) catch e { return cli.report(e) }
   run(options) catch failure {
     log_error(failure.message)
     failure.exit_code
