@@ -890,3 +890,24 @@ test "a second job is refused, however it's written" with scenarios {
     for stem in ["1", "2-kitchen", "2-bath"] { expect read_file("out/shutoff-{stem}.svg") is none }
   })
 }
+
+fn clash_warning(files: Str) -> Text {
+  "risers: warning: file names clash, so check old links: {files}\n"
+}
+
+test "when a newcomer takes an old picture's name, a warning says who has which" with scenarios {
+  text = "floor 0\nsupply S\nvalve A\napartment 2/1\npipe S A 2/1\n"
+  with_records(text, () => {
+    expect run_command("in out").stderr == ""
+    write_file("in", text + "valve B\napartment 2-1\npipe S B 2-1\n")
+    expect run_command("in out --only 2-1") == CommandResult {
+      stdout: """
+        Shutoff for apartment 2-1 (Floor 0)
+          Close 1 valve: B (Floor 0)
+          No other apartment loses water.
+
+        """,
+      stderr: clash_warning("2/1 has shutoff-2-1~2f.svg, 2-1 has shutoff-2-1.svg"),
+    }
+  })
+}
