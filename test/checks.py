@@ -5,6 +5,7 @@ import re
 import shutil
 import subprocess
 from collections import Counter, defaultdict
+from functools import cache
 from pathlib import Path
 from unicodedata import category, normalize
 
@@ -62,6 +63,9 @@ class Building:
     def loose_ends(self):
         fittings = self.in_order(self.named("valve", "stuck_valve", "junction"))
         return [name for name in fittings if len(self.neighbors[name]) == 1]
+
+    def jobs(self):
+        return [*self.apartments, *self.feeds]
 
     # The parts that a notice for this apartment or feed has to cut off.
     def targets(self, job):
@@ -296,6 +300,7 @@ def check_notice(building, job, notice, folder, overview, stretches):
     return verdict == "Shutoff"
 
 
+@cache
 def plain(job):
     kinds = "".join(category(c)[0] for c in job)
     kept = {at for run in re.finditer("LM*|N", kinds) for at in range(*run.span())}
@@ -306,14 +311,22 @@ def folded(name):
     return normalize("NFD", name).casefold()
 
 
+# The jobs whose plain names are the same as this one's, which is among them.
+def namesakes(building, job):
+    return [name for name in building.jobs() if folded(plain(name)) == folded(plain(job))]
+
+
+def find_clashes(building):
+    return [names for job in building.jobs() if len(names := namesakes(building, job)) > 1 and names[0] == job]
+
+
 def file_for(building, job):
-    jobs, stem = [*building.apartments, *building.feeds], plain(job)
-    clashing = [name for name in jobs if folded(plain(name)) == folded(stem)]
+    clashing, stem = namesakes(building, job), plain(job)
     spelled_so = [name for name in clashing if plain(name) == name]
     apartments = [name for name in clashing if name in building.apartments]
     if (spelled_so or apartments or clashing) != [job]:
         stem += "~" + "".join(c for c, shown in zip(job, stem) if shown == "-").encode().hex()
-        while folded(stem) in {folded(plain(name)) for name in jobs}:
+        while folded(stem) in {folded(plain(name)) for name in building.jobs()}:
             stem += "~"
     return f"shutoff-{stem}.svg"
 
@@ -330,6 +343,9 @@ def check_ending(building, run, left_out):
         f"warning: a pipe may be missing at {building.located(name)}, which has only one"
         for name in building.loose_ends()
     ]
+    for names in find_clashes(building):
+        files = ", ".join(f"{name} has {file_for(building, name)}" for name in names)
+        lines.append(f"warning: file names clash, so check old links: {files}")
     if left_out:
         lines.append(f"there's no shutoff for {', '.join(left_out)}")
     assert as_read(run.stderr, building.all_names()) == "".join(f"risers: {line}\n" for line in lines), (run.stderr, lines)
@@ -361,7 +377,7 @@ def check_run(building, folder, rng):
 def check_jobs(building, folder, notices, overview):
     stretches = find_stretches(overview)
     feed_notices = []
-    for index, job in enumerate([*building.apartments, *building.feeds]):
+    for index, job in enumerate(building.jobs()):
         run = run_program("records", "job", "--only", job.swapcase())
         notice = as_read(run.stdout, building.all_names()).removesuffix("\n")
         assert os.listdir("job") == [file_for(building, job)]

@@ -1,12 +1,12 @@
 #!/usr/bin/env python3
 # Runs the built program on buildings whose plain file names often clash, in full and with --only, and
-# checks that each apartment's and feed's picture is in a file of its own.
+# checks that each apartment's and feed's picture is in a file of its own, and each clash is warned of.
 import random
 import shutil
 import sys
 from collections import Counter
 
-from checks import Building, check_jobs, check_run, file_for, folded, plain
+from checks import Building, check_jobs, check_run, file_for, find_clashes, folded, plain
 
 FIRSTS = ["2", "2", "2", "..", "½"]
 MIDDLES = ["-", "-", "/", ":", "\\", "%", "#", "?", "°", "_", "\u0301"]
@@ -36,12 +36,15 @@ for seed in range(30):
     try:
         _, notices, overview = check_run(building, "out", rng)
         check_jobs(building, "out", notices, overview)
-        files = {job: file_for(building, job) for job in [*building.apartments, *building.feeds]}
+        files = {job: file_for(building, job) for job in building.jobs()}
         assert len(set(map(folded, files.values()))) == len(files), files
     except Exception:
         print(f"building {seed}:\n{open('records', encoding='utf-8').read()}", file=sys.stderr)
         raise
     shutil.rmtree("out")
+    clashes = find_clashes(building)
+    seen["several clashes"] += len(clashes) > 1
+    seen["a clash of three"] += sum(len(names) > 2 for names in clashes)
     for job, file in files.items():
         seen["an apartment's ending"] += job in building.apartments and file != f"shutoff-{plain(job)}.svg"
         seen["a feed that gives way"] += job == "2:a" and "~" in file
