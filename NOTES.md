@@ -1,9 +1,7 @@
 # Notes
 
 ## Open questions
-- What should the pictures be called when two would get the same plain name, as for `2/1` and `2-1`?
-  The ticket for plain names doesn't say, and rule 9 forbids sharing a file. For now `2/1` then has
-  `shutoff-2-1~2f.svg`, as set out below.
+None.
 
 ## Rules that must always hold
 1. When I close the valves on a notice, no water reaches any feed that it's for, from any supply or
@@ -28,7 +26,8 @@
     picture.
 14. An apartment's notice, picture and file name are the same with `--only` as in the full run.
 15. Whatever an apartment or feed is called, its picture is saved straight in the folder that I gave.
-16. I'm warned of exactly the valves and junctions that have one pipe, with or without `--only`.
+16. I'm warned of exactly the valves and junctions that have one pipe, and of every clash of file
+    names, with or without `--only`.
 17. A job that I ask for is never silently dropped.
 
 ## Other rules
@@ -85,6 +84,8 @@
   hyphens stand for, and then more `~` while that's taken.
 - So a picture's name can change when a clashing name is added to the records or removed, and its
   old name can pass to the newcomer.
+- A clash's warning names just those whose plain names are the same, and not one that's only spelled
+  like another's ending. Its file names have no quotes or isolate marks, so that they can be copied.
 - A name that's too long for the disk gets no picture.
 - A picture that can't be saved is named in an error, and any old one of that name stays. The other
   pictures are still saved, all the notices are printed, and the exit code is 3.

@@ -20,7 +20,7 @@ pub fn for_shutoffs(jobs: [Job]) -> Map<Text, Text> {
     result[job.name] == file_name(plain(job.name)) or any other in jobs { clash(job, other) }
   }
 
-  rivals = jobs.group_by(job => disk_key(plain(job.name)))
+  rivals = by_plain_name(jobs)
   var files = Map<Text, Text>(), taken = Set<Text>()
   for at, job in jobs {
     invariant are_distinct(files)
@@ -58,6 +58,35 @@ pub fn for_shutoffs(jobs: [Job]) -> Map<Text, Text> {
   }
 
   files
+}
+
+// The jobs in each clash. They keep their order, and the clashes go by their first jobs.
+pub fn clashes(jobs: [Job]) -> List<List<Job>> {
+  claim every one in jobs {
+    every other in jobs {
+      if clash(one, other) {
+        any group in result { group.has(one) and group.has(other) }
+      }
+    }
+  }
+
+  claim every group in result {
+    group.size > 1
+      and group == jobs.filter(job => disk_key(plain(job.name)) == disk_key(plain(group[0].name)))
+  }
+
+  // Nobody's picture leaves its plain name without a word.
+  claim every job in jobs {
+    if for_shutoffs(jobs) returns files and file_name(plain(job.name)) returns usual {
+      files[job.name] == usual or any group in result { group.has(job) }
+    }
+  }
+
+  by_plain_name(jobs).values().filter(group => group.size > 1)
+}
+
+fn by_plain_name(jobs: [Job]) -> Map<Text, List<Job>> {
+  jobs.group_by(job => disk_key(plain(job.name)))
 }
 
 spec fn clash(one: Job, other: Job) -> Bool {

@@ -780,7 +780,11 @@ test "an error gives a picture's plain name" with scenarios {
 
 test "apartments whose plain names clash get their own files, with --only too" with scenarios {
   with_records(two_branches("2/1 2-1", "2/1", "2-1"), () => {
-    expect run_command("in out") == CommandResult { stdout: two_branches_report("2/1", "2-1") }
+    expect run_command("in out") == CommandResult {
+      stdout: two_branches_report("2/1", "2-1"),
+      stderr: clash_warning("2/1 has shutoff-2-1~2f.svg, 2-1 has shutoff-2-1.svg"),
+    }
+
     for (name, file) in [("2/1", "shutoff-2-1~2f.svg"), ("2-1", "shutoff-2-1.svg")] {
       picture = read_file("out/{file}") else panic("no picture for {name}")
       expect picture.contains("Shutoff for apartment {name} ")
@@ -797,7 +801,9 @@ test "a feed's picture never replaces an apartment's" with scenarios {
     expect run_command("in out --only 4:bath").exit_code == 0
     expect read_file("out/shutoff-4-bath.svg")?.contains("for apartment 4-bath") == true
     expect read_file("out/shutoff-4-bath~3a.svg")?.contains("for feed 4:bath") == true
-    expect run_command("in out").stderr == leftover_warning("\"shutoff-4-bath~3a.svg\"", "this run")
+    expect run_command("in out").stderr
+      == clash_warning("4-bath has shutoff-4-bath.svg, 4:bath has shutoff-4-bath~3a.svg")
+        + leftover_warning("\"shutoff-4-bath~3a.svg\"", "this run")
   })
 }
 
@@ -909,5 +915,38 @@ test "when a newcomer takes an old picture's name, a warning says who has which"
         """,
       stderr: clash_warning("2/1 has shutoff-2-1~2f.svg, 2-1 has shutoff-2-1.svg"),
     }
+  })
+}
+
+test "every run that isn't refused gives all the warnings, in order" with scenarios {
+  text = """
+    floor 0
+    supply S
+    junction Stub
+    valve V Drain
+    apartment 4 א/1 4/A א-1 4-a 5
+    feeds 4 a b
+    pipe S V 4:a 4:b א/1 4/A א-1 4-a 5 Drain
+    pipe 5 Stub
+    stuck Drain
+    """
+  expected = loose_end_warning("Stub (Floor 0)")
+    + loose_end_warning("Drain (Floor 0)")
+    + clash_warning(
+      "\u{2068}א/1\u{2069} has shutoff-א-1~2f.svg, \u{2068}א-1\u{2069} has shutoff-א-1.svg"
+    )
+    + clash_warning(
+      "4/A has shutoff-4-A~2f.svg, 4-a has shutoff-4-a.svg, 4:a has shutoff-4-a~3a.svg"
+    )
+  with_records(text, () => {
+    for command in ["in out", "in out --only 5"] {
+      result = run_command(command)
+      expect result.exit_code == 0 and result.stderr == expected
+    }
+
+    without_folder = run_command("in in")
+    expect without_folder.exit_code == 3 and without_folder.stderr.starts_with(expected)
+    expect run_command("in out --only 6").stderr
+      == "risers: there's no apartment or feed called 6\n"
   })
 }

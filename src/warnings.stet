@@ -1,15 +1,26 @@
 // Points out what could mislead someone in records that were accepted. None of it depends on which
 // jobs are run.
 import ./building { Building, joins }
+import ./filenames
+import ./jobs { Job }
 import ./notice
 
 pub fn text(building: Building) -> Text {
-  messages = loose_ends(building).map(id => missing_pipe_message(building, id))
+  messages = missing_pipe_messages(building) + clash_messages(jobs.all(building))
   messages.map(message => "risers: warning: {message}\n").join("")
 }
 
-fn missing_pipe_message(building: Building, id: Size) -> Text {
-  "a pipe may be missing at {notice.located(building, id)}, which has only one"
+fn missing_pipe_messages(building: Building) -> List<Text> {
+  places = loose_ends(building).map(id => notice.located(building, id))
+  places.map(place => "a pipe may be missing at {place}, which has only one")
+}
+
+fn clash_messages(all_jobs: [Job]) -> List<Text> {
+  files = filenames.for_shutoffs(all_jobs)
+  filenames.clashes(all_jobs).map(clash => {
+    owners = clash.map(job => "{job.title()} has {files[job.name]}")
+    "file names clash, so check old links: {owners.join(", ")}"
+  })
 }
 
 // The valves and junctions that have one pipe, in the order of the records.
