@@ -268,3 +268,7 @@ test "headers that branch anywhere have few crossings in 200 buildings" {
 
   expect crossings <= 25  // This is today's total, which README.md quotes.
 }
+
+test "the sides of a corridor loop between two risers don't cross" {
+  expect layout_of(records.parse(samples.corridor_loop)).crossings() == 0
+}

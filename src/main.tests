@@ -1,5 +1,6 @@
 // These tests run the real main on a simulated machine.
 import server/scenarios { CommandResult, read_file, run_command, start_command, write_file }
+import ./samples
 
 const cottage = "building Cottage\nfloor 0\nsupply S\nvalve V\napartment A\npipe S V A\n"
 
@@ -949,4 +950,17 @@ test "every run that isn't refused gives all the warnings, in order" with scenar
     expect run_command("in out --only 6").stderr
       == "risers: there's no apartment or feed called 6\n"
   })
+}
+
+test "a corridor loop is no part of the risers that feed it" with scenarios {
+  expect_report(samples.corridor_loop, 0, """
+    Building
+    Riser 1 (Floor 0 to Floor 1): West0, West
+    Riser 2 (Floor 0 to Floor 1): East0, East
+
+    Shutoff for apartment 1 (Floor 1)
+      Close 1 valve: Main (Floor 0)
+      No other apartment loses water.
+
+    """)
 }

@@ -2,6 +2,21 @@
 import random
 import ./building { Building, Feed, Floor, Kind, Part, Pipe }
 
+// A corridor loop that's fed by a riser at each end.
+pub const corridor_loop = """
+  floor 0
+  supply Street
+  valve Main
+  junction West0 East0
+  floor 1
+  junction West East N1 N2 N3 N4 N5 N6 N7 S1 S2 S3 S4 S5 S6 S7
+  apartment 1
+  pipe Street Main West0 East0 East
+  pipe West0 West N1 N2 N3 N4 N5 N6 N7 East
+  pipe West S1 S2 S3 S4 S5 S6 S7 East
+  pipe N1 1
+  """
+
 // Names the parts, for a test to compare.
 pub fn names(building: Building, ids: [Size]) -> Text {
   ids.map(id => building.parts[id].name).join(" ")
