@@ -272,3 +272,25 @@ test "headers that branch anywhere have few crossings in 200 buildings" {
 test "the sides of a corridor loop between two risers don't cross" {
   expect layout_of(records.parse(samples.corridor_loop)).crossings() == 0
 }
+
+test "corridor loops between neighboring risers add no crossing" (seed: u32, feed: Feed) {
+  var rng = random.new(seed)
+  riser_count = 2 + Int(seed % 3)
+  var block = Block(edit rng, feed, riser_count)
+  for right in 1..riser_count { block.add_loops(edit rng, right - 1, right, 20) }
+  expect layout_of(block.shuffled(edit rng)).crossings() == 0
+}
+
+test "loops with hundreds of tees have no crossing either" {
+  var rng = random.new(each(0..8))
+  var block = Block(edit rng, :header, 2)
+  block.add_loops(edit rng, 0, 1, 600)
+  expect layout_of(block.shuffled(edit rng)).crossings() == 0
+}
+
+test "loops in a row or inside each other have no crossing" (seed: u32, feed: Feed) {
+  var rng = random.new(seed)
+  var block = Block(edit rng, feed, 2)
+  block.add_nested_loops(edit rng, 0, 1)
+  expect layout_of(block.shuffled(edit rng)).crossings() == 0
+}

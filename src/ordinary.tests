@@ -121,6 +121,67 @@ pub fn Block.cross_connect(edit self, edit rng: random.Rng, one: Size, other: Si
   @join(@extend(@risers[one][at], :valve, at + 1), @risers[other][at])
 }
 
+// Joins two risers by a corridor loop, on one of the floors that they both reach or on each.
+pub fn Block.add_loops(edit self, edit rng: random.Rng, one: Size, other: Size, max_tees: Size) {
+  floor_count = min(@risers[one].size, @risers[other].size)
+  (only, is_on_each) = (rng.below(floor_count), rng.below(2) == 0)
+  for at in 0..floor_count {
+    if at != only and not is_on_each { continue }
+    west = @add_loop_end(edit rng, @risers[one][at])
+    east = @add_loop_end(edit rng, @risers[other][at])
+    for _ in 0..2 { @add_side(edit rng, west, east, rng.below(max_tees + 1)) }
+  }
+}
+
+// Joins two risers on one floor by loops that follow each other, or are inside each other's sides.
+pub fn Block.add_nested_loops(edit self, edit rng: random.Rng, one: Size, other: Size) {
+  at = rng.below(min(@risers[one].size, @risers[other].size))
+  west = @add_loop_end(edit rng, @risers[one][at])
+  east = @add_loop_end(edit rng, @risers[other][at])
+  var sides: List<(Size, Size)> = [(west, east)]
+  for _ in 0..8 {
+    (from, to) = sides.remove(rng.below(sides.size))
+    if rng.below(2) == 0 {
+      sides.extend([(from, to), (from, to)])
+    } else {
+      tee = @add(:junction, at + 1)
+      sides.extend([(from, tee), (tee, to)])
+      if rng.below(3) == 0 { @add_side(edit rng, tee, tee, 2 + rng.below(10)) }
+    }
+  }
+
+  for (from, to) in sides { @add_side(edit rng, from, to, rng.below(6)) }
+}
+
+// A loop shares this tee of a riser, or has its own above or below. It may be fed through a valve.
+fn Block.add_loop_end(edit self, edit rng: random.Rng, tee: Size) -> Size {
+  level = @parts[tee].level
+  inlet = @pipes.find_where(pipe => pipe.to == tee and @parts[pipe.from].level != level)
+  outlet = @pipes.find_where(pipe => pipe.from == tee and @parts[pipe.to].level != level)
+  var end = tee
+  if [inlet, outlet, none, none][rng.below(4)] is some(at) {
+    pipe = @pipes.remove(at)
+    end = @extend(pipe.from, :junction, level)
+    @join(end, pipe.to)
+  }
+
+  if rng.below(2) == 0 { end } else { @extend(@extend(end, :valve, level), :junction, level) }
+}
+
+// A side with no tees has a valve, so that it's never the same pipe as the other side.
+fn Block.add_side(edit self, edit rng: random.Rng, from: Size, to: Size, tee_count: Size) {
+  level = @parts[from].level
+  share = rng.below(3)  // None of the tees has an apartment, or half, or all.
+  var last = if tee_count == 0 { @extend(from, :valve, level) } else { from }
+  for _ in 0..tee_count {
+    if rng.below(8) == 0 { last = @extend(last, :valve, level) }
+    last = @extend(last, :junction, level)
+    if rng.below(2) < share { _ = @extend(@extend(last, :valve, level), :apartment, level) }
+  }
+
+  @join(last, to)
+}
+
 // The parts and the pipes are listed in a random order, which gives no hint of the real one.
 pub fn Block.shuffled(self, edit rng: random.Rng) -> Building {
   var ids: List<Size> = List.filled_by(@parts.size, id => id), parts = copy @parts
