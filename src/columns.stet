@@ -4,7 +4,8 @@
 // so whichever heights the runs get, no upright line can go through a symbol or along another line.
 import ./building { Building }
 import ./risers { Pipework }
-import ./runs { Run, Sketch }
+import ./runs { Sketch }
+import ./ties { Branch, Pruned }
 
 // The room that something needs on each side of its column.
 pub data Extent { left: Int, right: Int }
@@ -13,9 +14,6 @@ pub data Columns { points: List<Int>, risers: List<Int>, width: Int }
 
 const smoothing_passes = 200
 const max_move = 32  // In sites. Without a limit, a floor with a large mesh of pipes is slow.
-
-// A dead-end part of a floor's pipework, as its points in order from where it's attached.
-type Branch = List<Size>
 
 // A riser on one of its floors, or a point on a ring or on the way between risers.
 type Core = riser(Size) | point(Size)
@@ -37,7 +35,7 @@ pub fn place(
   extents: [Extent],
   riser_extent: Extent,
 ) -> Columns {
-  pruned = prune(building, sketch)
+  pruned = ties.prune(building, sketch)
   var sites = find_sites(sketch, pruned)
   var site_of = Map<Size, Size>()
   for index, site in sites {
@@ -45,69 +43,21 @@ pub fn place(
   }
 
   for index, edit site in sites {
-    is_tied_left =
-      site.anchors.any(id => pruned.ties[id].any(run => site_of[run.other_end(id)] < index))
+    is_tied_left = site.anchors.any(id => pruned.ties[id].any(tie => site_of[tie.to] < index))
     site.hang(building, site.anchors.flat_map(id => pruned.branches[id]), is_tied_left)
   }
 
   // A valve between two sites goes next to the one with fewer ties, which it's likelier to be for.
-  for id, ties in pruned.ties {
-    for run in ties {
-      valve = run.valve else continue
-      other = run.other_end(id)
-      if (ties.size, other) > (pruned.ties[other].size, id) { continue }
+  for id, onward in pruned.ties {
+    for tie in onward {
+      if (onward.size, tie.to) > (pruned.ties[tie.to].size, id) { continue }
       edit site = sites[site_of[id]]
-      if site_of[other] < site_of[id] { site.left.push(valve) } else { site.right.push(valve) }
+      edit side = if site_of[tie.to] < site_of[id] { site.left } else { site.right }
+      side.extend(tie.between.points)
     }
   }
 
   pack(sketch, sites, extents, riser_extent)
-}
-
-// For each point, the branches that hang from it, and its other runs.
-data Pruned { branches: List<List<Branch>>, ties: List<List<Run>>, is_core: List<Bool> }
-
-// Takes off the dead ends one by one, until only risers, rings and the ways between them are left.
-// Pipework that meets no riser keeps its supply, so that it's drawn from there.
-fn prune(building: Building, sketch: Sketch) -> Pruned {
-  points = sketch.work.points
-  var ties = List.filled(points.size, List<Run>())
-  for run in sketch.runs {
-    ties[run.from].push(run)
-    ties[run.to].push(run)
-  }
-
-  nearest = sketch.work.nearest_stops()
-  var branches = List.filled(points.size, List<Branch>())
-  var is_core = points.map(point => not runs.is_inline(point))
-  var pending: List<Size> = List.filled_by(points.size, id => id)
-  while pending.pop() is some(id) {
-    is_root = sketch.riser_of[id] is not none or (nearest[id] is none and is_supply(building, id))
-    if is_root or ties[id].size != 1 { continue }
-    run = ties[id].remove(0)
-    parent = run.other_end(id)
-    ties[parent].retain(other => other != run)
-    is_core[id] = false
-
-    // Short branches come first, so that a long one passes over them once.
-    var branch = Branch()
-    if run.valve is some(valve) { branch.push(valve) }
-    branch.push(id)
-    for child in branches[id].sorted_by(child => (child.size, last_point(child))) {
-      branch.extend(child)
-    }
-
-    branches[parent].push(branch)
-    pending.push(parent)
-  }
-
-  Pruned { branches, ties, is_core }
-}
-
-fn last_point(branch: [Size]) -> Size { branch[branch.size - 1] }
-
-fn is_supply(building: Building, id: Size) -> Bool {
-  building.parts.get(id) is some(part) and part.kind == :supply
 }
 
 // The sites of each floor in turn, from left to right.
@@ -170,7 +120,7 @@ fn far_ends(floor: [Site], pruned: Pruned) -> List<List<Size>> {
   }
 
   floor.map(site => {
-    site.anchors.flat_map(id => pruned.ties[id].map(run => site_of[run.other_end(id)]))
+    site.anchors.flat_map(id => pruned.ties[id].map(tie => site_of[tie.to]))
   })
 }
 
@@ -201,9 +151,7 @@ fn loose_cores(sketch: Sketch, pruned: Pruned) -> List<Size> {
 
   for riser in sketch.work.risers { pending.extend(riser.stops) }
   while pending.pop() is some(id) {
-    if met.add(id) {
-      pending.append(pruned.ties[id].map(run => run.other_end(id)))
-    }
+    if met.add(id) { pending.append(pruned.ties[id].map(tie => tie.to)) }
   }
 
   met.keys().filter(id => sketch.riser_of[id] is none)
@@ -216,9 +164,9 @@ fn smooth_positions(sketch: Sketch, pruned: Pruned, loose: [Size]) -> List<F64> 
     sketch.work.nearest_stops().map(stop => F64(stop?.riser else sketch.work.risers.size))
   for _ in 0..smoothing_passes {
     for id in loose {
-      ties = pruned.ties[id]
-      if ties.is_empty() { continue }
-      positions[id] = ties.sum(run => positions[run.other_end(id)]) / F64(ties.size)
+      onward = pruned.ties[id]
+      if onward.is_empty() { continue }
+      positions[id] = onward.sum(tie => positions[tie.to]) / F64(onward.size)
     }
   }
 
@@ -229,17 +177,13 @@ fn smooth_positions(sketch: Sketch, pruned: Pruned, loose: [Size]) -> List<F64> 
 // with a supply goes where it won't be in the way of a header.
 fn Site.hang(edit self, building: Building, branches: [Branch], is_tied_left: Bool) {
   var others = List<Branch>(), feeds = List<Size>()
-  for branch in branches.sorted_by(branch => last_point(branch)) {
-    if branch.any(id => is_supply(building, id)) {
-      feeds.extend(branch)
-    } else {
-      others.push(branch)
-    }
+  for branch in branches.sorted_by(branch => branch.last_point()) {
+    if branch.has_supply(building) { feeds.extend(branch.points) } else { others.push(branch) }
   }
 
   half = others.size / 2
-  for branch in reverse others[..half] { @left.extend(branch) }
-  for branch in others[half..] { @right.extend(branch) }
+  for branch in reverse others[..half] { @left.extend(branch.points) }
+  for branch in others[half..] { @right.extend(branch.points) }
   if is_tied_left { @right.extend(feeds) } else { @left.extend(feeds) }
 }
 

@@ -16,10 +16,6 @@ pub data Sketch {
 // Whether this is a valve in the middle of a run.
 pub fn is_inline(point: Point) -> Bool { point.shape is :valve and point.beside.size == 2 }
 
-pub fn Run.other_end(self, id: Size) -> Size {
-  if id == @from { @to } else { @from }
-}
-
 pub fn Sketch.level_of(self, run: Run) -> Size { @work.points[run.from].level }
 
 // A run that meets a riser has to be in the tier of that stop.
