@@ -75,6 +75,7 @@ None.
   floor, and length is counted in listed floors. An apartment or a supply with several pipes counts
   as a junction, and a junction with only one pipe is a dead end.
 - Headers that branch may be drawn with a few crossings that could have been avoided.
+- The sides of a loop between risers are drawn one above another.
 - In a file's name, a character is one Unicode code point, and a mark that isn't on a letter becomes
   a hyphen. So does a zero-width joiner or non-joiner, but a mark after it is still on its letter.
 - Two file names clash even if they differ in case, or in how an accent was typed, since many disks

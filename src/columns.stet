@@ -5,7 +5,7 @@
 import ./building { Building }
 import ./risers { Pipework }
 import ./runs { Sketch }
-import ./ties { Branch, Pruned }
+import ./ties { Branch, Core, Pruned }
 
 // The room that something needs on each side of its column.
 pub data Extent { left: Int, right: Int }
@@ -14,9 +14,6 @@ pub data Columns { points: List<Int>, risers: List<Int>, width: Int }
 
 const smoothing_passes = 200
 const max_move = 32  // In sites. Without a limit, a floor with a large mesh of pipes is slow.
-
-// A riser on one of its floors, or a point on a ring or on the way between risers.
-type Core = riser(Size) | point(Size)
 
 // A core with the points that hang from it, which are listed outward.
 data Site {
@@ -32,10 +29,10 @@ data Site {
 pub fn place(
   building: Building,
   sketch: Sketch,
+  pruned: Pruned,
   extents: [Extent],
   riser_extent: Extent,
 ) -> Columns {
-  pruned = ties.prune(building, sketch)
   var sites = find_sites(sketch, pruned)
   var site_of = Map<Size, Size>()
   for index, site in sites {
@@ -47,7 +44,7 @@ pub fn place(
     site.hang(building, site.anchors.flat_map(id => pruned.branches[id]), is_tied_left)
   }
 
-  // A valve between two sites goes next to the one with fewer ties, which it's likelier to be for.
+  // What's on a tie goes next to the end with fewer ties, which a valve is likelier to be for.
   for id, onward in pruned.ties {
     for tie in onward {
       if (onward.size, tie.to) > (pruned.ties[tie.to].size, id) { continue }

@@ -6,7 +6,7 @@ import ./samples
 const unit = Extent { left: 1, right: 1 }
 
 fn columns_of(building: Building, sketch: Sketch) -> Columns {
-  place(building, sketch, sketch.work.points.map(_ => unit), unit)
+  place(building, sketch, ties.prune(building, sketch), sketch.work.points.map(_ => unit), unit)
 }
 
 // The names on one floor, from left to right.

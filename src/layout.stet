@@ -6,6 +6,7 @@ import ./floors { Band, Mark }
 import ./risers { Owner, Pipework, Point }
 import ./rows { Rows }
 import ./runs { Sketch }
+import ./ties
 
 // Names are set in a fixed-width font, so that the room they need is known.
 pub const name_size = 11
@@ -53,8 +54,9 @@ pub fn draw_up(building: Building, work: Pipework) -> Layout {
   sketch = runs.sketch(work)
   riser_extent = Extent { left: riser_label_width / 2 + 2, right: riser_label_width / 2 + 2 }
   extents = sketch.work.points.map(point => extent_of(building, point))
-  across = columns.place(building, sketch, extents, riser_extent)
-  down = rows.place(sketch, across.points)
+  pruned = ties.prune(building, sketch)
+  across = columns.place(building, sketch, pruned, extents, riser_extent)
+  down = rows.place(sketch, pruned.loops, across.points)
   joints = find_joints(sketch, down)
 
   part_marks = List.filled_by(building.parts.size, id => Mark {

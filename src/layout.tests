@@ -289,8 +289,43 @@ test "loops with hundreds of tees have no crossing either" {
 }
 
 test "loops in a row or inside each other have no crossing" (seed: u32, feed: Feed) {
+  check_nested_loops(seed, feed)
+}
+
+test "nested loops don't cross where they step to another tier beside a shared tee" {
+  check_nested_loops(each(15, 67, 108, 128, 324), each(Feed.all))
+}
+
+fn check_nested_loops(seed: u32, feed: Feed) {
   var rng = random.new(seed)
   var block = Block(edit rng, feed, 2)
   block.add_nested_loops(edit rng, 0, 1)
-  expect layout_of(block.shuffled(edit rng)).crossings() == 0
+  building = block.shuffled(edit rng)
+  layout = layout_of(building)
+  expect layout.crossings() == 0
+  expect groups_in_picture(building, layout) == groups_in_records(building)
+}
+
+// The east riser has three tees on the floor, so each way to an upper one has to step up.
+test "the sides of a loop don't cross as they step up to a higher tee" {
+  pipes = each(
+    "pipe W Low\npipe W A High\npipe W B C D Middle\npipe B D",
+    "pipe W A Low\npipe A B High\npipe W C High\npipe W D High",
+    "pipe W C High\npipe W D High\npipe W A Low\npipe A B High",
+  )
+  text = """
+    floor 0
+      supply S
+      junction W0 E0
+    floor 1
+      junction W Low Middle High A B C D
+      apartment 1
+    floor 2
+      apartment 2 3
+    pipe S W0 E0 Low Middle High 3
+    pipe W0 W 2
+    pipe Low 1
+    {pipes}
+    """
+  expect layout_of(records.parse(text)).crossings() == 0
 }

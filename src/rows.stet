@@ -1,8 +1,10 @@
 // Decides how far below its floor's ceiling each run goes.
 //
 // Runs that overlap get different lanes, with the shorter ones nested inside the longer. So the
-// branches of a tree never cross each other.
+// branches of a tree never cross each other. The sides of a loop can't be nested, so each has lanes
+// of its own.
 import ./runs { Sketch }
+import ./ties { Loop }
 
 const lane_height = 36
 
@@ -10,14 +12,24 @@ const lane_height = 36
 pub data Rows { runs: List<Size>, points: Map<Size, Size> }
 
 // What's in one tier of a floor. `bare` are the points that have no run, such as a riser's valves.
-data Tier { runs: List<Size> = [], bare: List<Size> = [] }
+data Tier { runs: List<Size> = [], bare: List<Size> = [], loops: List<Loop> = [] }
 
 data Span { left: Int, right: Int }
 
-pub fn place(sketch: Sketch, xs: [Int]) -> Rows {
+// Runs that are placed together. `lanes` has each one's, counting from the strip's top.
+data Strip { span: Span, height: Size = 0, lanes: Map<Size, Size> = Map() }
+
+pub fn place(sketch: Sketch, loops: [Loop], xs: [Int]) -> Rows {
   var tiers = Map<(Size, Int), Tier>()
   for index, run in sketch.runs {
     tiers.get_or_insert((sketch.level_of(run), sketch.tier_of(run)), Tier {}).runs.push(index)
+  }
+
+  for found in loops {
+    members = found.sides.flat_map(side => side.map(index => sketch.runs[index]))
+    for key in Set.of(members.map(run => (sketch.level_of(run), sketch.tier_of(run)))) {
+      tiers[key].loops.push(found)
+    }
   }
 
   for id, point in sketch.work.points {
@@ -36,16 +48,11 @@ pub fn place(sketch: Sketch, xs: [Int]) -> Rows {
     for id in tier.bare { rows.points[id] = depth }
     if not tier.bare.is_empty() { depth += lane_height }
 
+    if tier.runs.is_empty() { continue }
     spans = tier.runs.map(index => span_of(sketch.runs[index], xs))
-    lanes = nest(spans)
-    outermost = lanes.max() else continue
-    is_hanging = should_hang(sketch, xs, level, spans)
-    for at, index in tier.runs {
-      rows.runs[index] = depth
-        + lane_height * if is_hanging { lanes[at] } else { outermost - lanes[at] }
-    }
-
-    depth += lane_height * (outermost + 1)
+    whole = tier.arrange(spans, should_hang(sketch, xs, level, spans))
+    for index, lane in whole.lanes { rows.runs[index] = depth + lane_height * lane }
+    depth += lane_height * whole.height
   }
 
   rows
@@ -55,19 +62,55 @@ fn span_of(run: runs.Run, xs: [Int]) -> Span {
   Span { left: min(xs[run.from], xs[run.to]), right: max(xs[run.from], xs[run.to]) }
 }
 
-// Gives each span the lane just outside all the shorter ones that it overlaps.
-fn nest(spans: [Span]) -> List<Size> {
-  var lanes = List<Size>.filled(spans.size, 0)
+// `spans` has one for each of the tier's runs.
+fn Tier.arrange(self, spans: [Span], is_hanging: Bool) -> Strip {
+  var strips = Map<Size, Strip>()  // By one of their runs.
+  for at, index in @runs {
+    strips[index] = Strip { span: spans[at], height: 1, lanes: Map.of_pairs([(index, 0)]) }
+  }
+
+  for found in @loops {
+    sides = found.sides.map(side => side.filter_map(index => strips.swap_remove(index)))
+    whole = pile(sides.filter(side => not side.is_empty()).map(side => nest(side, is_hanging)))
+    strips[whole.lanes.keys()[0]] = whole
+  }
+
+  nest(strips.values(), is_hanging)
+}
+
+// Puts each strip above the one before it.
+fn pile(strips: [Strip]) -> Strip {
+  var whole = Strip { span: strips[0].span }
+  for strip in reverse strips { whole.add(strip, whole.height) }
+  whole
+}
+
+// Puts each strip just outside all the shorter ones that it overlaps.
+fn nest(strips: [Strip], is_hanging: Bool) -> Strip {
+  spans = strips.map(strip => strip.span)
+  var reach = strips.map(strip => strip.height)  // How many lanes out each one's far edge is.
   order = List.filled_by(spans.size, at => at).sorted_by(at => spans[at].right - spans[at].left)
   for done, at in order {
     for inner in order[..done] {
       if spans[inner].left < spans[at].right and spans[at].left < spans[inner].right {
-        lanes[at] = max(lanes[at], lanes[inner] + 1)
+        reach[at] = max(reach[at], reach[inner] + strips[at].height)
       }
     }
   }
 
-  lanes
+  height = reach.max() else panic("there's a strip to nest")
+  var whole = Strip { span: spans[0] }
+  for at, strip in strips {
+    whole.add(strip, if is_hanging { reach[at] - strip.height } else { height - reach[at] })
+  }
+
+  whole
+}
+
+fn Strip.add(edit self, other: Strip, top: Size) {
+  @span = Span { left: min(@span.left, other.span.left), right: max(@span.right, other.span.right) }
+  @height = max(@height, top + other.height)
+  for index, lane in other.lanes { @lanes[index] = top + lane }
 }
 
 // Long runs usually go above short ones, which takes them over the risers that end on this floor.

@@ -25,15 +25,7 @@ pub fn Sketch.tier_of(self, run: Run) -> Int {
 
 pub fn sketch(take work: Pipework) -> Sketch {
   stop_tiers = find_stop_tiers(work)
-
-  // A line between stops in different tiers can't be level, so an elbow makes it two runs.
-  for run in find_runs(work) {
-    if stop_tiers.get(run.from) is some(one)
-        and stop_tiers.get(run.to) is some(other)
-        and one != other {
-      _ = work.bend(run.valve else run.from, run.to)
-    }
-  }
+  for run in runs_to_bend(work, stop_tiers) { _ = work.bend(run.valve else run.from, run.to) }
 
   nearest = work.nearest_stops()
   tiers = nearest.map(stop => if stop is some(found) { stop_tiers[found.point] } else { 0 })
@@ -44,6 +36,26 @@ pub fn sketch(take work: Pipework) -> Sketch {
 
   Sketch { runs: find_runs(work), work, riser_of, tiers }
 }
+
+// A line between stops in different tiers can't be level. It may step at a tee on the way, unless
+// it has none or is one side of a loop, whose sides may share that tee. Then it needs an elbow.
+fn runs_to_bend(work: Pipework, stop_tiers: Map<Size, Int>) -> List<Run> {
+  nearest = work.nearest_stops()
+  steps = find_runs(work).filter_map(run => {
+    (one, other) = (try nearest[run.from]?.point, try nearest[run.to]?.point)
+    if stop_tiers[one] == stop_tiers[other] { return none }
+    Step { run, stops: (min(one, other), max(one, other)) }
+  })
+
+  alongside = steps.group_by(step => step.stops)
+  steps.filter_map(step => {
+    has_no_tee = stop_tiers.has(step.run.from) and stop_tiers.has(step.run.to)
+    if has_no_tee or alongside[step.stops].size > 1 { step.run } else { none }
+  })
+}
+
+// A run whose ends are nearest to these two stops, which are in different tiers.
+data Step { run: Run, stops: (Size, Size) }
 
 // On each floor, a riser's lowest stop that has a branch is in tier 0.
 fn find_stop_tiers(work: Pipework) -> Map<Size, Int> {

@@ -1,19 +1,31 @@
 // Simplifies each floor's pipework, so that there's less to put in order across the page.
 //
-// What's left are *cores*, which are points, and the *ties* between them. Every other point is on
-// a tie, or on a *branch* that hangs from a core.
+// What's left are *cores*, and the *ties* between them. Every other point is on a tie, or on a
+// *branch* that hangs from a core.
 import ./building { Building }
+import ./risers { Pipework }
 import ./runs { Sketch }
+
+// A riser on one of its floors, or a point on a ring or on the way between risers.
+pub type Core = riser(Size) | point(Size)
 
 // Some pipework with its points in the order that they're drawn, from where it's attached. `runs`
 // has positions in the sketch's.
 pub data Branch { points: List<Size> = [], runs: List<Size> = [] }
 
-// `between` is attached at both ends, and begins at `from`.
-pub data Tie { from: Size, to: Size, between: Branch }
+// `between` is attached at both ends, and begins at `from`. Only a loop has `sides`.
+pub data Tie { from: Size, to: Size, between: Branch, sides: List<Tie> = [] }
 
-// For each point, the branches that hang from it, and the ties that lead from it.
-pub data Pruned { branches: List<List<Branch>>, ties: List<List<Tie>>, is_core: List<Bool> }
+// Several ways between the same two cores. Each side has its runs, including those of its branches
+// and of any loops in it. The sides are to be drawn one above another, with the first lowest.
+pub data Loop { sides: List<List<Size>> }
+
+pub data Pruned {
+  branches: List<List<Branch>>,  // For each point, those that hang from it.
+  ties: List<List<Tie>>,         // For each point, those that lead from it.
+  is_core: List<Bool>,
+  loops: List<Loop> = [],  // One that's inside another comes before it.
+}
 
 pub fn Branch.last_point(self) -> Size { @points[@points.size - 1] }
 
@@ -27,8 +39,11 @@ fn Branch.extend(edit self, other: Branch) {
 }
 
 fn Tie.reversed(self) -> Tie {
-  Tie { from: @to, to: @from, between: Branch { ..@between, points: @between.points.reversed() } }
+  between = Branch { ..@between, points: @between.points.reversed() }
+  Tie { from: @to, to: @from, between, sides: @sides.map(side => side.reversed()) }
 }
+
+fn Loop.new(sides: [Tie]) -> Loop { Loop { sides: sides.map(side => side.between.runs) } }
 
 // This is the same from either end.
 fn Tie.key(self) -> Size { @between.runs[0] }
@@ -51,8 +66,13 @@ pub fn prune(building: Building, sketch: Sketch) -> Pruned {
     pruned.add_tie(Tie { from: run.from, to: run.to, between })
   }
 
-  pruned.take_off_dead_ends(building, sketch)
-  pruned
+  joining = between_risers(sketch.work)
+  loop {
+    pruned.take_off_dead_ends(building, sketch)
+    found = pruned.find_loops(sketch, joining)
+    if found.is_empty() { return pruned }
+    for ways in found { pruned.merge(sketch, ways) }
+  }
 }
 
 fn Pruned.add_tie(edit self, take tie: Tie) {
@@ -93,3 +113,106 @@ fn Pruned.take_off_dead_ends(edit self, building: Building, sketch: Sketch) {
     pending.push(tie.from)
   }
 }
+
+// The points from which pipes along their floor lead to more than one riser.
+fn between_risers(work: Pipework) -> List<Size> {
+  nearest = work.nearest_stops()
+  var met = Set<Size>(), pending = List<Size>()
+  for id, point in work.points {
+    if point.beside.any(other => nearest[other]?.riser != nearest[id]?.riser) { pending.push(id) }
+  }
+
+  while pending.pop() is some(id) {
+    if met.add(id) { pending.extend(work.points[id].beside) }
+  }
+
+  met.keys().sorted()
+}
+
+fn core_of(sketch: Sketch, id: Size) -> Core {
+  if sketch.riser_of[id] is some(index) { :riser(index) } else { :point(id) }
+}
+
+// Ties that follow one another, through cores that have no others.
+type Way = List<Tie>
+
+fn end_of(way: [Tie]) -> Size { way[way.size - 1].to }
+
+// Each group of ways that have the same two ends, among these points.
+fn Pruned.find_loops(self, sketch: Sketch, points: [Size]) -> List<List<Way>> {
+  var walked = Set<Size>(), found = List<List<Way>>()
+  ends = points.filter(id => @is_core[id] and not @is_partway(sketch, id))
+  for _, ids in ends.group_by(id => (sketch.work.points[id].level, core_of(sketch, id))) {
+    firsts = ids.flat_map(id => @ties[id])
+    ways = firsts.filter_map(first => @walk(sketch, first, edit walked))
+    groups = ways.group_by(way => core_of(sketch, end_of(way)))
+    found.append(groups.values().filter(group => group.size > 1))
+  }
+
+  found
+}
+
+fn Pruned.is_partway(self, sketch: Sketch, id: Size) -> Bool {
+  sketch.riser_of[id] is none and @ties[id].size == 2
+}
+
+// Follows the ties that haven't been walked yet. It stops short of coming back to its start, so
+// that a ring's last tie is left to be its other side.
+fn Pruned.walk(self, sketch: Sketch, first: Tie, edit walked: Set<Size>) -> Way? {
+  if not walked.add(first.key()) { return none }
+  var way: Way = [first], here = first.to
+  while @is_partway(sketch, here) {
+    next = @ties[here].first_where(tie => not walked.has(tie.key())) else break
+    if core_of(sketch, next.to) == core_of(sketch, first.from) { break }
+    walked.add(next.key())
+    way.push(next)
+    here = next.to
+  }
+
+  way
+}
+
+// Replaces the sides of a loop by a single tie, so that they can't be woven together.
+fn Pruned.merge(edit self, sketch: Sketch, ways: [Way]) {
+  var sides = List<Tie>()
+  for way in ways {
+    // An earlier loop with the same ends only gains sides, which may belong among its own.
+    if way is [tie] and not tie.sides.is_empty() {
+      earlier = Loop(tie.sides)
+      @loops.retain(other => other != earlier)
+      @remove_tie(tie)
+      sides.extend(tie.sides)
+    } else {
+      sides.push(@remove_way(way))
+    }
+  }
+
+  sides.sort_by(side => sketch.tiers[side.from] + sketch.tiers[side.to])
+
+  // Of two sides that step to another tier, the one that's nearer to it has to step first.
+  var between = Branch {}
+  for side in reverse sides {
+    if side.climbs(sketch) { between.extend(side.between) }
+  }
+
+  for side in sides {
+    if not side.climbs(sketch) { between.extend(side.between) }
+  }
+
+  @loops.push(Loop(sides))
+  @add_tie(Tie { from: sides[0].from, to: sides[0].to, between, sides })
+}
+
+// Returns a tie that has all that was on the way.
+fn Pruned.remove_way(edit self, way: [Tie]) -> Tie {
+  var between = Branch {}
+  for at, tie in way {
+    @remove_tie(tie)
+    if at > 0 { between.extend(@remove_core(tie.from)) }
+    between.extend(tie.between)
+  }
+
+  Tie { from: way[0].from, to: end_of(way), between }
+}
+
+fn Tie.climbs(self, sketch: Sketch) -> Bool { sketch.tiers[@from] < sketch.tiers[@to] }
