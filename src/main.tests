@@ -964,3 +964,47 @@ test "a corridor loop is no part of the risers that feed it" with scenarios {
 
     """)
 }
+
+test "a short riser that fits in to the left of another gets the lower number" with scenarios {
+  text = """
+    floor 0
+    supply Street
+    valve Main
+    junction A0
+    floor 1
+    apartment 11 12
+    floor 2
+    junction A2
+    floor 3
+    apartment 31 32
+    pipe Street Main A0 A2
+    pipe A0 11
+    pipe A0 12
+    pipe A2 31
+    pipe A2 32
+    """
+  expect_report(text, 0, """
+    Building
+    Riser 1 (Floor 0 to Floor 1): 11
+    Riser 2 (Floor 0 to Floor 3): A0, A2, 31
+    Riser 3 (Floor 2 to Floor 3): 32
+    Riser 4 (Floor 0 to Floor 1): 12
+
+    Shutoff for apartment 11 (Floor 1)
+      Close 1 valve: Main (Floor 0)
+      3 other apartments lose water: 12, 31, 32
+
+    Shutoff for apartment 12 (Floor 1)
+      Close 1 valve: Main (Floor 0)
+      3 other apartments lose water: 11, 31, 32
+
+    Shutoff for apartment 31 (Floor 3)
+      Close 1 valve: Main (Floor 0)
+      3 other apartments lose water: 11, 12, 32
+
+    Shutoff for apartment 32 (Floor 3)
+      Close 1 valve: Main (Floor 0)
+      3 other apartments lose water: 11, 12, 31
+
+    """)
+}
