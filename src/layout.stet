@@ -51,6 +51,13 @@ pub fn draw_up(building: Building, work: Pipework) -> Layout {
     band.top + box_height < result.symbols[id].at.y < band.bottom - box_height
   }
 
+  // The risers are numbered from the left, and within a column from the bottom.
+  claim every at, label in result.riser_labels {
+    every earlier in result.riser_labels[..at] {
+      earlier.x < label.x or (earlier.x == label.x and earlier.y >= label.y)
+    }
+  }
+
   sketch = runs.sketch(work)
   riser_extent = Extent { left: riser_label_width / 2 + 2, right: riser_label_width / 2 + 2 }
   extents = sketch.work.points.map(point => extent_of(building, point))

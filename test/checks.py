@@ -11,6 +11,8 @@ from unicodedata import category, normalize
 
 from pictures import Picture, as_read, ends_of, find_stretches, is_inside, join_up, overlap
 
+FITTINGS = "valve", "stuck_valve", "junction"
+
 
 class Building:
     def __init__(self):
@@ -61,8 +63,7 @@ class Building:
         return [name for name in self.listed if name in names]
 
     def loose_ends(self):
-        fittings = self.in_order(self.named("valve", "stuck_valve", "junction"))
-        return [name for name in fittings if len(self.neighbors[name]) == 1]
+        return [name for name in self.in_order(self.named(*FITTINGS)) if len(self.neighbors[name]) == 1]
 
     def jobs(self):
         return [*self.apartments, *self.feeds]
@@ -152,8 +153,26 @@ def check_pipes(building, picture, stretches):
             assert all((line.start[0] == line.end[0]) == symbol.is_upright for line in lines), symbol
 
     # A box hides what's under it, so it may only be on its own line.
-    for box in picture.riser_labels + [symbol.box for symbol in picture.symbols if symbol.box]:
+    for box in [*picture.riser_labels] + [symbol.box for symbol in picture.symbols if symbol.box]:
         assert sum(bool(overlap(box, line.start + line.end)) for line in picture.lines) == 1, box
+
+
+# The labels count up from the left, and each is on the pipe that the printed list gives its number.
+def check_risers(building, picture, stretches, heading):
+    boxes = sorted(picture.riser_labels, key=lambda box: (box[0], -box[1]))
+    assert [picture.riser_labels[box] for box in boxes] == [f"Riser {n + 1}" for n in range(len(boxes))], "misnumbered"
+
+    uprights = join_up([stretch for stretch in stretches if stretch[0][0] == stretch[1][0]], ())
+    for box, line in zip(boxes, heading.split("\n")[1:], strict=True):
+        (riser,) = [group for group in uprights if any(overlap(box, a + b) for a, b, _ in group)]
+        spots = sorted(ends_of(riser), reverse=True)
+        floors = [title for _, y in spots for title, band in picture.floors if band[1] < y < band[3]]
+        title, _, names = line.partition(": ")
+        assert title == f"{picture.riser_labels[box]} ({floors[0]} to {floors[-1]})", line
+
+        # An apartment or a supply is drawn beside its riser.
+        drawn = [symbol.name for at in spots for symbol in picture.symbols if symbol.at == at]
+        assert drawn == [name for name in names.split(", ") if name in building.named(*FITTINGS)], line
 
 
 MEANINGS = {"dry": "loses water", "unvalved": "no working valve", "unsupplied": "no recorded supply"}
@@ -363,6 +382,7 @@ def check_run(building, folder, rng):
     check_parts(building, overview)
     stretches = find_stretches(overview)
     check_pipes(building, overview, stretches)
+    check_risers(building, overview, stretches, heading)
     check_colors(building, overview, stretches)
 
     left_out = []

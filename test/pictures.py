@@ -76,7 +76,7 @@ class Picture:
             if group.get("class", "").startswith("floor")
         ]
 
-        self.symbols, self.lines, self.dots, self.riser_labels = [], [], [], []
+        self.symbols, self.lines, self.dots, self.riser_labels = [], [], [], {}
         self.states = {}  # The class that colors each part, line and dot.
         self.remarks = {}  # What's written under each part's name.
         pipework = body.find("*[@id='pipework']")
@@ -94,7 +94,8 @@ class Picture:
             self.dots.append(center_of(origin, element))
             self.states[self.dots[-1]] = state
         elif kind == "riser":
-            self.riser_labels.append(box)
+            assert box not in self.riser_labels, "two labels are in one place"
+            self.riser_labels[box] = element.find(SVG + "text").text
         else:
             name, *remarks = (text.text for text in element.findall(SVG + "text"))
             bow_tie = element.find(SVG + "path")
