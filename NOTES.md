@@ -29,6 +29,8 @@ None.
 16. I'm warned of exactly the valves and junctions that have one pipe, and of every clash of file
     names, with or without `--only`.
 17. A job that I ask for is never silently dropped.
+18. No riser is drawn to the left of one with a lower number, and each has the same number in the
+    pictures as in the printed list.
 
 ## Other rules
 - A stuck valve is stuck open. One that's stuck shut is recorded by leaving out one of its pipes.
@@ -67,7 +69,8 @@ None.
   invisible isolate marks, with no-break spaces, so that a viewer doesn't mix it up with its neighbors.
 - Only the floors that are listed are drawn, even if their numbers have gaps.
 - A riser that ends on a floor, and is piped there to one that begins, is drawn as one straight riser.
-  Risers are numbered from the left, so the numbers can change when the records do.
+- Risers are numbered from the left, and of two in the same column the lower comes first. So the
+  numbers can change when the records do.
 - Where several ways lead up from a junction, straight or through valves, the riser follows one that
   leads on to a junction before a dead end, then the one that climbs highest without ever going down,
   then the shorter, and then the first listed. Ways that lead down are the mirror image.

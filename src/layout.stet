@@ -3,7 +3,7 @@ import unicode
 import ./building { Building }
 import ./columns { Extent }
 import ./floors { Band, Mark }
-import ./risers { Owner, Pipework, Point }
+import ./risers { Owner, Pipework, Point, Riser }
 import ./rows { Rows }
 import ./runs { Sketch }
 import ./ties
@@ -32,7 +32,8 @@ pub data Layout {
   symbols: List<Symbol>,  // For each part.
   lines: List<Line>,
   tees: List<Tee>,
-  riser_labels: List<Spot>,
+  work: Pipework,            // Its risers are in the order of their numbers.
+  riser_labels: List<Spot>,  // For each of those.
 }
 
 pub fn text_width(text: Str, font_size: Int) -> Int {
@@ -84,13 +85,17 @@ pub fn draw_up(building: Building, work: Pipework) -> Layout {
 
   grid = Grid { sketch, xs: across.points, joints, bands }
   uprights = grid.upright_lines()
+
+  // A riser can end up to the left of an earlier one, if they share no floor.
+  numbered = grid.labeled_risers().sorted_by(placed => (placed.label.x, -placed.label.y))
   Layout {
     width: across.width,
     bands,
     symbols,
     lines: uprights + grid.level_lines(down).map(line => with_hops(line, uprights)),
     tees: grid.tees(),
-    riser_labels: grid.riser_labels(),
+    work: Pipework { ..grid.sketch.work, risers: numbered.map(placed => placed.riser) },
+    riser_labels: numbered.map(placed => placed.label),
   }
 }
 
@@ -223,10 +228,12 @@ fn Grid.tees(self) -> List<Tee> {
   tees
 }
 
+data LabeledRiser { riser: Riser, label: Spot }
+
 // A riser is labeled where it goes through the ceiling of its lowest floor.
-fn Grid.riser_labels(self) -> List<Spot> {
-  @sketch.work.risers.map(riser => Spot {
-    x: @xs[riser.stops[0]],
-    y: @bands[@sketch.work.bottom(riser)].top,
+fn Grid.labeled_risers(self) -> List<LabeledRiser> {
+  @sketch.work.risers.map(riser => LabeledRiser {
+    riser,
+    label: Spot { x: @xs[riser.stops[0]], y: @bands[@sketch.work.bottom(riser)].top },
   })
 }

@@ -125,13 +125,12 @@ fn save_pictures(building: Building, only: Job?, source: Path, folder: Path) -> 
     if only is some(job) { file == shutoff_files(building)[job.name] }
   }
 
-  pipework = ordering.arrange(risers.identify(building))
-  plan = layout.draw_up(building, pipework)
+  plan = layout.draw_up(building, ordering.arrange(risers.identify(building)))
   io.make_folders(folder)
 
   var report = Report { text: "" }
   if only is none {
-    report.text = "{building.title()}\n{pipework.summary(building)}"
+    report.text = "{building.title()}\n{plan.work.summary(building)}"
     overview = svg.picture(building, plan, highlight.everyday(building), none)
     save(source, folder, filenames.overview, overview) catch e { report.errors.push(e.message()) }
   }
