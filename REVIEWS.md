@@ -1,5 +1,9 @@
 # Reviews
 
+Nothing here is still open. Both bugs in the drawing are fixed, a loose end and a clash of file names
+each get a warning, and a second `--only` is refused. The owner settled the other questions with no
+change.
+
 ## 2027-01-07, at 46f6ba8
 
 **No bug was found.**
