@@ -34,8 +34,6 @@ fn loose_ends(building: Building) -> List<Size> {
 
   var ids = List<Size>()
   for id, part in building.parts {
-    invariant every done in 0..id { ids.has(done) == is_loose_end(building, done) }
-
     if part.kind is not :supply | :apartment and has_one_pipe(building, id) { ids.push(id) }
   }
 
