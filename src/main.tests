@@ -23,6 +23,63 @@ test "each apartment's notice is printed" with scenarios {
   })
 }
 
+const elm_yard = """
+  building Elm Yard # surveyed in May
+  floor -1 Cellar
+  supply Street
+  valve Main VA VB
+  junction HA HB
+  floor 1
+  junction A1 B1
+  valve V1 V2 V3 Cross
+  apartment #1 2 3
+  # The risers are cross-connected.
+  pipe street MAIN HA HB
+  pipe HA VA A1 V1 #1
+  pipe A1 V2 2
+  pipe HB VB B1 V3 3
+  pipe A1 Cross B1
+  stuck v1
+
+  """
+
+test "a cross-connection is closed, in records with comments, CR LF and any case" with scenarios {
+  expect_report(elm_yard.replace("\n", "\r\n"), 0, """
+    Elm Yard
+    Riser 1 (Cellar to Floor 1): HA, VA, A1
+    Riser 2 (Cellar to Floor 1): HB, VB, B1
+
+    Shutoff for apartment #1 (Floor 1)
+      Close 2 valves: VA (Cellar), Cross (Floor 1)
+      1 other apartment loses water: 2
+
+    Shutoff for apartment 2 (Floor 1)
+      Close 1 valve: V2 (Floor 1)
+      No other apartment loses water.
+
+    Shutoff for apartment 3 (Floor 1)
+      Close 1 valve: V3 (Floor 1)
+      No other apartment loses water.
+
+    """)
+}
+
+test "one job's shutoff cuts a roof tank as well as the street" with scenarios {
+  with_records(
+    elm_yard + "floor 2 Roof\nsupply Tank\nvalve VT\npipe Tank VT B1\nstuck VA\n",
+    () => {
+      expect run_command("--only=#1 in out") == CommandResult {
+        stdout: """
+          Shutoff for apartment #1 (Floor 1)
+            Close 3 valves: Main (Cellar), VB (Cellar), Cross (Floor 1)
+            1 other apartment loses water: 2
+
+          """,
+      }
+    },
+  )
+}
+
 test "an apartment with no shutoff exits with 1, after all the notices" with scenarios {
   with_records(cottage + "apartment B C\nvalve W\npipe B S W C", () => {
     result = run_command("in out")
@@ -38,6 +95,19 @@ test "bad or missing records exit with 2" with scenarios {
     expect run_command("x out")
       == CommandResult { exit_code: 2, stderr: "risers: \"x\": no such file or folder\n" }
   })
+}
+
+fn expect_refusal(text: Str, message: Str) {
+  with_records(text, () => {
+    expect run_command("in out") == CommandResult { exit_code: 2, stderr: "risers: {message}\n" }
+  })
+}
+
+test "a valve with three pipes is refused" with scenarios {
+  expect_refusal(
+    "floor 0\nsupply Street\nvalve Main\napartment 1 2\npipe Street Main 1\npipe Main 2\n",
+    "line 3: valve Main has more than two pipes, so add a junction on the side where they branch",
+  )
 }
 
 test "the building is drawn, with its names escaped" with scenarios {
@@ -637,21 +707,34 @@ test "a job has to be an apartment or a feed" with scenarios {
   })
 }
 
+const flat_with_feeds = """
+  floor 0
+  supply Street
+  valve VK VB
+  apartment 4
+  feeds 4 kitchen bath
+  pipe Street VK 4:kitchen
+  pipe Street VB 4:bath
+
+  """
+
 test "a pipe to an apartment with feeds is refused" with scenarios {
-  text = """
-    floor 0
-    supply Street
-    valve VK VB VX
-    apartment 4
-    feeds 4 kitchen bath
-    pipe Street VK 4:kitchen
-    pipe Street VB 4:bath
-    pipe Street VX 4
-    """
-  stderr = "risers: line 8: apartment 4 has separate feeds, so a pipe has to name one\n"
-  with_records(text, () => {
-    expect run_command("in out") == CommandResult { exit_code: 2, stderr }
-  })
+  expect_refusal(
+    flat_with_feeds.replace("VK VB", "VK VB VX") + "pipe Street VX 4",
+    "line 8: apartment 4 has separate feeds, so a pipe has to name one",
+  )
+}
+
+test "an apartment with feeds can't be stuck" with scenarios {
+  expect_refusal(flat_with_feeds + "stuck 4\n", "line 8: 4 isn't a valve, so it can't be stuck")
+}
+
+test "a feed with no pipe, or whose name is taken, is refused at its feeds line" with scenarios {
+  (text, problem) = each(
+    (flat_with_feeds.replace("VB 4:bath", "VB"), "no pipe leads to the feed called 4:bath"),
+    (flat_with_feeds + "junction 4:Bath\n", "there's already a part called 4:bath"),
+  )
+  expect_refusal(text, "line 5: {problem}")
 }
 
 test "only a full run warns of a feed's picture, and it leaves it there" with scenarios {
@@ -916,6 +999,31 @@ test "when a newcomer takes an old picture's name, a warning says who has which"
         """,
       stderr: clash_warning("2/1 has shutoff-2-1~2f.svg, 2-1 has shutoff-2-1.svg"),
     }
+  })
+}
+
+test "one job warns of a clash between others" with scenarios {
+  text =
+    flat_with_feeds + "valve VX V5\napartment 4-bath 5\npipe Street VX 4-bath\npipe Street V5 5\n"
+  with_records(text, () => {
+    expect run_command("in out --only 5") == CommandResult {
+      stdout: """
+        Shutoff for apartment 5 (Floor 0)
+          Close 1 valve: V5 (Floor 0)
+          No other apartment loses water.
+
+        """,
+      stderr: clash_warning("4-bath has shutoff-4-bath.svg, 4:bath has shutoff-4-bath~3a.svg"),
+    }
+  })
+}
+
+test "a loose end is warned of even if the folder can't be made" with scenarios {
+  text = "floor 0\nsupply Street\nvalve Main Drain\napartment 1\npipe Street Main 1 Drain\n"
+  with_records(text, () => {
+    result = run_command("in in")
+    expect result.exit_code == 3 and result.stdout == ""
+    expect result.stderr.starts_with(loose_end_warning("Drain (Floor 0)"))
   })
 }
 
