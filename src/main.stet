@@ -1,13 +1,13 @@
 // The command itself. This is the only module that reads or writes anything.
 import cli
 import io
-import system
 import unicode
 import ./building { Building }
 import ./filenames
 import ./highlight
 import ./jobs { Job }
 import ./layout
+import ./messages
 import ./notice
 import ./ordering
 import ./records
@@ -75,9 +75,9 @@ fn save(source: Path, folder: Path, name: Str, picture: Str) {
 
 // A picture that this run didn't replace may show the wrong valves. It's only pointed out, since
 // the folder is the user's.
-fn warn_of_leftovers(building: Building, files: Map<Text, Text>, folder: Path) {
+fn find_leftovers(building: Building, files: Map<Text, Text>, folder: Path) -> List<Text> {
   saved = building.apartments.map(apartment => files[apartment.name])
-  for_feeds = jobs.for_feeds(building).map(job => files[job.name])
+  var leftovers = List<Text>()
   for name in io.list_names(folder) {
     if not name.starts_with("shutoff-") or not name.ends_with(".svg") or saved.has(name) {
       continue
@@ -91,9 +91,10 @@ fn warn_of_leftovers(building: Building, files: Map<Text, Text>, folder: Path) {
       if is_replaced { continue }
     }
 
-    origin: LogLine = if for_feeds.has(name) { "this run" } else { "these records" }
-    Log.line("risers: warning: {name} isn't from {origin}, and may be out of date")
+    leftovers.push(name)
   }
+
+  leftovers
 }
 
 data Report { text: Text, without_shutoff: List<Text> = [], errors: List<Text> = [] }
@@ -153,7 +154,11 @@ fn save_pictures(building: Building, only: Job?, source: Path, folder: Path) -> 
   }
 
   if only is none {
-    warn_of_leftovers(building, files, folder) catch e { report.errors.push("{e}") }
+    tell(
+      warnings.about_leftovers(building, files, find_leftovers(building, files, folder))
+    ) catch e {
+      report.errors.push("{e}")
+    }
   }
 
   report
@@ -174,7 +179,7 @@ fn run(options: Options) -> u8 {
 
   // Every run that gets as far as the pictures has given the whole building's warnings.
   claim before save_pictures(accepted, _, _, _) {
-    Stderr.write(warnings.text(accepted).bytes) called
+    Stderr.write(messages.as_lines(warnings.about_records(accepted)).bytes) called
   }
 
   // Whatever became of the pictures, the notices go to standard output.
@@ -188,7 +193,7 @@ fn run(options: Options) -> u8 {
   source = options.records.path()
   building = read_building(source)
   only = options.only.map(name => find_job(building, name))
-  write_stderr(warnings.text(building))
+  tell(warnings.about_records(building))
 
   // Printing comes last, so that a closed pipe can't leave old pictures among the new.
   var report = save_pictures(building, only, source, options.folder.path()) catch e {
@@ -197,24 +202,22 @@ fn run(options: Options) -> u8 {
 
   io.write_stdout(report.text) catch e { report.errors.push("{e}") }
 
-  for message in report.errors { log_error(message) }
+  tell(report.errors.map(message => messages.error(message)))
   if not report.without_shutoff.is_empty() {
-    write_stderr("risers: there's no shutoff for {report.without_shutoff.join(", ")}\n")
+    tell(["there's no shutoff for {report.without_shutoff.join(", ")}"])
   }
 
   if not report.errors.is_empty() { return 3 }
   if report.without_shutoff.is_empty() { 0 } else { 1 }
 }
 
-// A log would escape the marks in a title. The records allow no others in a name.
-fn write_stderr(text: Str) { _ = Stderr.write(text) }
-
-fn log_error(message: Str) { Log.line("risers: {system.unquoted_line(message)}") }
+// Every warning and error leaves by this one way.
+fn tell(lines: [Text]) { _ = Stderr.write(messages.as_lines(lines)) }
 
 fn main() -> u8 {
   options = cli.read<Options>("risers", reject_repeats: true) catch e { return cli.report(e) }
   run(options) catch failure {
-    log_error(failure.message)
+    tell([messages.error(failure.message)])
     failure.exit_code
   }
 }

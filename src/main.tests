@@ -103,6 +103,16 @@ fn expect_refusal(text: Str, message: Str) {
   })
 }
 
+test "an error escapes what was typed, and is whole however long it is" with scenarios {
+  with_records(cottage + "stuck {"x".repeat(2000)}", () => {
+    expect run_command("in out").stderr
+      == "risers: line 7: no floor has a part called {"x".repeat(2000)}\n"
+    write_file("in", cottage)
+    expect run_command("in out --only \u{1b}c").stderr
+      == "risers: there's no apartment or feed called \\x1bc\n"
+  })
+}
+
 test "a valve with three pipes is refused" with scenarios {
   expect_refusal(
     "floor 0\nsupply Street\nvalve Main\napartment 1 2\npipe Street Main 1\npipe Main 2\n",

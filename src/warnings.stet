@@ -1,13 +1,28 @@
-// Points out what could mislead someone in records that were accepted. None of it depends on which
-// jobs are run.
+// Words the warnings, which point out what could mislead someone although the run goes on.
 import ./building { Building, joins }
 import ./filenames
 import ./jobs { Job }
 import ./notice
 
-pub fn text(building: Building) -> Text {
+// None of these depends on which jobs are run.
+pub fn about_records(building: Building) -> List<Text> {
   messages = missing_pipe_messages(building) + clash_messages(jobs.all(building))
-  messages.map(message => "risers: warning: {message}\n").join("")
+  messages.map(message => "warning: {message}")
+}
+
+// `leftovers` are the pictures in the folder that a full run didn't replace.
+pub fn about_leftovers(
+  building: Building,
+  files: Map<Text, Text>,
+  leftovers: [Text],
+) -> List<Text> {
+  for_feeds = jobs.for_feeds(building).map(job => files[job.name])
+  leftovers.map(name => {
+    // Anyone may have named the file, and a LogLine quotes a name that isn't one plain word.
+    origin: LogLine = if for_feeds.has(name) { "this run" } else { "these records" }
+    line: LogLine = "warning: {name} isn't from {origin}, and may be out of date"
+    "{line}"
+  })
 }
 
 fn missing_pipe_messages(building: Building) -> List<Text> {
