@@ -6,9 +6,12 @@ import ./jobs { Job }
 
 pub const overview = "building.svg"
 
-// The file for each job's name. Where plain names clash, as for 2/1 and 2-1, one job at most keeps
-// its own, and the others get an ending.
-pub fn for_shutoffs(jobs: [Job]) -> Map<Text, Text> {
+// The name of each job's file, by the job's own name.
+pub type FileNames = Map<Text, Text>
+
+// Where plain names clash, as for 2/1 and 2-1, one job at most keeps its own, and the others get an
+// ending.
+pub fn for_shutoffs(jobs: [Job]) -> FileNames {
   claim every job in jobs { result.has(job.name) and result[job.name] != overview }
   claim every _, file in result { is_safe(file) }
 

@@ -3,17 +3,14 @@ import cli
 import io
 import unicode
 import ./building { Building }
-import ./filenames
-import ./highlight
+import ./filenames { FileNames }
 import ./jobs { Job }
-import ./layout
+import ./layout { Layout }
 import ./messages
-import ./notice
 import ./ordering
 import ./records
 import ./risers
-import ./shutoff
-import ./svg
+import ./sheets { Sheet }
 import ./warnings
 
 // Draws a building's water pipes, and says which valves shut off each apartment.
@@ -40,17 +37,6 @@ fn find_job(building: Building, name: Str) -> Job {
     else fail Failure { exit_code: 2, message: "there's no apartment or feed called {name}" }
 }
 
-// Every job is named, whichever are asked for, so that one run's picture can't replace another
-// job's.
-fn shutoff_files(building: Building) -> Map<Text, Text> {
-  claim every apartment in building.apartments { result.has(apartment.name) }
-  claim every at, one in building.apartments {
-    every other in building.apartments[..at] { result[one.name] != result[other.name] }
-  }
-
-  filenames.for_shutoffs(jobs.all(building))
-}
-
 fn path_in(folder: Path, name: Str) -> Path { "{folder}/{name}" }
 
 data NotSaved { name: Text, why: Text }
@@ -75,7 +61,7 @@ fn save(source: Path, folder: Path, name: Str, picture: Str) {
 
 // A picture that this run didn't replace may show the wrong valves. It's only pointed out, since
 // the folder is the user's.
-fn find_leftovers(building: Building, files: Map<Text, Text>, folder: Path) -> List<Text> {
+fn find_leftovers(building: Building, files: FileNames, folder: Path) -> List<Text> {
   saved = building.apartments.map(apartment => files[apartment.name])
   var leftovers = List<Text>()
   for name in io.list_names(folder) {
@@ -97,9 +83,31 @@ fn find_leftovers(building: Building, files: Map<Text, Text>, folder: Path) -> L
   leftovers
 }
 
-data Report { text: Text, without_shutoff: List<Text> = [], errors: List<Text> = [] }
+// What's left to say once the pictures are saved.
+data Report { text: Text = "", without_shutoff: List<Text> = [], errors: List<Text> = [] }
 
-fn save_pictures(building: Building, only: Job?, source: Path, folder: Path) -> Report {
+// Saves the sheet's picture. Its text is kept even if that fails.
+fn Report.add(edit self, sheet: Sheet, source: Path, folder: Path, file: Str) {
+  save(source, folder, file, sheet.picture) catch e { @errors.push(e.message()) }
+  if not @text.is_empty() { @text.add("\n") }
+  @text.add(sheet.text)
+  if sheet.without_shutoff is some(title) { @without_shutoff.push(title) }
+}
+
+fn Report.exit_code(self) -> u8 {
+  if not @errors.is_empty() { return 3 }
+  if @without_shutoff.is_empty() { 0 } else { 1 }
+}
+
+fn save_pictures(
+  building: Building,
+  only: Job?,
+  files: FileNames,
+  source: Path,
+  folder: Path,
+) -> Report {
+  proved require are_files_of(files, building)
+
   claim before io.save(target, _, _) { io.is_same_file(source, target) returned false }
 
   // Whatever a job is called, its picture goes straight in the folder.
@@ -112,56 +120,60 @@ fn save_pictures(building: Building, only: Job?, source: Path, folder: Path) -> 
   // unless an error is reported.
   claim before save(_, _, file, _) { not save(name: file) called }
   claim if succeeds and only is none {
-    every apartment in building.apartments {
-      is_saved_or_reported(shutoff_files(building)[apartment.name], result)
-    }
+    every apartment in building.apartments { is_saved_or_reported(files[apartment.name], result) }
   }
 
-  claim if succeeds and only is some(job) {
-    is_saved_or_reported(shutoff_files(building)[job.name], result)
-  }
+  claim if succeeds and only is some(job) { is_saved_or_reported(files[job.name], result) }
 
   // For one job, no other picture is touched.
   claim before save(_, _, file, _) {
-    if only is some(job) { file == shutoff_files(building)[job.name] }
+    if only is some(job) { file == files[job.name] }
   }
 
   plan = layout.draw_up(building, ordering.arrange(risers.identify(building)))
   io.make_folders(folder)
 
-  var report = Report { text: "" }
-  if only is none {
-    report.text = "{building.title()}\n{plan.work.summary(building)}"
-    overview = svg.picture(building, plan, highlight.everyday(building), none)
-    save(source, folder, filenames.overview, overview) catch e { report.errors.push(e.message()) }
-  }
+  job = only else return save_all(building, plan, files, source, folder)
+  var report = Report {}
+  report.add(sheets.for_job(building, plan, job), source, folder, files[job.name])
+  report
+}
 
-  files = shutoff_files(building)
-  wanted: List<Job> = if only is some(job) { [job] } else { jobs.for_apartments(building) }
+fn save_all(
+  building: Building,
+  plan: Layout,
+  files: FileNames,
+  source: Path,
+  folder: Path,
+) -> Report {
+  proved require are_files_of(files, building)
+
+  var report = Report {}
+  report.add(sheets.overview(building, plan), source, folder, filenames.overview)
+
+  wanted = jobs.for_apartments(building)
   for at, job in wanted {
     invariant every done in wanted[..at] { is_saved_or_reported(files[done.name], report) }
     invariant every later in wanted[at..] { not save(name: files[later.name]) called }
 
-    outcome = shutoff.plan(building, job)
-    words = notice.write(building, job, outcome)
-    marks = highlight.for_outcome(building, job.feeds, outcome)
-    picture = svg.picture(building, plan, marks, words)
-    save(source, folder, files[job.name], picture) catch e { report.errors.push(e.message()) }
-
-    if not report.text.is_empty() { report.text.add("\n") }
-    report.text.add(words.text())
-    if outcome is not :shutoff(_) { report.without_shutoff.push(job.title()) }
+    report.add(sheets.for_job(building, plan, job), source, folder, files[job.name])
   }
 
-  if only is none {
-    tell(
-      warnings.about_leftovers(building, files, find_leftovers(building, files, folder))
-    ) catch e {
-      report.errors.push("{e}")
-    }
+  leftovers = find_leftovers(building, files, folder) catch e {
+    report.errors.push("{e}")
+    return report
   }
 
+  tell(warnings.about_leftovers(building, files, leftovers))
   report
+}
+
+// Every job is named, whichever are asked for, so that one run's picture can't replace another
+// job's.
+spec fn are_files_of(files: FileNames, building: Building) -> Bool {
+  jobs.all(building) returns _
+    and filenames.for_shutoffs(jobs.all(building)) returns _
+    and identical(files, filenames.for_shutoffs(jobs.all(building)))
 }
 
 spec fn is_saved_or_reported(file: Str, report: Report) -> Bool {
@@ -178,8 +190,8 @@ fn run(options: Options) -> u8 {
   claim never uses files except [files.read, io.make_folders, io.save]
 
   // Every run that gets as far as the pictures has given the whole building's warnings.
-  claim before save_pictures(accepted, _, _, _) {
-    Stderr.write(messages.as_lines(warnings.about_records(accepted)).bytes) called
+  claim before save_pictures(accepted, _, names, _, _) {
+    Stderr.write(messages.as_lines(warnings.about_records(accepted, names)).bytes) called
   }
 
   // Whatever became of the pictures, the notices go to standard output.
@@ -193,10 +205,11 @@ fn run(options: Options) -> u8 {
   source = options.records.path()
   building = read_building(source)
   only = options.only.map(name => find_job(building, name))
-  tell(warnings.about_records(building))
+  files = filenames.for_shutoffs(jobs.all(building))
+  tell(warnings.about_records(building, files))
 
   // Printing comes last, so that a closed pipe can't leave old pictures among the new.
-  var report = save_pictures(building, only, source, options.folder.path()) catch e {
+  var report = save_pictures(building, only, files, source, options.folder.path()) catch e {
     fail Failure { exit_code: 3, message: "{e}" }
   }
 
@@ -207,8 +220,7 @@ fn run(options: Options) -> u8 {
     tell(["there's no shutoff for {report.without_shutoff.join(", ")}"])
   }
 
-  if not report.errors.is_empty() { return 3 }
-  if report.without_shutoff.is_empty() { 0 } else { 1 }
+  report.exit_code()
 }
 
 // Every warning and error leaves by this one way.

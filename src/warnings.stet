@@ -1,21 +1,17 @@
 // Words the warnings, which point out what could mislead someone although the run goes on.
 import ./building { Building, joins }
-import ./filenames
+import ./filenames { FileNames }
 import ./jobs { Job }
 import ./notice
 
 // None of these depends on which jobs are run.
-pub fn about_records(building: Building) -> List<Text> {
-  messages = missing_pipe_messages(building) + clash_messages(jobs.all(building))
+pub fn about_records(building: Building, files: FileNames) -> List<Text> {
+  messages = missing_pipe_messages(building) + clash_messages(jobs.all(building), files)
   messages.map(message => "warning: {message}")
 }
 
 // `leftovers` are the pictures in the folder that a full run didn't replace.
-pub fn about_leftovers(
-  building: Building,
-  files: Map<Text, Text>,
-  leftovers: [Text],
-) -> List<Text> {
+pub fn about_leftovers(building: Building, files: FileNames, leftovers: [Text]) -> List<Text> {
   for_feeds = jobs.for_feeds(building).map(job => files[job.name])
   leftovers.map(name => {
     // Anyone may have named the file, and a LogLine quotes a name that isn't one plain word.
@@ -30,8 +26,7 @@ fn missing_pipe_messages(building: Building) -> List<Text> {
   places.map(place => "a pipe may be missing at {place}, which has only one")
 }
 
-fn clash_messages(all_jobs: [Job]) -> List<Text> {
-  files = filenames.for_shutoffs(all_jobs)
+fn clash_messages(all_jobs: [Job], files: FileNames) -> List<Text> {
   filenames.clashes(all_jobs).map(clash => {
     owners = clash.map(job => "{job.title()} has {files[job.name]}")
     "file names clash, so check old links: {owners.join(", ")}"
