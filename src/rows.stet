@@ -26,7 +26,7 @@ pub fn place(sketch: Sketch, loops: [Loop], xs: [Int]) -> Rows {
   }
 
   for found in loops {
-    members = found.sides.flat_map(side => side.map(index => sketch.runs[index]))
+    members = found.sides.flat_map(side => side.between.runs.map(index => sketch.runs[index]))
     for key in Set.of(members.map(run => (sketch.level_of(run), sketch.tier_of(run)))) {
       tiers[key].loops.push(found)
     }
@@ -70,7 +70,8 @@ fn Tier.arrange(self, spans: [Span], is_hanging: Bool) -> Strip {
   }
 
   for found in @loops {
-    sides = found.sides.map(side => side.filter_map(index => strips.swap_remove(index)))
+    sides =
+      found.sides.map(side => side.between.runs.filter_map(index => strips.swap_remove(index)))
     whole = pile(sides.filter(side => not side.is_empty()).map(side => nest(side, is_hanging)))
     strips[whole.lanes.keys()[0]] = whole
   }

@@ -13,12 +13,13 @@ pub type Core = riser(Size) | point(Size)
 // has positions in the sketch's.
 pub data Branch { points: List<Size> = [], runs: List<Size> = [] }
 
-// `between` is attached at both ends, and begins at `from`. Only a loop has `sides`.
-pub data Tie { from: Size, to: Size, between: Branch, sides: List<Tie> = [] }
+// `between` is attached at both ends, and begins at `from`. If the tie stands for a whole loop,
+// `loop_id` is that one's position in `Pruned.loops`.
+pub data Tie { from: Size, to: Size, between: Branch, loop_id: Size? = none }
 
-// Several ways between the same two cores. Each side has its runs, including those of its branches
-// and of any loops in it. The sides are to be drawn one above another, with the first lowest.
-pub data Loop { sides: List<List<Size>> }
+// Several ties that led from one core to the same other, with their branches and any loops in them.
+// They're to be drawn one above another, with the first lowest.
+pub data Loop { sides: List<Tie> }
 
 pub data Pruned {
   branches: List<List<Branch>>,  // For each point, those that hang from it.
@@ -40,10 +41,8 @@ fn Branch.extend(edit self, other: Branch) {
 
 fn Tie.reversed(self) -> Tie {
   between = Branch { ..@between, points: @between.points.reversed() }
-  Tie { from: @to, to: @from, between, sides: @sides.map(side => side.reversed()) }
+  Tie { from: @to, to: @from, between, loop_id: @loop_id }
 }
-
-fn Loop.new(sides: [Tie]) -> Loop { Loop { sides: sides.map(side => side.between.runs) } }
 
 // This is the same from either end.
 fn Tie.key(self) -> Size { @between.runs[0] }
@@ -177,11 +176,8 @@ fn Pruned.merge(edit self, sketch: Sketch, ways: [Way]) {
   var sides = List<Tie>()
   for way in ways {
     // An earlier loop with the same ends only gains sides, which may belong among its own.
-    if way is [tie] and not tie.sides.is_empty() {
-      earlier = Loop(tie.sides)
-      @loops.retain(other => other != earlier)
-      @remove_tie(tie)
-      sides.extend(tie.sides)
+    if way is [tie] and tie.loop_id is some(id) {
+      sides.append(@open_loop(tie, id))
     } else {
       sides.push(@remove_way(way))
     }
@@ -199,8 +195,15 @@ fn Pruned.merge(edit self, sketch: Sketch, ways: [Way]) {
     if not side.climbs(sketch) { between.extend(side.between) }
   }
 
-  @loops.push(Loop(sides))
-  @add_tie(Tie { from: sides[0].from, to: sides[0].to, between, sides })
+  @add_tie(Tie { from: sides[0].from, to: sides[0].to, between, loop_id: @loops.size })
+  @loops.push(Loop { sides })
+}
+
+// Returns the sides of the loop that this tie stands for, going as it does. The loop is left empty.
+fn Pruned.open_loop(edit self, tie: Tie, id: Size) -> List<Tie> {
+  @remove_tie(tie)
+  sides = replace(edit @loops[id].sides, [])
+  if sides[0].from == tie.from { sides } else { sides.map(side => side.reversed()) }
 }
 
 // Returns a tie that has all that was on the way.
