@@ -10,7 +10,7 @@ import ./ties { Branch, Core, Pruned }
 // The room that something needs on each side of its column.
 pub data Extent { left: Int, right: Int }
 
-pub data Columns { points: List<Int>, risers: List<Int>, width: Int }
+pub data Columns { points: List<Int>, width: Int }
 
 const smoothing_passes = 200
 const max_move = 32  // In sites. Without a limit, a floor with a large mesh of pipes is slow.
@@ -190,7 +190,7 @@ data Cluster { level: Size, before: List<Size>, stops: List<Size>, after: List<S
 // Puts each riser as far left as all its floors allow.
 fn pack(sketch: Sketch, sites: [Site], extents: [Extent], riser_extent: Extent) -> Columns {
   var clusters = List.filled(sketch.work.risers.size, List<Cluster>())
-  var columns = Columns { points: List.filled(extents.size, 0), risers: [], width: 0 }
+  var columns = Columns { points: List.filled(extents.size, 0), width: 0 }
   for floor in sites.chunks_by(site => site.level) {
     if floor.any(site => site.core is :riser(_)) {
       gather(floor, edit clusters)
@@ -206,7 +206,6 @@ fn pack(sketch: Sketch, sites: [Site], extents: [Extent], riser_extent: Extent) 
       x = max(x, (used.get(cluster.level) else 0) + cluster.reach_left(extents, riser_extent))
     }
 
-    columns.risers.push(x)
     for cluster in floors {
       _ = columns.line_up(cluster.before, extents, x - cluster.reach_left(extents, riser_extent))
       for id in cluster.stops { columns.points[id] = x }

@@ -50,12 +50,13 @@ test "nothing shares a column, and a valve is between the ends of its run" (seed
   sketch = runs.sketch(risers.identify(building))
   columns = columns_of(building, sketch)
   var taken = Set<(Size, Int)>()
-  for index, riser in sketch.work.risers {
+  for riser in sketch.work.risers {
+    column = columns.points[riser.stops[0]]
     for level in sketch.work.bottom(riser)..=sketch.work.top(riser) {
-      expect taken.add((level, columns.risers[index]))
+      expect taken.add((level, column))
     }
 
-    for id in riser.stops { expect columns.points[id] == columns.risers[index] }
+    for id in riser.stops { expect columns.points[id] == column }
   }
 
   for id, point in sketch.work.points {

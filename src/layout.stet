@@ -3,7 +3,7 @@ import unicode
 import ./building { Building }
 import ./columns { Extent }
 import ./floors { Band, Mark }
-import ./risers { Owner, Pipework, Point, Riser }
+import ./risers { Outline, Owner, Pipework, Point }
 import ./rows { Rows }
 import ./runs { Sketch }
 import ./ties
@@ -26,14 +26,15 @@ pub data Symbol { at: Spot, is_on_riser: Bool }
 // A dot where three or four lines join.
 pub data Tee { at: Spot, owner: Owner }
 
+pub data LabeledRiser { label: Spot, outline: Outline }
+
 pub data Layout {
   width: Int,
   bands: List<Band>,      // For each level.
   symbols: List<Symbol>,  // For each part.
   lines: List<Line>,
   tees: List<Tee>,
-  work: Pipework,            // Its risers are in the order of their numbers.
-  riser_labels: List<Spot>,  // For each of those.
+  risers: List<LabeledRiser>,  // In the order of their numbers.
 }
 
 pub fn text_width(text: Str, font_size: Int) -> Int {
@@ -53,9 +54,10 @@ pub fn draw_up(building: Building, work: Pipework) -> Layout {
   }
 
   // The risers are numbered from the left, and within a column from the bottom.
-  claim every at, label in result.riser_labels {
-    every earlier in result.riser_labels[..at] {
-      earlier.x < label.x or (earlier.x == label.x and earlier.y >= label.y)
+  claim every at, riser in result.risers {
+    every earlier in result.risers[..at] {
+      earlier.label.x < riser.label.x
+        or (earlier.label.x == riser.label.x and earlier.label.y >= riser.label.y)
     }
   }
 
@@ -85,17 +87,13 @@ pub fn draw_up(building: Building, work: Pipework) -> Layout {
 
   grid = Grid { sketch, xs: across.points, joints, bands }
   uprights = grid.upright_lines()
-
-  // A riser can end up to the left of an earlier one, if they share no floor.
-  numbered = grid.labeled_risers().sorted_by(placed => (placed.label.x, -placed.label.y))
   Layout {
     width: across.width,
     bands,
     symbols,
     lines: uprights + grid.level_lines(down).map(line => with_hops(line, uprights)),
     tees: grid.tees(),
-    work: Pipework { ..grid.sketch.work, risers: numbered.map(placed => placed.riser) },
-    riser_labels: numbered.map(placed => placed.label),
+    risers: grid.number_risers(),
   }
 }
 
@@ -228,12 +226,13 @@ fn Grid.tees(self) -> List<Tee> {
   tees
 }
 
-data LabeledRiser { riser: Riser, label: Spot }
-
-// A riser is labeled where it goes through the ceiling of its lowest floor.
-fn Grid.labeled_risers(self) -> List<LabeledRiser> {
-  @sketch.work.risers.map(riser => LabeledRiser {
-    riser,
+// A riser is labeled where it goes through the ceiling of its lowest floor. The numbers go by where
+// the labels have ended up, since risers that share no floor needn't have kept their order.
+fn Grid.number_risers(self) -> List<LabeledRiser> {
+  labeled = @sketch.work.risers.map(riser => LabeledRiser {
     label: Spot { x: @xs[riser.stops[0]], y: @bands[@sketch.work.bottom(riser)].top },
+    outline: @sketch.work.outline(riser),
   })
+
+  labeled.sorted_by(riser => (riser.label.x, -riser.label.y))
 }

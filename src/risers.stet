@@ -279,18 +279,21 @@ fn Survey.finish(self) -> Pipework {
   Pipework { points, risers }
 }
 
-// One line for each riser, with its floors and the parts that are on it.
-pub fn Pipework.summary(self, building: Building) -> Text {
-  var text = ""
-  for index, riser in @risers {
-    (bottom, top) = (building.floors[@bottom(riser)], building.floors[@top(riser)])
-    text.add("{label(index)} ({bottom.title()} to {top.title()})")
-    names = riser.stops.filter_map(id => if @points[id].owner is :part(part) {
-      building.parts[part].title()
-    } else {
-      none
-    })
+// What the printed list says of a riser: its lowest and highest levels, and its parts going up.
+pub data Outline { bottom: Size, top: Size, parts: List<Size> }
 
+pub fn Pipework.outline(self, riser: Riser) -> Outline {
+  parts = riser.stops.filter_map(id => if @points[id].owner is :part(part) { part } else { none })
+  Outline { bottom: @bottom(riser), top: @top(riser), parts }
+}
+
+// One line for each riser, numbered in this order.
+pub fn summary(building: Building, outlines: [Outline]) -> Text {
+  var text = ""
+  for index, riser in outlines {
+    (bottom, top) = (building.floors[riser.bottom], building.floors[riser.top])
+    text.add("{label(index)} ({bottom.title()} to {top.title()})")
+    names = riser.parts.map(id => building.parts[id].title())
     text.add(if names.is_empty() { "\n" } else { ": {names.join(", ")}\n" })
   }
 

@@ -18,7 +18,8 @@ const three_floors = """
 
 fn found_in(text: Str) -> Text {
   building = records.parse(text)
-  identify(building).summary(building)
+  work = identify(building)
+  summary(building, work.risers.map(riser => work.outline(riser)))
 }
 
 test "pipes from floor to floor make one riser" {

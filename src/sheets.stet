@@ -4,6 +4,7 @@ import ./highlight
 import ./jobs { Job }
 import ./layout { Layout }
 import ./notice
+import ./risers
 import ./shutoff
 import ./svg
 
@@ -15,9 +16,10 @@ pub data Sheet {
 }
 
 pub fn overview(building: Building, plan: Layout) -> Sheet {
+  outlines = plan.risers.map(riser => riser.outline)
   Sheet {
     picture: svg.picture(building, plan, highlight.everyday(building), none),
-    text: "{building.title()}\n{plan.work.summary(building)}",
+    text: "{building.title()}\n{risers.summary(building, outlines)}",
   }
 }
 

@@ -107,7 +107,10 @@ fn draw_pipework(building: Building, plan: Layout, highlight: Highlight) -> List
   var shapes = List<Html>()
   for line in plan.lines { shapes.push(draw_line(line, highlight.flow_in(line.owner))) }
   for tee in plan.tees { shapes.push(draw_dot(tee.at, highlight.flow_in(tee.owner))) }
-  for index, at in plan.riser_labels { shapes.push(draw_riser_label(risers.label(index), at)) }
+  for index, riser in plan.risers {
+    shapes.push(draw_riser_label(risers.label(index), riser.label))
+  }
+
   for id, part in building.parts {
     is_chosen = highlight.feeds.has(id) or highlight.valves.has(id) or highlight.to_free.has(id)
     shapes.push(
