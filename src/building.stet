@@ -1,6 +1,6 @@
 // What the association knows about a building: its floors, its parts, and the pipes between them.
 // A part's id is its position in `parts`.
-import ./direction
+import ./right_to_left
 
 pub table Kind | noun: Str {
   supply       | "supply"
@@ -139,14 +139,14 @@ pub fn Building.floor_of(self, id: Size) -> read Floor { @floors[@parts[id].leve
 pub fn Kind.is_valve(self) -> Bool { self is :valve | :stuck_valve }
 
 // A title is a name as it's shown to a reader.
-pub fn Building.title(self) -> Text { direction.isolated(@name) }
+pub fn Building.title(self) -> Text { right_to_left.isolated(@name) }
 
-pub fn Part.title(self) -> Text { direction.isolated(@name) }
+pub fn Part.title(self) -> Text { right_to_left.isolated(@name) }
 
-pub fn Feed.title(self) -> Text { direction.isolated(@name) }
+pub fn Feed.title(self) -> Text { right_to_left.isolated(@name) }
 
-pub fn Apartment.title(self) -> Text { direction.isolated(@name) }
+pub fn Apartment.title(self) -> Text { right_to_left.isolated(@name) }
 
 pub fn Floor.title(self) -> Text {
-  if @name.is_empty() { "Floor {@number}" } else { direction.isolated(@name) }
+  if @name.is_empty() { "Floor {@number}" } else { right_to_left.isolated(@name) }
 }

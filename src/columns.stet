@@ -173,15 +173,19 @@ fn smooth_positions(sketch: Sketch, pruned: Pruned, loose: [Size]) -> List<F64> 
 // Shares the branches between the two sides, so that they read in the order of the records. One
 // with a supply goes where it won't be in the way of a header.
 fn Site.hang(edit self, building: Building, branches: [Branch], is_tied_left: Bool) {
-  var others = List<Branch>(), feeds = List<Size>()
+  var others = List<Branch>(), to_supplies = List<Size>()
   for branch in branches.sorted_by(branch => branch.last_point()) {
-    if branch.has_supply(building) { feeds.extend(branch.points) } else { others.push(branch) }
+    if branch.has_supply(building) {
+      to_supplies.extend(branch.points)
+    } else {
+      others.push(branch)
+    }
   }
 
   half = others.size / 2
   for branch in reverse others[..half] { @left.extend(branch.points) }
   for branch in others[half..] { @right.extend(branch.points) }
-  if is_tied_left { @right.extend(feeds) } else { @left.extend(feeds) }
+  if is_tied_left { @right.extend(to_supplies) } else { @left.extend(to_supplies) }
 }
 
 // The points that keep close to a riser on one floor, from left to right.

@@ -1,14 +1,14 @@
 // What a notice is for: a whole apartment, or one of its separate feeds.
 import unicode
 import ./building { Building }
-import ./direction
+import ./right_to_left
 
 pub type Scope = apartment | feed
 
 // `apartment` is a position in the building's `apartments`, and `feeds` has the parts to shut off.
 pub data Job { scope: Scope, name: Text, apartment: Size, feeds: List<Size> }
 
-pub fn Job.title(self) -> Text { direction.isolated(@name) }
+pub fn Job.title(self) -> Text { right_to_left.isolated(@name) }
 
 pub fn Job.is_in(self, building: Building) -> Bool {
   building.apartments.get(@apartment) is some(whole) and @feeds.all(id => whole.feeds.has(id))

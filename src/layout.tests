@@ -3,7 +3,7 @@ import graph
 import random
 import ./building { Pipe }
 import ./ordering
-import ./ordinary { Block, Feed }
+import ./ordinary { Block, Distribution }
 import ./records
 import ./samples
 
@@ -172,10 +172,10 @@ fn Layout.crossings(self) -> Int { @lines.sum(line => line.hops.size) }
 
 test "an ordinary building with no cross-connections is drawn with no crossing" (
   seed: u32,
-  feed: Feed,
+  distribution: Distribution,
 ) {
   var rng = random.new(seed)
-  block = Block(edit rng, feed, 2 + Int(seed % 15))
+  block = Block(edit rng, distribution, 2 + Int(seed % 15))
   expect layout_of(block.shuffled(edit rng)).crossings() == 0
 }
 
@@ -184,7 +184,7 @@ test "cross-connections between neighboring risers add no crossing to 400 buildi
   var rng = random.new(1), crossings = 0
   for index in 0..400 {
     riser_count = 2 + rng.below(9)
-    var block = Block(edit rng, Feed.all[index % 4], riser_count)
+    var block = Block(edit rng, Distribution.all[index % 4], riser_count)
     for _ in 0..=rng.below(6) {
       left = rng.below(riser_count - 1)
       block.cross_connect(edit rng, left, left + 1)
@@ -199,7 +199,7 @@ test "cross-connections between neighboring risers add no crossing to 400 buildi
 test "with cross-connections anywhere, the drawing is nearly as good as in the best order" {
   var rng = random.new(1), crossings = 0, fewest = 0
   for index in 0..100 {
-    var block = Block(edit rng, Feed.all[index % 4], 5)
+    var block = Block(edit rng, Distribution.all[index % 4], 5)
     for _ in 0..3 {
       left = rng.below(4)
       block.cross_connect(edit rng, left, left + 1 + rng.below(4 - left))
@@ -226,7 +226,7 @@ test "with cross-connections anywhere, the drawing is nearly as good as in the b
   expect crossings <= 53 and fewest <= 42
 }
 
-test "a main that feeds three manifolds is drawn with no crossing" {
+test "a main that leads to three manifolds is drawn with no crossing" {
   var text = "floor 0\nsupply S\njunction Tee A B C\npipe S Tee\nfloor 1\n"
   for manifold in ["A", "B", "C"] {
     text.add("pipe Tee {manifold}\n")
@@ -238,7 +238,7 @@ test "a main that feeds three manifolds is drawn with no crossing" {
   expect layout_of(records.parse(text)).crossings() == 0
 }
 
-test "a ring main on a single floor doesn't cross its own feed" {
+test "a ring main on a single floor doesn't cross the pipe from its supply" {
   layout = layout_of(records.parse("""
     floor 0
       junction B A C D
@@ -273,10 +273,13 @@ test "the sides of a corridor loop between two risers don't cross" {
   expect layout_of(records.parse(samples.corridor_loop)).crossings() == 0
 }
 
-test "corridor loops between neighboring risers add no crossing" (seed: u32, feed: Feed) {
+test "corridor loops between neighboring risers add no crossing" (
+  seed: u32,
+  distribution: Distribution,
+) {
   var rng = random.new(seed)
   riser_count = 2 + Int(seed % 3)
-  var block = Block(edit rng, feed, riser_count)
+  var block = Block(edit rng, distribution, riser_count)
   for right in 1..riser_count { block.add_loops(edit rng, right - 1, right, 20) }
   expect layout_of(block.shuffled(edit rng)).crossings() == 0
 }
@@ -288,17 +291,20 @@ test "loops with hundreds of tees have no crossing either" {
   expect layout_of(block.shuffled(edit rng)).crossings() == 0
 }
 
-test "loops in a row or inside each other have no crossing" (seed: u32, feed: Feed) {
-  check_nested_loops(seed, feed)
+test "loops in a row or inside each other have no crossing" (
+  seed: u32,
+  distribution: Distribution,
+) {
+  check_nested_loops(seed, distribution)
 }
 
 test "nested loops don't cross where they step to another tier beside a shared tee" {
-  check_nested_loops(each(15, 67, 108, 128, 324), each(Feed.all))
+  check_nested_loops(each(15, 67, 108, 128, 324), each(Distribution.all))
 }
 
-fn check_nested_loops(seed: u32, feed: Feed) {
+fn check_nested_loops(seed: u32, distribution: Distribution) {
   var rng = random.new(seed)
-  var block = Block(edit rng, feed, 2)
+  var block = Block(edit rng, distribution, 2)
   block.add_nested_loops(edit rng, 0, 1)
   building = block.shuffled(edit rng)
   layout = layout_of(building)

@@ -9,10 +9,10 @@ const detour_cost = 1
 const max_guesses = 12
 
 // A connection along a floor to another riser.
-data Tie { other: Size, level: Size }
+data Bridge { other: Size, level: Size }
 
 // What the order needs to know about a riser.
-data Stack { bottom: Size, top: Size, ties: List<Tie> = [] }
+data Stack { bottom: Size, top: Size, bridges: List<Bridge> = [] }
 
 pub fn arrange(take work: Pipework) -> Pipework {
   order = best_order(find_stacks(work))
@@ -20,7 +20,7 @@ pub fn arrange(take work: Pipework) -> Pipework {
   work
 }
 
-// Each point counts as part of its nearest riser, so a tie is a line whose ends have different
+// Each point counts as part of its nearest riser, so a bridge is a line whose ends have different
 // ones.
 fn find_stacks(work: Pipework) -> List<Stack> {
   var stacks = work.risers.map(riser => Stack { bottom: work.bottom(riser), top: work.top(riser) })
@@ -29,7 +29,7 @@ fn find_stacks(work: Pipework) -> List<Stack> {
     here = nearest[id] else continue
     for other in point.beside {
       if nearest[other] is some(there) and there.riser != here.riser {
-        stacks[here.riser].ties.push(Tie { other: there.riser, level: point.level })
+        stacks[here.riser].bridges.push(Bridge { other: there.riser, level: point.level })
       }
     }
   }
@@ -37,17 +37,17 @@ fn find_stacks(work: Pipework) -> List<Stack> {
   stacks
 }
 
-// What it costs for a tie on this level to go past the stack. It can go round a stack's end.
+// What it costs for a bridge on this level to go past the stack. It can go round a stack's end.
 fn Stack.toll(self, level: Size) -> Int {
   if @bottom < level < @top { crossing_cost } else { detour_cost }
 }
 
 fn best_order(stacks: [Stack]) -> List<Size> {
   listed = listed_order(stacks)
-  starts = listed.sorted_by(index => Set.of(stacks[index].ties.map(tie => tie.other)).size)
+  starts = listed.sorted_by(index => Set.of(stacks[index].bridges.map(bridge => bridge.other)).size)
   var best = improve(stacks, listed)
   for start in starts.first_items(max_guesses) {
-    order = improve(stacks, follow_ties(stacks, start))
+    order = improve(stacks, follow_bridges(stacks, start))
     if full_cost(stacks, order) < full_cost(stacks, best) { best = order }
   }
 
@@ -58,13 +58,13 @@ fn best_order(stacks: [Stack]) -> List<Size> {
 
 fn listed_order(stacks: [Stack]) -> List<Size> { List.filled_by(stacks.size, index => index) }
 
-// The stacks in the order that a walk along the ties meets them.
-fn follow_ties(stacks: [Stack], start: Size) -> List<Size> {
+// The stacks in the order that a walk along the bridges meets them.
+fn follow_bridges(stacks: [Stack], start: Size) -> List<Size> {
   var met = Set<Size>()
   var pending = listed_order(stacks).reversed() + [start]
   while pending.pop() is some(index) {
     if not met.add(index) { continue }
-    for tie in reverse stacks[index].ties { pending.push(tie.other) }
+    for bridge in reverse stacks[index].bridges { pending.push(bridge.other) }
   }
 
   met.keys()
@@ -80,8 +80,10 @@ fn cost(stacks: [Stack], order: [Size]) -> Int {
   position = positions(stacks.size, order)
   var total = 0
   for at, index in order {
-    for tie in stacks[index].ties {
-      for between in at + 1..position[tie.other] { total += stacks[order[between]].toll(tie.level) }
+    for bridge in stacks[index].bridges {
+      for between in at + 1..position[bridge.other] {
+        total += stacks[order[between]].toll(bridge.level)
+      }
     }
   }
 
@@ -93,17 +95,18 @@ fn full_cost(stacks: [Stack], order: [Size]) -> Int {
   cost(stacks, order) + interlock_cost * count_interlocks(stacks, order)
 }
 
-// Two ties on one floor cross each other if just one end of each is between the other's ends.
+// Two bridges on one floor cross each other if just one end of each is between the other's ends.
 fn count_interlocks(stacks: [Stack], order: [Size]) -> Int {
   position = positions(stacks.size, order)
   var right_ends = Map<Size, List<Size>>(), count = 0
   for at, index in order {
-    onward = stacks[index].ties.filter(tie => position[tie.other] > at)
-    for tie in onward {
-      count += right_ends.get_or_insert(tie.level, []).count(end => at < end < position[tie.other])
+    onward = stacks[index].bridges.filter(bridge => position[bridge.other] > at)
+    for bridge in onward {
+      count += right_ends.get_or_insert(bridge.level, [])
+        .count(end => at < end < position[bridge.other])
     }
 
-    for tie in onward { right_ends[tie.level].push(position[tie.other]) }
+    for bridge in onward { right_ends[bridge.level].push(position[bridge.other]) }
   }
 
   count
@@ -133,16 +136,16 @@ fn insertion_costs(stacks: [Stack], others: [Size], moving: Size) -> List<Int> {
   position = positions(stacks.size, others)
   var costs: List<Int> = [0], total = 0
   for at, passed in others {
-    // When the two change places, only their own ties come to span more or fewer stacks.
-    for tie in stacks[moving].ties {
-      if tie.other != passed {
-        total += (at - position[tie.other]).sign() * stacks[passed].toll(tie.level)
+    // When the two change places, only their own bridges come to span more or fewer stacks.
+    for bridge in stacks[moving].bridges {
+      if bridge.other != passed {
+        total += (at - position[bridge.other]).sign() * stacks[passed].toll(bridge.level)
       }
     }
 
-    for tie in stacks[passed].ties {
-      if tie.other != moving {
-        total += (position[tie.other] - at).sign() * stacks[moving].toll(tie.level)
+    for bridge in stacks[passed].bridges {
+      if bridge.other != moving {
+        total += (position[bridge.other] - at).sign() * stacks[moving].toll(bridge.level)
       }
     }
 

@@ -43,29 +43,29 @@ fn random_stacks(edit rng: random.Rng, count: Size, cross_connections: Size) -> 
   var stacks = List.filled_by(count, _ => Stack { bottom: 0, top: 3 + rng.below(6) })
   var header: List<Size> = List.filled_by(count, index => index)
   rng.shuffle(edit header)
-  for at in 1..count { tie(edit stacks, header[at - 1], header[at], 0) }
+  for at in 1..count { add_bridge(edit stacks, header[at - 1], header[at], 0) }
   for _ in 0..cross_connections {
     (a, b) = (rng.below(count), rng.below(count))
     if a != b {
-      tie(edit stacks, a, b, 1 + rng.below(min(stacks[a].top, stacks[b].top)))
+      add_bridge(edit stacks, a, b, 1 + rng.below(min(stacks[a].top, stacks[b].top)))
     }
   }
 
   stacks
 }
 
-fn tie(edit stacks: List<Stack>, a: Size, b: Size, level: Size) {
-  stacks[a].ties.push(Tie { other: b, level })
-  stacks[b].ties.push(Tie { other: a, level })
+fn add_bridge(edit stacks: List<Stack>, a: Size, b: Size, level: Size) {
+  stacks[a].bridges.push(Bridge { other: b, level })
+  stacks[b].bridges.push(Bridge { other: a, level })
 }
 
 fn crossings(stacks: [Stack], order: [Size]) -> Int {
   var count = 0
   for left, index in order {
-    for tie in stacks[index].ties {
-      right = order[left..].find(tie.other) else continue
+    for bridge in stacks[index].bridges {
+      right = order[left..].find(bridge.other) else continue
       count += order[left + 1..left + right].count(
-        k => stacks[k].bottom < tie.level < stacks[k].top
+        k => stacks[k].bottom < bridge.level < stacks[k].top
       )
     }
   }
@@ -98,7 +98,7 @@ test "the cost of a move is the change in the whole cost" (seed: u32) {
 
 test "a ring main isn't folded, which would make it cross itself" {
   var stacks = List.filled(4, Stack { bottom: 0, top: 3 })
-  for (a, b) in [(0, 1), (1, 3), (3, 2), (2, 0)] { tie(edit stacks, a, b, 0) }
+  for (a, b) in [(0, 1), (1, 3), (3, 2), (2, 0)] { add_bridge(edit stacks, a, b, 0) }
   expect count_interlocks(stacks, [0, 1, 2, 3]) == 1 and count_interlocks(stacks, [0, 1, 3, 2]) == 0
   expect count_interlocks(stacks, best_order(stacks)) == 0
 }

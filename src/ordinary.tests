@@ -3,7 +3,7 @@ import random
 import ./building { Building, Floor, Kind, Part, Pipe }
 
 // How the risers get their water. A ring main is a header whose ends are joined.
-pub type Feed = header | manifold | ring_main | roof_header
+pub type Distribution = header | manifold | ring_main | roof_header
 
 // `risers` has each riser's junctions, in the order that the risers really stand in. They go up
 // from level 1, above the basement. The last level is the roof.
@@ -11,10 +11,10 @@ pub type Block { parts: List<Part> = [], pipes: List<Pipe> = [], risers: List<Li
 
 const roof = 9
 
-pub fn Block.new(edit rng: random.Rng, feed: Feed, riser_count: Size) -> Block {
+pub fn Block.new(edit rng: random.Rng, distribution: Distribution, riser_count: Size) -> Block {
   var block = Block {}
   for _ in 0..riser_count { block.add_riser(edit rng, 2 + rng.below(roof - 2)) }
-  block.add_feed(feed)
+  block.add_distribution(distribution)
   block
 }
 
@@ -24,7 +24,7 @@ pub fn Block.with_manifolds(edit rng: random.Rng, manifold_count: Size) -> Block
   fork = block.add_main(0)
   for _ in 0..manifold_count {
     manifold = block.extend(block.extend(fork, :valve, 0), :junction, 0)
-    for _ in 0..3 { block.feed_new_riser(edit rng, manifold) }
+    for _ in 0..3 { block.connect_new_riser(edit rng, manifold) }
   }
 
   block
@@ -36,7 +36,7 @@ pub fn Block.with_branching_header(edit rng: random.Rng, riser_count: Size) -> B
   var tees: List<Size> = [block.add_main(0)]
   for at in 0..riser_count {
     tees.push(block.extend(tees[rng.below(at + 1)], :junction, 0))
-    block.feed_new_riser(edit rng, tees[at + 1])
+    block.connect_new_riser(edit rng, tees[at + 1])
   }
 
   block
@@ -61,7 +61,7 @@ fn Block.add_main(edit self, level: Size) -> Size {
   @extend(@extend(@add(:supply, level), :valve, level), :junction, level)
 }
 
-fn Block.feed_new_riser(edit self, edit rng: random.Rng, tee: Size) {
+fn Block.connect_new_riser(edit self, edit rng: random.Rng, tee: Size) {
   @add_riser(edit rng, 2 + rng.below(roof - 2))
   @join(@extend(tee, :valve, 0), @risers[@risers.size - 1][0])
 }
@@ -103,16 +103,19 @@ fn Block.add_apartments(edit self, edit rng: random.Rng, tee: Size) {
   }
 }
 
-fn Block.add_feed(edit self, feed: Feed) {
-  level: Size = if feed is :roof_header { roof } else { 0 }
+fn Block.add_distribution(edit self, distribution: Distribution) {
+  level: Size = if distribution is :roof_header { roof } else { 0 }
   first = @add_main(level)
   var tee = first
   for index, riser in copy @risers {
-    if index > 0 and feed is not :manifold { tee = @extend(tee, :junction, level) }
-    @join(@extend(tee, :valve, level), riser[if feed is :roof_header { riser.size - 1 } else { 0 }])
+    if index > 0 and distribution is not :manifold { tee = @extend(tee, :junction, level) }
+    @join(
+      @extend(tee, :valve, level),
+      riser[if distribution is :roof_header { riser.size - 1 } else { 0 }],
+    )
   }
 
-  if feed is :ring_main { @join(@extend(tee, :valve, level), first) }
+  if distribution is :ring_main { @join(@extend(tee, :valve, level), first) }
 }
 
 // Joins two risers through a valve, on a floor that they both reach.

@@ -70,7 +70,7 @@ pub fn prune(building: Building, sketch: Sketch) -> Pruned {
     pruned.take_off_dead_ends(building, sketch)
     found = pruned.find_loops(sketch, joining)
     if found.is_empty() { return pruned }
-    for ways in found { pruned.merge(sketch, ways) }
+    for chains in found { pruned.merge(sketch, chains) }
   }
 }
 
@@ -133,18 +133,18 @@ fn core_of(sketch: Sketch, id: Size) -> Core {
 }
 
 // Ties that follow one another, through cores that have no others.
-type Way = List<Tie>
+type Chain = List<Tie>
 
-fn end_of(way: [Tie]) -> Size { way[way.size - 1].to }
+fn end_of(chain: [Tie]) -> Size { chain[chain.size - 1].to }
 
-// Each group of ways that have the same two ends, among these points.
-fn Pruned.find_loops(self, sketch: Sketch, points: [Size]) -> List<List<Way>> {
-  var walked = Set<Size>(), found = List<List<Way>>()
+// Each group of chains that have the same two ends, among these points.
+fn Pruned.find_loops(self, sketch: Sketch, points: [Size]) -> List<List<Chain>> {
+  var walked = Set<Size>(), found = List<List<Chain>>()
   ends = points.filter(id => @is_core[id] and not @is_partway(sketch, id))
   for _, ids in ends.group_by(id => (sketch.work.points[id].level, core_of(sketch, id))) {
     firsts = ids.flat_map(id => @ties[id])
-    ways = firsts.filter_map(first => @walk(sketch, first, edit walked))
-    groups = ways.group_by(way => core_of(sketch, end_of(way)))
+    chains = firsts.filter_map(first => @walk(sketch, first, edit walked))
+    groups = chains.group_by(chain => core_of(sketch, end_of(chain)))
     found.append(groups.values().filter(group => group.size > 1))
   }
 
@@ -157,29 +157,29 @@ fn Pruned.is_partway(self, sketch: Sketch, id: Size) -> Bool {
 
 // Follows the ties that haven't been walked yet. It stops short of coming back to its start, so
 // that a ring's last tie is left to be its other side.
-fn Pruned.walk(self, sketch: Sketch, first: Tie, edit walked: Set<Size>) -> Way? {
+fn Pruned.walk(self, sketch: Sketch, first: Tie, edit walked: Set<Size>) -> Chain? {
   if not walked.add(first.key()) { return none }
-  var way: Way = [first], here = first.to
+  var chain: Chain = [first], here = first.to
   while @is_partway(sketch, here) {
     next = @ties[here].first_where(tie => not walked.has(tie.key())) else break
     if core_of(sketch, next.to) == core_of(sketch, first.from) { break }
     walked.add(next.key())
-    way.push(next)
+    chain.push(next)
     here = next.to
   }
 
-  way
+  chain
 }
 
 // Replaces the sides of a loop by a single tie, so that they can't be woven together.
-fn Pruned.merge(edit self, sketch: Sketch, ways: [Way]) {
+fn Pruned.merge(edit self, sketch: Sketch, chains: [Chain]) {
   var sides = List<Tie>()
-  for way in ways {
+  for chain in chains {
     // An earlier loop with the same ends only gains sides, which may belong among its own.
-    if way is [tie] and tie.loop_id is some(id) {
+    if chain is [tie] and tie.loop_id is some(id) {
       sides.append(@open_loop(tie, id))
     } else {
-      sides.push(@remove_way(way))
+      sides.push(@remove_chain(chain))
     }
   }
 
@@ -206,16 +206,16 @@ fn Pruned.open_loop(edit self, tie: Tie, id: Size) -> List<Tie> {
   if sides[0].from == tie.from { sides } else { sides.map(side => side.reversed()) }
 }
 
-// Returns a tie that has all that was on the way.
-fn Pruned.remove_way(edit self, way: [Tie]) -> Tie {
+// Returns a tie that has all that was on the chain.
+fn Pruned.remove_chain(edit self, chain: [Tie]) -> Tie {
   var between = Branch {}
-  for at, tie in way {
+  for at, tie in chain {
     @remove_tie(tie)
     if at > 0 { between.extend(@remove_core(tie.from)) }
     between.extend(tie.between)
   }
 
-  Tie { from: way[0].from, to: end_of(way), between }
+  Tie { from: chain[0].from, to: end_of(chain), between }
 }
 
 fn Tie.climbs(self, sketch: Sketch) -> Bool { sketch.tiers[@from] < sketch.tiers[@to] }

@@ -357,7 +357,7 @@ def run_program(*args):
 
 
 # The warnings are for the whole building, whichever jobs were run.
-def check_ending(building, run, left_out):
+def check_stderr_and_exit_code(building, run, left_out):
     lines = [
         f"warning: a pipe may be missing at {building.located(name)}, which has only one"
         for name in building.loose_ends()
@@ -389,7 +389,7 @@ def check_run(building, folder, rng):
     for apartment, notice in zip(building.apartments, notices):
         if not check_notice(building, apartment, notice, folder, overview, stretches):
             left_out.append(apartment)
-    check_ending(building, run, left_out)
+    check_stderr_and_exit_code(building, run, left_out)
     return heading, notices, overview
 
 
@@ -407,6 +407,6 @@ def check_jobs(building, folder, notices, overview):
         else:
             assert notice == notices[index], notice
             assert Path("job", file_for(building, job)).read_bytes() == Path(folder, file_for(building, job)).read_bytes(), job
-        check_ending(building, run, [job] if notice.startswith("NO SHUTOFF") else [])
+        check_stderr_and_exit_code(building, run, [job] if notice.startswith("NO SHUTOFF") else [])
         shutil.rmtree("job")
     return feed_notices

@@ -33,14 +33,14 @@ def tangle(rng, supply_count, has_feeds):
     floors = rng.sample(range(-3, 13), rng.randint(1, 5))
     stuck_share = rng.choice([0.1, 0.9])
 
-    def ending():
+    def maybe_reversed():
         return rng.choice(REVERSED) if rng.random() < 0.2 else ""
 
-    building.name = f"7 Elm Street{ending()}"
-    building.floor_names = {floor: f"{floor} stairs up{ending()}" for floor in floors if rng.random() < 0.5}
+    building.name = f"7 Elm Street{maybe_reversed()}"
+    building.floor_names = {floor: f"{floor} stairs up{maybe_reversed()}" for floor in floors if rng.random() < 0.5}
 
     def new_name():
-        return f"{rng.choice(PREFIXES)}{len(building.kinds)}{ending()}"
+        return f"{rng.choice(PREFIXES)}{len(building.kinds)}{maybe_reversed()}"
 
     def add(kind):
         return building.add(kind, new_name(), rng.choice(floors))
