@@ -1,6 +1,6 @@
 // Decides what a picture says about each part and pipe.
 import ./building { Building }
-import ./risers { Owner }
+import ./drawing/risers { Owner }
 import ./shutoff { Outcome }
 import ./water { has_water, loses_water }
 

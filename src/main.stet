@@ -5,11 +5,9 @@ import unicode
 import ./building { Building }
 import ./filenames { FileNames }
 import ./jobs { Job }
-import ./layout { Layout }
+import ./drawing/layout { Layout }
 import ./messages
-import ./ordering
 import ./records
-import ./risers
 import ./sheets { Sheet }
 import ./warnings
 
@@ -130,7 +128,7 @@ fn save_pictures(
     if only is some(job) { file == files[job.name] }
   }
 
-  plan = layout.draw_up(building, ordering.arrange(risers.identify(building)))
+  plan = Layout(building)
   io.make_folders(folder)
 
   job = only else return save_all(building, plan, files, source, folder)

@@ -2,9 +2,9 @@
 import ./building { Building }
 import ./highlight
 import ./jobs { Job }
-import ./layout { Layout }
+import ./drawing/layout { Layout }
 import ./notice
-import ./risers
+import ./drawing/risers
 import ./shutoff
 import ./svg
 

@@ -3,9 +3,11 @@ import markup
 import unicode/wrapping
 import ./building { Building, Kind }
 import ./highlight { Flow, Highlight }
-import ./layout { Layout, Line, Spot, Symbol, box_height, name_size, text_width, valve_radius }
+import ./drawing/layout {
+  Layout, Line, Spot, Symbol, box_height, name_size, text_width, valve_radius,
+}
 import ./notice { Notice }
-import ./risers
+import ./drawing/risers
 
 const style: Html = embed "style.html"
 

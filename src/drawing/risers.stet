@@ -4,7 +4,7 @@
 // To make that possible, it adds points that aren't parts. A pipe gets an *elbow* where it has to
 // turn. An apartment or a supply with several pipes, or with one from another floor, gets a *tap*
 // that they lead to, so that its own symbol is always at the end of a level line.
-import ./building { Building, Kind, Pipe }
+import ../building { Building, Kind, Pipe }
 import ./forks { Direction, is_dead_end }
 
 pub type Shape = junction | valve | terminal | tap | elbow
@@ -113,8 +113,7 @@ pub fn identify(building: Building) -> Pipework {
     }
   }
 
-  // Elbows are numbered in this order, which settles ties in the layout.
-  for pipe in climbing.sorted_by(pipe => climbing_rank(building, pipe)) {
+  for pipe in climbing.sorted_by(pipe => elbow_order(building, pipe)) {
     survey.add_climbing_pipe(pipe, inlets[pipe.from], inlets[pipe.to])
   }
 
@@ -123,8 +122,9 @@ pub fn identify(building: Building) -> Pipework {
   survey.finish()
 }
 
-// A pipe that leads on at both ends comes before one to a dead end, and then a short one is first.
-fn climbing_rank(building: Building, pipe: Pipe) -> (Int, Int) {
+// The order in which pipes get their elbows' ids, which later stages go by when all else is equal.
+// It has no say in which way a riser follows, since `forks` has already chosen that.
+fn elbow_order(building: Building, pipe: Pipe) -> (Int, Int) {
   dead_ends =
     Int(is_dead_end(building, pipe.from, pipe.to)) + Int(is_dead_end(building, pipe.to, pipe.from))
   (dead_ends, (building.parts[pipe.from].level - building.parts[pipe.to].level).abs())

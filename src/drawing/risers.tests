@@ -1,6 +1,6 @@
 import random
-import ./records
-import ./samples
+import ../records
+import ../samples
 
 const three_floors = """
   floor 0

@@ -1,7 +1,7 @@
 import random
-import ./records
+import ../records
 import ./risers
-import ./samples
+import ../samples
 
 const unit = Extent { left: 1, right: 1 }
 

@@ -1,4 +1,4 @@
-import ./records
+import ../records
 
 test "a bypass around a riser's valve is bent into two runs, one in each stop's tier" {
   building = records.parse("""

@@ -1,8 +1,21 @@
-// Turns the pipework into the places of symbols and straight lines on a page.
+// Turns a building into the places of symbols and straight lines on a page.
+//
+// Start here to read this folder. Its modules are stages, which this one runs in this order:
+//
+// 1. `risers` sorts the pipes into risers and lines along the floors, which make a Pipework. It
+//    asks `forks` which way a riser follows where there are several.
+// 2. `ordering` decides which riser is to the left of which, on the floors that they share.
+// 3. `runs` divides the lines along the floors into level runs, which make a Sketch.
+// 4. `ties` prunes each floor of the sketch down to a few cores, and finds its loops.
+// 5. `columns` puts those cores in order, and gives every point its x.
+// 6. `rows` uses the columns and the loops to give each run a depth below its ceiling.
+// 7. `floors` makes each floor tall enough for those depths, which gives every point its y.
+// 8. This module joins the points by lines, and numbers the risers.
 import unicode
-import ./building { Building }
+import ../building { Building }
 import ./columns { Extent }
 import ./floors { Band, Mark }
+import ./ordering
 import ./risers { Outline, Owner, Pipework, Point }
 import ./rows { Rows }
 import ./runs { Sketch }
@@ -44,7 +57,12 @@ pub fn text_width(text: Str, font_size: Int) -> Int {
 // The width of an apartment's or a supply's box.
 pub fn box_width(name: Str) -> Int { max(text_width(name, name_size) + 20, 44) }
 
-pub fn draw_up(building: Building, work: Pipework) -> Layout {
+pub fn Layout.new(building: Building) -> Layout {
+  draw_up(building, ordering.arrange(risers.identify(building)))
+}
+
+// The stages that follow once the risers are in order.
+fn draw_up(building: Building, take work: Pipework) -> Layout {
   // Each part is inside the band of its own floor, clear of the edges, and the bands are in order.
   claim result.bands.size == building.floors.size and floors.are_stacked(result.bands)
   claim result.symbols.size == building.parts.size

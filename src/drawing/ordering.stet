@@ -1,4 +1,7 @@
-// Puts the risers in order from left to right, so that the pipes between them rarely cross one.
+// Puts the risers in an order in which the pipes between them rarely cross one.
+//
+// The risers of any one floor are drawn from left to right in this order. It doesn't give their
+// numbers, since a later riser may fit to the left of an earlier one if they share no floor.
 //
 // Finding the best order is NP-hard, so this improves a few good guesses and takes the cheapest.
 import ./risers { Pipework }

@@ -2,7 +2,7 @@
 //
 // What's left are *cores*, and the *ties* between them. Every other point is on a tie, or on a
 // *branch* that hangs from a core.
-import ./building { Building }
+import ../building { Building }
 import ./risers { Pipework }
 import ./runs { Sketch }
 

@@ -1,15 +1,10 @@
 // These look only at the geometry, as a reader of the picture would.
 import graph
 import random
-import ./building { Pipe }
-import ./ordering
+import ../building { Pipe }
 import ./ordinary { Block, Distribution }
-import ./records
-import ./samples
-
-fn layout_of(building: Building) -> Layout {
-  draw_up(building, ordering.arrange(risers.identify(building)))
-}
+import ../records
+import ../samples
 
 fn Line.is_level(self) -> Bool { @from.y == @to.y }
 
@@ -84,7 +79,7 @@ fn tangle(seed: u32) -> Building {
 
 test "following the lines gives the same connections as the records" (seed: u32) {
   building = tangle(seed)
-  layout = layout_of(building)
+  layout = Layout(building)
   expect groups_in_picture(building, layout) == groups_in_records(building)
 
   drawn = layout.lines.filter_map(line => if line.owner is :pipe(pipe) { pipe } else { none })
@@ -92,7 +87,7 @@ test "following the lines gives the same connections as the records" (seed: u32)
 }
 
 test "lines are level or upright, and a tee has a dot but a hop doesn't" (seed: u32) {
-  layout = layout_of(tangle(seed))
+  layout = Layout(tangle(seed))
   dots = Set.of(layout.tees.map(tee => tee.at))
   for i, a in layout.lines {
     expect if a.is_level() { a.from.x < a.to.x } else { a.from.x == a.to.x and a.from.y < a.to.y }
@@ -111,7 +106,7 @@ test "lines are level or upright, and a tee has a dot but a hop doesn't" (seed: 
 
 test "a symbol has room, and only its own pipes come near it" (seed: u32) {
   building = tangle(seed)
-  layout = layout_of(building)
+  layout = Layout(building)
   for id, part in building.parts {
     at = layout.symbols[id].at
     half_width = match part.kind {
@@ -130,7 +125,7 @@ test "a symbol has room, and only its own pipes come near it" (seed: u32) {
 
 test "a pipe along a floor stays on that floor" (seed: u32) {
   building = tangle(seed)
-  layout = layout_of(building)
+  layout = Layout(building)
   for line in layout.lines {
     ends = match line.owner {
       :part(id) => [id, id]
@@ -143,7 +138,7 @@ test "a pipe along a floor stays on that floor" (seed: u32) {
 }
 
 test "a manifold, a corridor and a ring main are drawn with no crossing" {
-  layout = layout_of(records.parse("""
+  layout = Layout(records.parse("""
     floor 0
       supply S
       junction M
@@ -176,7 +171,7 @@ test "an ordinary building with no cross-connections is drawn with no crossing" 
 ) {
   var rng = random.new(seed)
   block = Block(edit rng, distribution, 2 + Int(seed % 15))
-  expect layout_of(block.shuffled(edit rng)).crossings() == 0
+  expect Layout(block.shuffled(edit rng)).crossings() == 0
 }
 
 // Laid out as it's built, such a building has no crossing.
@@ -190,7 +185,7 @@ test "cross-connections between neighboring risers add no crossing to 400 buildi
       block.cross_connect(edit rng, left, left + 1)
     }
 
-    crossings += layout_of(block.shuffled(edit rng)).crossings()
+    crossings += Layout(block.shuffled(edit rng)).crossings()
   }
 
   expect crossings == 0
@@ -208,7 +203,7 @@ test "with cross-connections anywhere, the drawing is nearly as good as in the b
     building = block.shuffled(edit rng)
     work = risers.identify(building)
     expect work.risers.size == 5
-    drawn = layout_of(building).crossings()
+    drawn = Layout(building).crossings()
     best = samples.all_orders(5)
         .map(order => {
           draw_up(building, Pipework { ..work, risers: order.map(at => work.risers[at]) })
@@ -235,11 +230,11 @@ test "a main that leads to three manifolds is drawn with no crossing" {
     }
   }
 
-  expect layout_of(records.parse(text)).crossings() == 0
+  expect Layout(records.parse(text)).crossings() == 0
 }
 
 test "a ring main on a single floor doesn't cross the pipe from its supply" {
-  layout = layout_of(records.parse("""
+  layout = Layout(records.parse("""
     floor 0
       junction B A C D
       supply S
@@ -254,7 +249,7 @@ test "a main that forks to manifolds, or rings one floor, has no crossing" (seed
   var rng = random.new(seed)
   size = 2 + rng.below(6)
   for block in [Block.with_manifolds(edit rng, size), Block.on_one_floor(edit rng, size)] {
-    expect layout_of(block.shuffled(edit rng)).crossings() == 0
+    expect Layout(block.shuffled(edit rng)).crossings() == 0
   }
 }
 
@@ -263,14 +258,14 @@ test "headers that branch anywhere have few crossings in 200 buildings" {
   var rng = random.new(1), crossings = 0
   for index in 0..200 {
     block = Block.with_branching_header(edit rng, 2 + index % 15)
-    crossings += layout_of(block.shuffled(edit rng)).crossings()
+    crossings += Layout(block.shuffled(edit rng)).crossings()
   }
 
   expect crossings <= 25  // This is today's total, which README.md quotes.
 }
 
 test "the sides of a corridor loop between two risers don't cross" {
-  expect layout_of(records.parse(samples.corridor_loop)).crossings() == 0
+  expect Layout(records.parse(samples.corridor_loop)).crossings() == 0
 }
 
 test "corridor loops between neighboring risers add no crossing" (
@@ -281,14 +276,14 @@ test "corridor loops between neighboring risers add no crossing" (
   riser_count = 2 + Int(seed % 3)
   var block = Block(edit rng, distribution, riser_count)
   for right in 1..riser_count { block.add_loops(edit rng, right - 1, right, 20) }
-  expect layout_of(block.shuffled(edit rng)).crossings() == 0
+  expect Layout(block.shuffled(edit rng)).crossings() == 0
 }
 
 test "loops with hundreds of tees have no crossing either" {
   var rng = random.new(each(0..8))
   var block = Block(edit rng, :header, 2)
   block.add_loops(edit rng, 0, 1, 600)
-  expect layout_of(block.shuffled(edit rng)).crossings() == 0
+  expect Layout(block.shuffled(edit rng)).crossings() == 0
 }
 
 test "loops in a row or inside each other have no crossing" (
@@ -307,7 +302,7 @@ fn check_nested_loops(seed: u32, distribution: Distribution) {
   var block = Block(edit rng, distribution, 2)
   block.add_nested_loops(edit rng, 0, 1)
   building = block.shuffled(edit rng)
-  layout = layout_of(building)
+  layout = Layout(building)
   expect layout.crossings() == 0
   expect groups_in_picture(building, layout) == groups_in_records(building)
 }
@@ -333,5 +328,5 @@ test "the sides of a loop don't cross as they step up to a higher tee" {
     pipe Low 1
     {pipes}
     """
-  expect layout_of(records.parse(text)).crossings() == 0
+  expect Layout(records.parse(text)).crossings() == 0
 }

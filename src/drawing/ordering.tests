@@ -1,6 +1,6 @@
 import random
-import ./records
-import ./samples
+import ../records
+import ../samples
 
 test "risers follow their header, however they're listed" {
   building = records.parse("""

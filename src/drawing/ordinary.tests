@@ -1,6 +1,6 @@
 // Ordinary buildings, made at random: a row of risers, with apartments off them on every floor.
 import random
-import ./building { Building, Floor, Kind, Part, Pipe }
+import ../building { Building, Floor, Kind, Part, Pipe }
 
 // How the risers get their water. A ring main is a header whose ends are joined.
 pub type Distribution = header | manifold | ring_main | roof_header

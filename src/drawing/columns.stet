@@ -2,7 +2,7 @@
 //
 // A riser has one column on all its floors. Every other point has a column to itself on its floor,
 // so whichever heights the runs get, no upright line can go through a symbol or along another line.
-import ./building { Building }
+import ../building { Building }
 import ./risers { Pipework }
 import ./runs { Sketch }
 import ./ties { Branch, Core, Pruned }

@@ -2,7 +2,7 @@
 //
 // A *way* leaves a junction's floor by one pipe, either straight from the junction or after some
 // valves on that floor. An apartment or a supply with several pipes counts as a junction.
-import ./building { Building, Pipe }
+import ../building { Building, Pipe }
 
 pub table Direction | sign: Int {
   up                | 1
