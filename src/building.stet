@@ -138,6 +138,10 @@ pub fn Building.floor_of(self, id: Size) -> read Floor { @floors[@parts[id].leve
 
 pub fn Kind.is_valve(self) -> Bool { self is :valve | :stuck_valve }
 
+pub fn Part.noun(self) -> Str {
+  if @feed is none { @kind.noun } else { "feed" }
+}
+
 // A title is a name as it's shown to a reader.
 pub fn Building.title(self) -> Text { right_to_left.isolated(@name) }
 

@@ -2,6 +2,10 @@
 //
 // A slip in the records could send a plumber to the wrong valve, so whatever looks like one is
 // refused.
+//
+// The lines that declare floors, parts and feeds are read first, so that any line may name what's
+// listed further down. Those *declarations* are made into a *draft* of the building, which then
+// gets its pipes and stuck valves.
 part spec/records, proofs/records
 
 import unicode
@@ -21,12 +25,11 @@ pub type Problem =
   | short_pipe
   | pipe_to_itself(Text)
   | not_a_valve(Text)
-  | no_pipe(Kind, Text)
+  | no_pipe(noun: Text, name: Text)
   | branching_valve(Text)
   | too_few_feeds
   | not_an_apartment(Text)
   | repeated_feeds(Text)
-  | feed_without_pipe(Text)
   | pipe_without_feed(Text)
 
 pub type Mistake = on_line(Int, Problem) | lacks(Kind)
@@ -54,36 +57,17 @@ fn Problem.message(self) -> Text {
     :short_pipe => "a pipe has to join at least two parts"
     :pipe_to_itself(name) => "a pipe joins {name} to itself"
     :not_a_valve(name) => "{name} isn't a valve, so it can't be stuck"
-    :no_pipe(kind, name) => "no pipe leads to the {kind.noun} called {name}"
+    :no_pipe(noun, name) => "no pipe leads to the {noun} called {name}"
     :branching_valve(name) =>
       "valve {name} has more than two pipes, so add a junction on the side where they branch"
     :too_few_feeds => "expected an apartment and at least two feeds, as in: feeds 4 kitchen bath"
     :not_an_apartment(name) => "{name} isn't an apartment, so it can't have feeds"
     :repeated_feeds(name) => "the feeds of apartment {name} are already listed"
-    :feed_without_pipe(name) => "no pipe leads to the feed called {name}"
     :pipe_without_feed(name) => "apartment {name} has separate feeds, so a pipe has to name one"
   }
 }
 
 data Statement { line: Int, keyword: Str, words: List<Str> }
-data Listing { name: Text, kind: Kind, floor: Int, line: Int, feed: Feed? = none }
-data FeedList { names: List<Text>, line: Int }
-
-type Records {
-  title: Text? = none,
-  floors: Map<Int, Text> = Map(),
-  current_floor: Int? = none,
-  listings: List<Listing> = [],
-  ids: Map<Text, Size> = Map(),        // By `unicode.name_key`.
-  feeds: Map<Text, FeedList> = Map(),  // By the apartment's key.
-  pipes: Set<Pipe> = Set(),
-}
-  claim if @current_floor is some(number) { @floors.has(number) }
-  claim every listing in @listings { @floors.has(listing.floor) }
-  claim every key, id in @ids {
-    id < @listings.size and unicode.name_key(@listings[id].name) == key
-  }
-  claim every id, listing in @listings { @ids.get(unicode.name_key(listing.name)) == id }
 
 pub fn parse(text: Str) -> Building {
   // No two parts share a name, so a name on a `pipe` or `stuck` line means just one.
@@ -111,18 +95,16 @@ pub fn parse(text: Str) -> Building {
   claim if succeeds { has_stated_stuck_valves(result, split_statements(text)) }
   claim if succeeds { has_stated_pipes(result, split_statements(text)) }
   claim if succeeds { has_named_parts(result, split_statements(text)) }
-  claim if succeeds { has_stated_floors(result, split_statements(text)) }
+  claim if succeeds { are_stated_floors(result.floors, split_statements(text)) }
   claim if succeeds { has_stated_parts(result, split_statements(text)) }
 
   statements = split_statements(text)
-
-  // The parts are read first, so that a line may name one that's listed further down.
-  var records = read_declarations(statements).with_feeds(statements)
-  records.read_connections(statements)
-  building = records.finish()
-  proof floors_carry_over(building, records, statements)
-  proof names_carry_over(building, records, statements)
-  proof pipes_carry_over(building, records, statements)
+  declared = read_declarations(statements)
+  var draft = Draft(declared, proof_only(statements))
+  draft.read_connections(statements)
+  building = draft.finish()
+  proof names_carry_over(building, draft, statements)
+  proof pipes_carry_over(building, draft, statements)
   building
 }
 
@@ -172,129 +154,96 @@ fn has_stray_break(line: Str) -> Bool {
   unicode.trim(line).char_list().any(c => c is '\u{b}'..='\r' | '\u{85}' | '\u{2028}' | '\u{2029}')
 }
 
-fn read_declarations(statements: [Statement]) -> Records {
-  claim if succeeds {
-    are_listings_of(result, statements) and is_unconnected(result) and are_understood(statements)
-  }
+// A name on a line of parts. Only an apartment can have feeds.
+data Listing { name: Text, kind: Kind, floor: Int, line: Int, feeds: FeedList? = none }
 
-  var records = Records {}
-  for at, statement in statements {
-    invariant records.current_floor == last_floor(statements[..at])
-      and are_understood(statements[..at])
-    invariant are_listings_of(records, statements[..at]) and is_unconnected(records)
+data FeedList { names: List<Text>, line: Int }
 
-    records.declare(statement) catch problem { fail Mistake.on_line(statement.line, problem) }
-  }
-
-  records
+type Declarations {
+  title: Text? = none,
+  floors: Map<Int, Text> = Map(),
+  current_floor: Int? = none,
+  listings: List<Listing> = [],
+  positions: Map<Text, Size> = Map(),  // In `listings`, by `unicode.name_key`.
 }
+  claim if @current_floor is some(number) { @floors.has(number) }
+  claim every listing in @listings { @floors.has(listing.floor) and listing.kind != :stuck_valve }
+  claim every key, at in @positions {
+    at < @listings.size and unicode.name_key(@listings[at].name) == key
+  }
+  claim every at, listing in @listings { @positions.get(unicode.name_key(listing.name)) == at }
 
-fn Records.read_feeds(edit self, statements: [Statement]) {
-  proved require are_listings_of(self, statements)
-  claim identical(self, Records { ..old self, feeds: @feeds })
+fn read_declarations(statements: [Statement]) -> Declarations {
+  claim if succeeds { are_declarations_of(result, statements) }
   claim if succeeds {
-    are_feeds_of(@feeds, statements) and are_feeds_lines_sound(statements)
+    are_understood(statements) and are_feeds_lines_sound(statements)
   }
 
+  var declared = read_listings(statements)
   for at, statement in statements {
-    invariant are_feeds_of(@feeds, statements[..at])
-    invariant are_feeds_lines_known(self, statements[..at])
+    invariant are_listings_of(declared, statements)
+    invariant are_feeds_of(declared.listings, statements[..at])
+    invariant are_feeds_lines_known(declared, statements[..at])
 
     if statement.keyword != "feeds" { continue }
-    @add_feeds(statement) catch problem { fail Mistake.on_line(statement.line, problem) }
+    declared.add_feeds(statement) catch problem { fail Mistake.on_line(statement.line, problem) }
   }
+
+  declared
 }
 
-// Lists each apartment's separate feeds in its place.
-fn Records.with_feeds(take self, statements: [Statement]) -> Records {
-  proved require are_listings_of(self, statements), is_unconnected(self)
+// Leaves out the feeds, since their line may come before their apartment's.
+fn read_listings(statements: [Statement]) -> Declarations {
   claim if succeeds {
-    are_declarations_of(result, statements) and is_unconnected(result)
+    are_listings_of(result, statements) and are_understood(statements)
   }
 
-  claim if succeeds { are_feeds_lines_sound(statements) }
-
-  @read_feeds(statements)
-  spec listed = listed_parts(statements)
-  var records = Records { ..self, listings: [], ids: Map() }
-  for at, listing in @listings {
-    invariant are_parts_of(records.listings, with_stated_feeds(listed[..at], statements))
-
-    parts = @parts_for(listing)
-    spec earlier = records.listings
-    for done, part in parts {
-      invariant records.listings == earlier + parts[..done]
-
-      records.add_listing(part) catch problem { fail Mistake.on_line(part.line, problem) }
-    }
-  }
-
-  records
-}
-
-fn Records.parts_for(self, listing: Listing) -> List<Listing> {
-  feeds = @feeds.get(unicode.name_key(listing.name)) else return [listing]
-  parts = feeds.names.map(name => Listing {
-    ..listing,
-    name: "{listing.name}:{name}",
-    line: feeds.line,
-    feed: Feed { apartment: listing.name, name },
-  })
-
-  // The name's owner may come later, or be an apartment that's no longer to be a part.
-  if parts.first_where(part => @ids.has(unicode.name_key(part.name))) is some(taken) {
-    fail Mistake.on_line(feeds.line, :repeated_name(taken.name))
-  }
-
-  parts
-}
-
-fn Records.read_connections(edit self, statements: [Statement]) {
-  proved require are_declarations_of(self, statements) and is_unconnected(self)
   claim if succeeds {
-    are_declarations_of(self, statements) and are_connections_of(self, statements)
+    every listing in result.listings { listing.feeds is none }
   }
 
+  var declared = Declarations {}
   for at, statement in statements {
-    invariant are_declarations_of(self, statements) and are_connections_of(self, statements[..at])
+    invariant declared.current_floor == last_floor(statements[..at])
+      and are_understood(statements[..at])
+    invariant are_listings_of(declared, statements[..at])
+    invariant every listing in declared.listings { listing.feeds is none }
 
-    @connect(statement) catch problem { fail Mistake.on_line(statement.line, problem) }
+    declared.add(statement) catch problem { fail Mistake.on_line(statement.line, problem) }
   }
+
+  declared
 }
 
-fn Records.declare(edit self, statement: Statement) {
+fn Declarations.add(edit self, statement: Statement) {
   match statement.keyword {
     "building" => @set_title(statement.words)
     "floor" => @add_floor(statement.words)
-    "supply" => @add_parts(:supply, statement)
-    "junction" => @add_parts(:junction, statement)
-    "valve" => @add_parts(:valve, statement)
-    "apartment" => @add_parts(:apartment, statement)
+    "supply" => @add_listings(:supply, statement)
+    "junction" => @add_listings(:junction, statement)
+    "valve" => @add_listings(:valve, statement)
+    "apartment" => @add_listings(:apartment, statement)
     "feeds" | "pipe" | "stuck" => {}
     else => fail Problem.unknown_statement(statement.keyword)
   }
 }
 
-fn Records.connect(edit self, statement: Statement) {
-  if statement.keyword == "pipe" { @add_pipes(statement.words) }
-  if statement.keyword == "stuck" { @mark_stuck(statement.words) }
-}
-
-fn Records.set_title(edit self, words: [Str]) {
+fn Declarations.set_title(edit self, words: [Str]) {
   if @title is not none { fail Problem.repeated_title }
   if words.is_empty() { fail Problem.no_names }
   @title = words.join(" ")
 }
 
-fn Records.add_floor(edit self, words: [Str]) {
+fn Declarations.add_floor(edit self, words: [Str]) {
   number = words.first()?.to_int() else fail Problem.bad_floor
   if @floors.has(number) { fail Problem.repeated_floor(number) }
   @floors[number] = words[1..].join(" ")
   @current_floor = number
 }
 
-fn Records.add_parts(edit self, kind: Kind, statement: Statement) {
-  claim identical(self, Records { ..old self, listings: @listings, ids: @ids })
+fn Declarations.add_listings(edit self, kind: Kind, statement: Statement) {
+  proved require kind != :stuck_valve
+  claim identical(self, Declarations { ..old self, listings: @listings, positions: @positions })
   claim if succeeds {
     @current_floor is some(floor)
       and @listings
@@ -305,49 +254,143 @@ fn Records.add_parts(edit self, kind: Kind, statement: Statement) {
   floor = @current_floor else fail Problem.no_floor
   if statement.words.is_empty() { fail Problem.no_names }
   for name in statement.words {
-    @add_listing(Listing { name, kind, floor, line: statement.line })
+    key = unicode.name_key(name)
+    if @positions.has(key) { fail Problem.repeated_name(name) }
+    @positions[key] = @listings.size
+    @listings.push(Listing { name, kind, floor, line: statement.line })
   }
 }
 
-fn Records.add_listing(edit self, take listing: Listing) {
-  proved require @floors.has(listing.floor)
-
-  key = unicode.name_key(listing.name)
-  if @ids.has(key) { fail Problem.repeated_name(listing.name) }
-  @ids[key] = @listings.size
-  @listings.push(listing)
-}
-
-fn Records.add_feeds(edit self, statement: Statement) {
+fn Declarations.add_feeds(edit self, statement: Statement) {
   if statement.words.size < 3 { fail Problem.too_few_feeds }
   apartment = statement.words[0]
-  key = unicode.name_key(apartment)
-  is_apartment = @ids.get(key) is some(id) and @listings[id].kind == :apartment
-  if not is_apartment { fail Problem.not_an_apartment(apartment) }
-  if @feeds.has(key) { fail Problem.repeated_feeds(apartment) }
-  @feeds[key] = FeedList { names: statement.words[1..].map(name => "{name}"), line: statement.line }
+  at = @positions.get(unicode.name_key(apartment)) else fail Problem.not_an_apartment(apartment)
+  edit listing = @listings[at]
+  if listing.kind != :apartment { fail Problem.not_an_apartment(apartment) }
+  if listing.feeds is not none { fail Problem.repeated_feeds(apartment) }
+  listing.feeds = FeedList {
+    names: statement.words[1..].map(name => "{name}"),
+    line: statement.line,
+  }
 }
 
-fn Records.has_feeds(self, name: Str) -> Bool { @feeds.has(unicode.name_key(name)) }
+// What a name on a `pipe` or `stuck` line stands for.
+type Meaning = part(Size) | apartment_with_feeds
 
-fn Records.id(self, name: Str) -> Size {
-  claim if succeeds {
-    result < @listings.size
-      and every id, listing in @listings { is_same_name(name, listing.name) == (id == result) }
+// A building whose floors and parts are settled. A part's id is its position in `parts`.
+type Draft {
+  name: Text,
+  floors: List<Floor>,
+  parts: List<Part> = [],
+  lines: List<Int> = [],                 // For each part, the line that declares it.
+  meanings: Map<Text, Meaning> = Map(),  // By `unicode.name_key`.
+  pipes: Set<Pipe> = Set(),
+}
+  claim every level in 1..@floors.size { @floors[level - 1].number < @floors[level].number }
+  claim every key, meaning in @meanings {
+    if meaning is :part(id) {
+      id < @parts.size and unicode.name_key(@parts[id].name) == key
+    }
+  }
+  claim every id, part in @parts {
+    @meanings.get(unicode.name_key(part.name)) == Meaning.part(id)
   }
 
-  @ids.get(unicode.name_key(name)) else fail Problem.unknown_name(name)
+fn Draft.new(declared: Declarations, statements: ProofOnly<[Statement]>) -> Draft {
+  proved require are_declarations_of(declared, statements)
+  claim if succeeds { is_draft_of(result, statements) and is_unconnected(result) }
+
+  floors =
+    declared.floors.map((number, name) => Floor { number, name }).sorted_by(floor => floor.number)
+  spec listed = listed_parts(statements)
+  var draft = Draft { name: declared.title else "Building", floors }
+  for at, listing in declared.listings {
+    invariant draft.floors == floors and is_unconnected(draft)
+    invariant are_parts_of(draft.parts, floors, with_stated_feeds(listed[..at], statements))
+
+    level = floors.partition_point(floor => floor.number < listing.floor)
+    line = listing.feeds?.line else listing.line
+    draft.add_listing(listing, level, line, declared) catch problem {
+      fail Mistake.on_line(line, problem)
+    }
+  }
+
+  draft
 }
 
-fn Records.add_pipes(edit self, names: [Str]) {
-  claim identical(self, Records { ..old self, pipes: @pipes })
+// An apartment's feeds take its place.
+fn Listing.parts(self, level: Size) -> List<Part> {
+  feeds = @feeds else return [Part { name: @name, kind: @kind, level }]
+  feeds.names.map(name => Part {
+    name: "{@name}:{name}",
+    kind: @kind,
+    level,
+    feed: Feed { apartment: @name, name },
+  })
+}
+
+fn Draft.add_listing(edit self, listing: Listing, level: Size, line: Int, declared: Declarations) {
+  parts = listing.parts(level)
+  if listing.feeds is not none {
+    // A feed gives way to any listed name, even one that's further down.
+    taken = parts.first_where(part => declared.positions.has(unicode.name_key(part.name)))
+    if taken is some(feed) { fail Problem.repeated_name(feed.name) }
+    @meanings[@unused_key(listing.name)] = :apartment_with_feeds
+  }
+
+  spec earlier = @parts
+  for done, part in parts {
+    invariant @parts == earlier + parts[..done]
+
+    @meanings[@unused_key(part.name)] = :part(@parts.size)
+    @parts.push(part)
+    @lines.push(line)
+  }
+}
+
+fn Draft.unused_key(self, name: Str) -> Text {
+  key = unicode.name_key(name)
+  if @meanings.has(key) { fail Problem.repeated_name(name) }
+  key
+}
+
+fn Draft.read_connections(edit self, statements: [Statement]) {
+  proved require is_draft_of(self, statements) and is_unconnected(self)
   claim if succeeds {
-    every name in names { @ids.has(unicode.name_key(name)) }
+    is_draft_of(self, statements) and are_connections_of(self, statements)
+  }
+
+  for at, statement in statements {
+    invariant is_draft_of(self, statements) and are_connections_of(self, statements[..at])
+
+    @connect(statement) catch problem { fail Mistake.on_line(statement.line, problem) }
+  }
+}
+
+fn Draft.connect(edit self, statement: Statement) {
+  if statement.keyword == "pipe" { @add_pipes(statement.words) }
+  if statement.keyword == "stuck" { @mark_stuck(statement.words) }
+}
+
+// The part that a pipe to this name leads to, or none if the name is unknown.
+fn Draft.pipe_end(self, name: Str) -> Size? {
+  claim if succeeds and result is some(id) { is_id_of(self, name, id) }
+
+  match try @meanings.get(unicode.name_key(name)) {
+    :part(id) => id
+    :apartment_with_feeds => fail Problem.pipe_without_feed(name)
+  }
+}
+
+fn Draft.add_pipes(edit self, names: [Str]) {
+  claim identical(self, Draft { ..old self, pipes: @pipes })
+  claim if succeeds {
+    every name in names { is_part_name(self, name) }
   }
 
   claim if succeeds {
-    every a, one in @listings {
-      every b, other in @listings {
+    every a, one in @parts {
+      every b, other in @parts {
         has_pipe(@pipes, a, b)
           == (has_pipe(old @pipes, a, b) or are_adjacent(one.name, other.name, names))
       }
@@ -355,19 +398,17 @@ fn Records.add_pipes(edit self, names: [Str]) {
   }
 
   if names.size < 2 { fail Problem.short_pipe }
-  if names.first_where(name => @has_feeds(name)) is some(apartment) {
-    fail Problem.pipe_without_feed(apartment)
-  }
-
+  ends = names.map(name => @pipe_end(name))
   for at in 1..names.size {
-    invariant every a, one in @listings {
-      every b, other in @listings {
+    invariant every a, one in @parts {
+      every b, other in @parts {
         has_pipe(@pipes, a, b)
           == (has_pipe(old @pipes, a, b) or are_adjacent(one.name, other.name, names[..at]))
       }
     }
 
-    (a, b) = (@id(names[at - 1]), @id(names[at]))
+    a = ends[at - 1] else fail Problem.unknown_name(names[at - 1])
+    b = ends[at] else fail Problem.unknown_name(names[at])
     if a == b { fail Problem.pipe_to_itself(names[at]) }
 
     // The ends are put in order, so that a pipe that's listed twice is still one pipe.
@@ -375,63 +416,55 @@ fn Records.add_pipes(edit self, names: [Str]) {
   }
 }
 
-fn Records.mark_stuck(edit self, names: [Str]) {
-  claim identical(self, Records { ..old self, listings: @listings })
-  claim @listings.size == old @listings.size
+fn Draft.mark_stuck(edit self, names: [Str]) {
+  claim identical(self, Draft { ..old self, parts: @parts })
+  claim @parts.size == old @parts.size
   claim if succeeds {
-    every name in names { @ids.has(unicode.name_key(name)) }
+    every name in names { is_part_name(self, name) }
   }
 
   claim if succeeds {
-    every id, before in old @listings {
+    every id, before in old @parts {
       if is_among(before.name, names) {
-        before.kind.is_valve() and @listings[id] == Listing { ..before, kind: :stuck_valve }
+        before.kind.is_valve() and @parts[id] == Part { ..before, kind: :stuck_valve }
       } else {
-        @listings[id] == before
+        @parts[id] == before
       }
     }
   }
 
   if names.is_empty() { fail Problem.no_names }
-  for name in names {
-    if @has_feeds(name) { fail Problem.not_a_valve(name) }
-    id = @id(name)
-    if not @listings[id].kind.is_valve() { fail Problem.not_a_valve(name) }
-    @listings[id].kind = :stuck_valve
-  }
+  for name in names { @parts[@valve_id(name)].kind = :stuck_valve }
 }
 
-fn Records.finish(self) -> Building {
+fn Draft.valve_id(self, name: Str) -> Size {
+  claim if succeeds {
+    is_id_of(self, name, result) and @parts[result].kind.is_valve()
+  }
+
+  meaning = @meanings.get(unicode.name_key(name)) else fail Problem.unknown_name(name)
+  if meaning is :part(id) and @parts[id].kind.is_valve() { return id }
+  fail Problem.not_a_valve(name)
+}
+
+fn Draft.finish(self) -> Building {
   claim if succeeds { is_built_from(result, self) }
   claim if succeeds { has_no_branching_valve(result) }
 
   for kind in [Kind.supply, Kind.apartment] {
-    if not @listings.any(listing => listing.kind == kind) { fail Mistake.lacks(kind) }
+    if not @parts.any(part => part.kind == kind) { fail Mistake.lacks(kind) }
   }
 
-  floors = @floors.map((number, name) => Floor { number, name }).sorted_by(floor => floor.number)
-  parts = @listings.map(listing => Part {
-    name: listing.name,
-    kind: listing.kind,
-    level: floors.partition_point(floor => floor.number < listing.floor),
-    feed: listing.feed,
-  })
-
-  building = Building(@title else "Building", floors, parts, @pipes.keys())
-
-  for id, listing in @listings {
+  building = Building(@name, @floors, @parts, @pipes.keys())
+  for id, part in @parts {
     pipe_count = building.neighbors[id].size
     if pipe_count == 0 {
-      if listing.feed is not none {
-        fail Mistake.on_line(listing.line, :feed_without_pipe(listing.name))
-      }
-
-      fail Mistake.on_line(listing.line, :no_pipe(listing.kind, listing.name))
+      fail Mistake.on_line(@lines[id], :no_pipe(part.noun(), part.name))
     }
 
     // With three pipes, nothing says which two stay joined when the valve is closed.
-    if listing.kind.is_valve() and pipe_count > 2 {
-      fail Mistake.on_line(listing.line, :branching_valve(listing.name))
+    if part.kind.is_valve() and pipe_count > 2 {
+      fail Mistake.on_line(@lines[id], :branching_valve(part.name))
     }
   }
 

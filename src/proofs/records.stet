@@ -1,31 +1,41 @@
 // What holds while the records are being read, on the way to the claims of `parse`.
 part of records
 
-spec fn are_declarations_of(records: Records, statements: [Statement]) -> Bool {
-  are_floors_of(records.floors, statements)
-    and are_parts_of(records.listings, stated_parts(statements))
-}
-
-// What's known before the `feeds` lines are read.
-spec fn are_listings_of(records: Records, statements: [Statement]) -> Bool {
+// What `read_listings` returns.
+spec fn are_listings_of(declared: Declarations, statements: [Statement]) -> Bool {
   listed = listed_parts(statements)
-  records.feeds.is_empty()
-    and are_floors_of(records.floors, statements)
-    and are_parts_of(records.listings, listed)
-    and every id, listing in records.listings {
-      listed[id].key == unicode.name_key(listing.name) and listed[id].feed is none
+  are_floors_of(declared.floors, statements)
+    and declared.listings.size == listed.size
+    and every at, listing in declared.listings {
+      listing.name == listed[at].name
+        and listed[at].key == unicode.name_key(listing.name)
+        and keyword_for(listing.kind) == listed[at].keyword
+        and listed[at].floor == listing.floor
+        and listed[at].feed is none
     }
 }
 
-spec fn is_unconnected(records: Records) -> Bool {
-  records.pipes.is_empty() and every listing in records.listings { listing.kind != :stuck_valve }
+// What `read_declarations` returns.
+spec fn are_declarations_of(declared: Declarations, statements: [Statement]) -> Bool {
+  are_listings_of(declared, statements) and are_feeds_of(declared.listings, statements)
 }
 
-spec fn are_connections_of(records: Records, statements: [Statement]) -> Bool {
-  are_pipes_of(records, statements)
-    and are_names_known(records, statements)
-    and every listing in records.listings {
-      (listing.kind == :stuck_valve) == is_stated_stuck(statements, listing.name)
+// What holds of a draft from when it's made.
+spec fn is_draft_of(draft: Draft, statements: [Statement]) -> Bool {
+  are_stated_floors(draft.floors, statements)
+    and are_parts_of(draft.parts, draft.floors, stated_parts(statements))
+}
+
+spec fn is_unconnected(draft: Draft) -> Bool {
+  draft.pipes.is_empty() and every part in draft.parts { part.kind != :stuck_valve }
+}
+
+// What `read_connections` adds.
+spec fn are_connections_of(draft: Draft, statements: [Statement]) -> Bool {
+  are_pipes_of(draft, statements)
+    and are_names_known(draft, statements)
+    and every part in draft.parts {
+      (part.kind == :stuck_valve) == is_stated_stuck(statements, part.name)
     }
 }
 
@@ -42,18 +52,19 @@ spec fn are_floors_of(floors: Map<Int, Text>, statements: [Statement]) -> Bool {
     }
 }
 
-spec fn are_parts_of(listings: [Listing], stated: [StatedPart]) -> Bool {
-  listings.size == stated.size and every id, listing in listings {
-    is_named_as_stated(listing.name, listing.feed, stated[id])
-      and keyword_for(listing.kind) == stated[id].keyword
-      and stated[id].floor == listing.floor
+spec fn are_parts_of(parts: [Part], floors: [Floor], stated: [StatedPart]) -> Bool {
+  parts.size == stated.size and every id, part in parts {
+    is_named_as_stated(part.name, part.feed, stated[id])
+      and keyword_for(part.kind) == stated[id].keyword
+      and part.level < floors.size
+      and stated[id].floor == floors[part.level].number
   }
 }
 
-spec fn are_feeds_of(feeds: Map<Text, FeedList>, statements: [Statement]) -> Bool {
-  every key: Text {
-    stated = stated_feeds(statements, key)
-    if feeds.get(key) is some(list) {
+spec fn are_feeds_of(listings: [Listing], statements: [Statement]) -> Bool {
+  every listing in listings {
+    stated = stated_feeds(statements, unicode.name_key(listing.name))
+    if listing.feeds is some(list) {
       list.names.size == stated.size
         and stated.size > 0
         and every at, feed in list.names { feed == stated[at] }
@@ -63,13 +74,13 @@ spec fn are_feeds_of(feeds: Map<Text, FeedList>, statements: [Statement]) -> Boo
   }
 }
 
-spec fn are_feeds_lines_known(records: Records, statements: [Statement]) -> Bool {
+spec fn are_feeds_lines_known(declared: Declarations, statements: [Statement]) -> Bool {
   every statement in statements {
     if statement.keyword == "feeds" {
       statement.words.size >= 3
         and stated_feeds(statements, unicode.name_key(statement.words[0])) == statement.words[1..]
-        and records.ids.get(unicode.name_key(statement.words[0])) is some(id)
-        and records.listings[id].kind == :apartment
+        and declared.positions.get(unicode.name_key(statement.words[0])) is some(at)
+        and declared.listings[at].kind == :apartment
     }
   }
 }
@@ -78,48 +89,43 @@ spec fn has_pipe(pipes: Set<Pipe>, a: Size, b: Size) -> Bool {
   pipes.has(Pipe { from: a, to: b }) or pipes.has(Pipe { from: b, to: a })
 }
 
-spec fn are_pipes_of(records: Records, statements: [Statement]) -> Bool {
-  every a, one in records.listings {
-    every b, other in records.listings {
-      has_pipe(records.pipes, a, b) == is_stated_pipe(statements, one.name, other.name)
+spec fn are_pipes_of(draft: Draft, statements: [Statement]) -> Bool {
+  every a, one in draft.parts {
+    every b, other in draft.parts {
+      has_pipe(draft.pipes, a, b) == is_stated_pipe(statements, one.name, other.name)
     }
   }
 }
 
-spec fn are_names_known(records: Records, statements: [Statement]) -> Bool {
+spec fn are_names_known(draft: Draft, statements: [Statement]) -> Bool {
   every statement in statements {
     if statement.keyword is "pipe" | "stuck" {
-      every word in statement.words { records.ids.has(unicode.name_key(word)) }
+      every word in statement.words { is_part_name(draft, word) }
     }
   }
 }
 
-spec fn is_built_from(building: Building, records: Records) -> Bool {
-  (every floor in building.floors { records.floors.get(floor.number) == floor.name })
-    and (every number, name in records.floors { building.floors.has(Floor { number, name }) })
-    and (every a: Size {
-      every b: Size { joins(building.pipes, a, b) == has_pipe(records.pipes, a, b) }
-    })
-    and building.parts.size == records.listings.size
-    and every id, part in building.parts {
-      part.name == records.listings[id].name
-        and part.feed == records.listings[id].feed
-        and part.kind == records.listings[id].kind
-        and building.floors[part.level].number == records.listings[id].floor
-    }
+spec fn is_part_name(draft: Draft, name: Str) -> Bool {
+  draft.meanings.get(unicode.name_key(name)) is some(:part(_))
 }
 
-proof fn floors_carry_over(building: Building, records: Records, statements: [Statement]) {
-  require is_built_from(building, records), are_floors_of(records.floors, statements)
-  claim has_stated_floors(building, statements)
+spec fn is_id_of(draft: Draft, name: Str, id: Size) -> Bool {
+  draft.meanings.get(unicode.name_key(name)) == Meaning.part(id)
+    and every other, part in draft.parts { is_same_name(name, part.name) == (other == id) }
 }
 
-proof fn names_carry_over(building: Building, records: Records, statements: [Statement]) {
-  require is_built_from(building, records), are_names_known(records, statements)
+spec fn is_built_from(building: Building, draft: Draft) -> Bool {
+  building.floors == draft.floors and building.parts == draft.parts and every a: Size {
+    every b: Size { joins(building.pipes, a, b) == has_pipe(draft.pipes, a, b) }
+  }
+}
+
+proof fn names_carry_over(building: Building, draft: Draft, statements: [Statement]) {
+  require is_built_from(building, draft), are_names_known(draft, statements)
   claim has_named_parts(building, statements)
 }
 
-proof fn pipes_carry_over(building: Building, records: Records, statements: [Statement]) {
-  require is_built_from(building, records), are_pipes_of(records, statements)
+proof fn pipes_carry_over(building: Building, draft: Draft, statements: [Statement]) {
+  require is_built_from(building, draft), are_pipes_of(draft, statements)
   claim has_stated_pipes(building, statements)
 }

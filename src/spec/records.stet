@@ -131,14 +131,14 @@ spec fn states_floor(statement: Statement, number: Int, name: Str) -> Bool {
     and name == statement.words[1..].join(" ")
 }
 
-// Whether the building has just the listed floors, with their names.
-spec fn has_stated_floors(building: Building, statements: [Statement]) -> Bool {
-  (every floor in building.floors {
+// Whether these are just the listed floors, with their names.
+spec fn are_stated_floors(floors: [Floor], statements: [Statement]) -> Bool {
+  (every floor in floors {
     any statement in statements { states_floor(statement, floor.number, floor.name) }
   })
     and every statement in statements {
       if statement.keyword == "floor" {
-        any floor in building.floors { states_floor(statement, floor.number, floor.name) }
+        any floor in floors { states_floor(statement, floor.number, floor.name) }
       }
     }
 }
