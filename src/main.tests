@@ -1,15 +1,13 @@
 // These tests run the real main on a simulated machine.
 import server/scenarios { CommandResult, read_file, run_command, start_command, write_file }
-import ./samples
-
-const cottage = "building Cottage\nfloor 0\nsupply S\nvalve V\napartment A\npipe S V A\n"
+import ./samples { cottage }
 
 fn with_records(text: Str, scene: fn()) {
   scenarios.run(main, autostart: false, files: [("in", text)], scene)
 }
 
 test "each apartment's notice is printed" with scenarios {
-  with_records(cottage, () => {
+  with_records("building Cottage\n" + cottage, () => {
     expect run_command("in out") == CommandResult {
       stdout: """
         Cottage
@@ -91,7 +89,7 @@ test "an apartment with no shutoff exits with 1, after all the notices" with sce
 test "bad or missing records exit with 2" with scenarios {
   with_records(cottage + "stuck W", () => {
     expect run_command("in out")
-      == CommandResult { exit_code: 2, stderr: "risers: line 7: no floor has a part called W\n" }
+      == CommandResult { exit_code: 2, stderr: "risers: line 6: no floor has a part called W\n" }
     expect run_command("x out")
       == CommandResult { exit_code: 2, stderr: "risers: \"x\": no such file or folder\n" }
   })
@@ -106,7 +104,7 @@ fn expect_refusal(text: Str, message: Str) {
 test "an error escapes what was typed, and is whole however long it is" with scenarios {
   with_records(cottage + "stuck {"x".repeat(2000)}", () => {
     expect run_command("in out").stderr
-      == "risers: line 7: no floor has a part called {"x".repeat(2000)}\n"
+      == "risers: line 6: no floor has a part called {"x".repeat(2000)}\n"
     write_file("in", cottage)
     expect run_command("in out --only \u{1b}c").stderr
       == "risers: there's no apartment or feed called \\x1bc\n"
@@ -121,7 +119,7 @@ test "a valve with three pipes is refused" with scenarios {
 }
 
 test "the building is drawn, with its names escaped" with scenarios {
-  with_records(cottage.replace("Cottage", "Ash & <Elm>"), () => {
+  with_records("building Ash & <Elm>\n" + cottage, () => {
     expect run_command("in out/today").exit_code == 0
     expect read_file("out/today/building.svg") is some(picture)
       and picture.contains(">Ash &amp; &lt;Elm&gt;</text>")
@@ -338,7 +336,8 @@ test "a picture marks just the valves to free, and none as one to close" with sc
   })
 }
 
-test "a spur that's listed first doesn't take the riser's place" with scenarios {
+test "a spur that's listed first isn't the riser, even if that has a valve" with scenarios {
+  (valve_line, stack) = each(("", "A0 A1 A2 A3"), ("valve VA", "A0 A1 VA A2 A3"))
   text = """
     floor 0
     supply Street
@@ -346,6 +345,7 @@ test "a spur that's listed first doesn't take the riser's place" with scenarios 
     junction A0
     floor 1
     junction A1
+    {valve_line}
     floor 2
     junction A2 Hall
     valve V21 V22
@@ -355,53 +355,12 @@ test "a spur that's listed first doesn't take the riser's place" with scenarios 
     valve V31
     apartment 31
     pipe A1 Hall
-    pipe Street Main A0 A1 A2 A3 V31 31
+    pipe Street Main {stack} V31 31
     pipe 21 V21 Hall V22 22
     """
   expect_report(text, 0, """
     Building
-    Riser 1 (Floor 0 to Floor 3): A0, A1, A2, A3
-    Riser 2 (Floor 1 to Floor 2): Hall
-
-    Shutoff for apartment 21 (Floor 2)
-      Close 1 valve: V21 (Floor 2)
-      No other apartment loses water.
-
-    Shutoff for apartment 22 (Floor 2)
-      Close 1 valve: V22 (Floor 2)
-      No other apartment loses water.
-
-    Shutoff for apartment 31 (Floor 3)
-      Close 1 valve: V31 (Floor 3)
-      No other apartment loses water.
-
-    """)
-}
-
-test "a spur doesn't win because the riser goes on through a valve" with scenarios {
-  text = """
-    floor 0
-    supply Street
-    valve Main
-    junction A0
-    floor 1
-    junction A1
-    valve VA
-    floor 2
-    junction A2 Hall
-    valve V21 V22
-    apartment 21 22
-    floor 3
-    junction A3
-    valve V31
-    apartment 31
-    pipe A1 Hall
-    pipe Street Main A0 A1 VA A2 A3 V31 31
-    pipe 21 V21 Hall V22 22
-    """
-  expect_report(text, 0, """
-    Building
-    Riser 1 (Floor 0 to Floor 3): A0, A1, VA, A2, A3
+    Riser 1 (Floor 0 to Floor 3): {stack.replace(" ", ", ")}
     Riser 2 (Floor 1 to Floor 2): Hall
 
     Shutoff for apartment 21 (Floor 2)

@@ -1,7 +1,5 @@
 import random
-import ./samples
-
-const cottage = "floor 0\nsupply S\nvalve V\napartment A\npipe S V A\n"
+import ./samples { cottage }
 
 fn refusal(text: Str) -> Text {
   _ = parse(text) catch mistake { return mistake.message() }

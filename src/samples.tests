@@ -2,6 +2,8 @@
 import random
 import ./building { Building, Feed, Floor, Kind, Part, Pipe }
 
+pub const cottage = "floor 0\nsupply S\nvalve V\napartment A\npipe S V A\n"
+
 // A corridor loop that's fed by a riser at each end.
 pub const corridor_loop = """
   floor 0

@@ -122,10 +122,6 @@ fn losses_between(building: Building, job: Job, before: [Size], after: [Size]) -
   expected
 }
 
-fn all_jobs(building: Building) -> List<Job> {
-  jobs.for_apartments(building) + jobs.for_feeds(building)
-}
-
 fn subsets(ids: [Size]) -> List<List<Size>> {
   var sets: List<List<Size>> = [[]]
   for id in ids { sets += sets.map(set => set + [id]) }
@@ -138,7 +134,7 @@ test "agrees with trying every choice of working valves" (seed: u32) {
   building = each(tangle, samples.with_feeds(edit rng, tangle))
   choices = subsets(building.ids_of(:valve)).map(valves => served(building, valves))
   before = served(building, [])
-  for job in all_jobs(building) {
+  for job in jobs.all(building) {
     feeds = job.feeds
     cuts = choices.filter(left => not feeds.any(id => left.has(id)))
     unsupplied = feeds.first_where(id => not before.has(id))
@@ -195,7 +191,7 @@ test "freeing the named valves gives a shutoff, and leaving one out doesn't" (se
   plain = samples.tangle(edit rng, 24, 1, Int(seed % 9))
   tangle = each(plain, samples.with_feeds(edit rng, plain))
   building = with_kind(tangle, tangle.ids_of(:valve).filter(_ => rng.below(4) > 0), :stuck_valve)
-  for job in all_jobs(building) {
+  for job in jobs.all(building) {
     :unstoppable(way) = plan(building, job) else continue
     match way.remedy {
       :valveless(_) =>
