@@ -1,27 +1,36 @@
-// These tests run the real main on a simulated machine.
+// The tests in command/, with a file for each subject, run the real main on a simulated machine.
+// These are the helpers and the records that several of them share.
 import server/scenarios { CommandResult, read_file, run_command, start_command, write_file }
 import ./samples { cottage }
 
-fn with_records(text: Str, scene: fn()) {
-  scenarios.run(main, autostart: false, files: [("in", text)], scene)
+pub fn with_file(path: Str, text: Str, scene: fn()) {
+  scenarios.run(main, autostart: false, files: [(path, text)], scene)
 }
 
-test "each apartment's notice is printed" with scenarios {
-  with_records("building Cottage\n" + cottage, () => {
-    expect run_command("in out") == CommandResult {
-      stdout: """
-        Cottage
+pub fn with_records(text: Str, scene: fn()) { with_file("in", text, scene) }
 
-        Shutoff for apartment A (Floor 0)
-          Close 1 valve: V (Floor 0)
-          No other apartment loses water.
-
-        """,
-    }
+pub fn expect_report(text: Str, exit_code: Int, report: Str) {
+  with_records(text, () => {
+    result = run_command("in out")
+    expect result.exit_code == exit_code and result.stdout == report
   })
 }
 
-const elm_yard = """
+pub fn loose_end_warning(place: Str) -> Text {
+  "risers: warning: a pipe may be missing at {place}, which has only one\n"
+}
+
+pub fn clash_warning(files: Str) -> Text {
+  "risers: warning: file names clash, so check old links: {files}\n"
+}
+
+pub fn leftover_warning(file: Str, origin: Str = "these records") -> Text {
+  "risers: warning: {file} isn't from {origin}, and may be out of date\n"
+}
+
+pub const maple_house: Str = embed "../examples/maple-house.txt"
+
+pub const elm_yard = """
   building Elm Yard # surveyed in May
   floor -1 Cellar
   supply Street
@@ -41,26 +50,81 @@ const elm_yard = """
 
   """
 
-test "a cross-connection is closed, in records with comments, CR LF and any case" with scenarios {
-  expect_report(elm_yard.replace("\n", "\r\n"), 0, """
-    Elm Yard
-    Riser 1 (Cellar to Floor 1): HA, VA, A1
-    Riser 2 (Cellar to Floor 1): HB, VB, B1
+pub const kitchens_and_baths = """
+  floor 0
+  supply Street
+  valve Main VK VB
+  junction HK HB
+  floor 1
+  junction K1 B1
+  valve VK1 VB1
+  apartment 1
+  floor 2
+  junction K2 B2
+  valve VK2 VB2
+  apartment 2
+  floor 3
+  junction K3 B3
+  valve VK3 VB3
+  apartment 3
+  feeds 1 kitchen bath
+  feeds 2 kitchen bath
+  feeds 3 kitchen bath
+  pipe Street Main HK HB
+  pipe HK VK K1 K2 K3
+  pipe HB VB B1 B2 B3
+  pipe K1 VK1 1:kitchen
+  pipe K2 VK2 2:kitchen
+  pipe K3 VK3 3:kitchen
+  pipe B1 VB1 1:bath
+  pipe B2 VB2 2:bath
+  pipe B3 VB3 3:bath
+  stuck VK2
+  """
 
-    Shutoff for apartment #1 (Floor 1)
-      Close 2 valves: VA (Cellar), Cross (Floor 1)
-      1 other apartment loses water: 2
+pub const street_and_tank = """
+  feeds 1 kitchen bath hot
+  floor 0
+  supply Street Tank
+  valve Main VT V1 V2 V3 V4
+  junction J T
+  apartment 1 2 3 4
+  feeds 2 kitchen hot bath
+  feeds 3 kitchen bath
+  pipe Street Main J
+  pipe Tank VT T
+  pipe J 1:kitchen
+  pipe J V1 1:bath
+  pipe J 1:hot
+  pipe J V2 2:hot 2:kitchen
+  pipe T 2:bath
+  pipe J V3 3:kitchen
+  pipe J V4 4
+  pipe 3:kitchen 3:bath
+  """
 
-    Shutoff for apartment 2 (Floor 1)
-      Close 1 valve: V2 (Floor 1)
-      No other apartment loses water.
+pub const unsupplied_bath = """
+  floor 0
+  supply Street
+  valve Main VX
+  junction J
+  apartment 4 5
+  feeds 5 kitchen bath
+  pipe Street Main J 4
+  pipe J 5:kitchen
+  pipe VX 5:bath
+  """
 
-    Shutoff for apartment 3 (Floor 1)
-      Close 1 valve: V3 (Floor 1)
-      No other apartment loses water.
+pub const flat_with_feeds = """
+  floor 0
+  supply Street
+  valve VK VB
+  apartment 4
+  feeds 4 kitchen bath
+  pipe Street VK 4:kitchen
+  pipe Street VB 4:bath
 
-    """)
-}
+  """
 
 test "one job's shutoff cuts a roof tank as well as the street" with scenarios {
   with_records(
@@ -76,14 +140,6 @@ test "one job's shutoff cuts a roof tank as well as the street" with scenarios {
       }
     },
   )
-}
-
-test "an apartment with no shutoff exits with 1, after all the notices" with scenarios {
-  with_records(cottage + "apartment B C\nvalve W\npipe B S W C", () => {
-    result = run_command("in out")
-    expect result.exit_code == 1 and result.stderr == "risers: there's no shutoff for B\n"
-    expect result.stdout.contains("Shutoff for apartment C")
-  })
 }
 
 test "bad or missing records exit with 2" with scenarios {
@@ -216,116 +272,6 @@ test "on a full disk, each picture that's left as it was is named" with scenario
   })
 }
 
-fn expect_report(text: Str, exit_code: Int, report: Str) {
-  with_records(text, () => {
-    result = run_command("in out")
-    expect result.exit_code == exit_code and result.stdout == report
-  })
-}
-
-test "with two feeds, the notice names a valve to free on each" with scenarios {
-  text = """
-    floor 0
-    supply Street
-    floor 1
-    valve VB VK
-    apartment 4
-    floor 2
-    supply Tank
-    junction T
-    pipe Street VK 4 VB T Tank
-    stuck VK VB
-    """
-  expect_report(text, 1, """
-    Building
-    Riser 1 (Floor 0 to Floor 2): Street, VK, 4, VB, T
-
-    NO SHUTOFF for apartment 4 (Floor 1)
-      Water gets in from Street (Floor 0) without passing a working valve.
-      Stuck on the way: VK (Floor 1)
-      To get a shutoff, free 2 valves: VB (Floor 1), VK (Floor 1)
-
-    """)
-}
-
-test "of the stuck valves, only a nearest one that's needed is to be freed" with scenarios {
-  text = """
-    floor 0
-    supply Street Tank
-    valve Main VK VB VT
-    apartment 4
-    pipe Street Main VK 4 VB VT Tank
-    stuck Main VK VB
-    """
-  expect_report(text, 1, """
-    Building
-
-    NO SHUTOFF for apartment 4 (Floor 0)
-      Water gets in from Street (Floor 0) without passing a working valve.
-      Stuck on the way: VK (Floor 0), Main (Floor 0)
-      To get a shutoff, free 1 valve: VK (Floor 0)
-
-    """)
-}
-
-test "if a way in has no valve at all, the notice names each such supply" with scenarios {
-  text = """
-    floor 0
-    supply Well Street Tank
-    valve VK
-    junction J K
-    apartment 4
-    pipe Street VK 4 J K Tank
-    pipe K Well
-    stuck VK
-    """
-  expect_report(text, 1, """
-    Building
-
-    NO SHUTOFF for apartment 4 (Floor 0)
-      Water gets in from Street (Floor 0) without passing a working valve.
-      Stuck on the way: VK (Floor 0)
-      Freeing valves won't do. Water gets in past no valve at all from: Well (Floor 0), Tank (Floor 0)
-
-    """)
-}
-
-test "each apartment gets its own valves to free, and one with no supply gets none" with scenarios {
-  text = """
-    floor 0
-    supply Street
-    valve Main V1 V3 V4
-    junction J
-    apartment 1 2 3 4
-    pipe Street Main J V1 1
-    pipe J 2
-    pipe J V3 3
-    pipe V4 4
-    stuck Main V1
-    """
-  expect_report(text, 1, """
-    Building
-
-    NO SHUTOFF for apartment 1 (Floor 0)
-      Water gets in from Street (Floor 0) without passing a working valve.
-      Stuck on the way: V1 (Floor 0), Main (Floor 0)
-      To get a shutoff, free 1 valve: V1 (Floor 0)
-
-    NO SHUTOFF for apartment 2 (Floor 0)
-      Water gets in from Street (Floor 0) without passing a working valve.
-      Stuck on the way: Main (Floor 0)
-      To get a shutoff, free 1 valve: Main (Floor 0)
-
-    Shutoff for apartment 3 (Floor 0)
-      Close 1 valve: V3 (Floor 0)
-      No other apartment loses water.
-
-    NO SHUTOFF for apartment 4 (Floor 0)
-      The records show no pipe from a supply to it. Don't assume that it's dry.
-
-    """)
-}
-
 test "a picture marks just the valves to free, and none as one to close" with scenarios {
   with_records(cottage + "valve W X\npipe S X W A\nstuck V W X", () => {
     expect run_command("in out").exit_code == 1
@@ -336,262 +282,12 @@ test "a picture marks just the valves to free, and none as one to close" with sc
   })
 }
 
-test "a spur that's listed first isn't the riser, even if that has a valve" with scenarios {
-  (valve_line, stack) = each(("", "A0 A1 A2 A3"), ("valve VA", "A0 A1 VA A2 A3"))
-  text = """
-    floor 0
-    supply Street
-    valve Main
-    junction A0
-    floor 1
-    junction A1
-    {valve_line}
-    floor 2
-    junction A2 Hall
-    valve V21 V22
-    apartment 21 22
-    floor 3
-    junction A3
-    valve V31
-    apartment 31
-    pipe A1 Hall
-    pipe Street Main {stack} V31 31
-    pipe 21 V21 Hall V22 22
-    """
-  expect_report(text, 0, """
-    Building
-    Riser 1 (Floor 0 to Floor 3): {stack.replace(" ", ", ")}
-    Riser 2 (Floor 1 to Floor 2): Hall
-
-    Shutoff for apartment 21 (Floor 2)
-      Close 1 valve: V21 (Floor 2)
-      No other apartment loses water.
-
-    Shutoff for apartment 22 (Floor 2)
-      Close 1 valve: V22 (Floor 2)
-      No other apartment loses water.
-
-    Shutoff for apartment 31 (Floor 3)
-      Close 1 valve: V31 (Floor 3)
-      No other apartment loses water.
-
-    """)
-}
-
-test "going down, the riser is the way that gets lowest" with scenarios {
-  text = """
-    floor 3
-    supply Tank
-    valve VT
-    junction A3
-    floor 2
-    junction A2
-    floor 1
-    junction A1 Hall
-    valve V11 V12
-    apartment 11 12
-    floor 0
-    junction A0
-    valve V1
-    apartment 1
-    pipe A2 Hall
-    pipe Tank VT A3 A2 A1 A0 V1 1
-    pipe 11 V11 Hall V12 12
-    """
-  expect_report(text, 0, """
-    Building
-    Riser 1 (Floor 1 to Floor 2): Hall
-    Riser 2 (Floor 0 to Floor 3): A0, A1, A2, A3
-
-    Shutoff for apartment 11 (Floor 1)
-      Close 1 valve: V11 (Floor 1)
-      No other apartment loses water.
-
-    Shutoff for apartment 12 (Floor 1)
-      Close 1 valve: V12 (Floor 1)
-      No other apartment loses water.
-
-    Shutoff for apartment 1 (Floor 0)
-      Close 1 valve: V1 (Floor 0)
-      No other apartment loses water.
-
-    """)
-}
-
-test "a way to a junction is the riser, though a dead end climbs higher" with scenarios {
-  text = """
-    floor 0
-    supply Street
-    valve Main
-    junction A0
-    floor 1
-    junction A1
-    floor 2
-    junction A2
-    valve V21
-    apartment 21
-    floor 5
-    valve V51
-    apartment 51
-    pipe A1 V51 51
-    pipe Street Main A0 A1 A2 V21 21
-    """
-  expect_report(text, 0, """
-    Building
-    Riser 1 (Floor 0 to Floor 2): A0, A1, A2
-    Riser 2 (Floor 1 to Floor 5)
-
-    Shutoff for apartment 21 (Floor 2)
-      Close 1 valve: V21 (Floor 2)
-      No other apartment loses water.
-
-    Shutoff for apartment 51 (Floor 5)
-      Close 1 valve: V51 (Floor 5)
-      No other apartment loses water.
-
-    """)
-}
-
-test "an apartment's notice covers all its feeds, and names one with no supply" with scenarios {
-  text = """
-    floor 0
-    supply Street Tank
-    valve VK VB VT V5 V6 W6 V7
-    junction J T
-    apartment 4 5 6
-    feeds 4 kitchen bath
-    feeds 5 kitchen bath
-    feeds 6 cold hot
-    pipe Street VK 4:kitchen
-    pipe Tank T VB 4:bath
-    pipe T V5 5:kitchen
-    pipe V7 5:bath
-    pipe Tank VT J V6 6:cold
-    pipe J W6 6:hot
-    stuck VK VB V5
-    """
-  expect_report(text, 1, """
-    Building
-
-    NO SHUTOFF for apartment 4 (Floor 0)
-      Water gets in from Street (Floor 0) without passing a working valve.
-      Stuck on the way: VK (Floor 0)
-      To get a shutoff, free 2 valves: VK (Floor 0), VB (Floor 0)
-
-    NO SHUTOFF for apartment 5 (Floor 0)
-      The records show no pipe from a supply to 5:bath. Don't assume that it's dry.
-
-    Shutoff for apartment 6 (Floor 0)
-      Close 2 valves: V6 (Floor 0), W6 (Floor 0)
-      No other apartment loses water.
-
-    """)
-}
-
 test "an apartment has one picture, which highlights all its feeds" with scenarios {
   with_records(cottage.replace("V A", "V A:hot A:cold") + "feeds A hot cold", () => {
     expect run_command("in out").exit_code == 0
     expect read_file("out/shutoff-A.svg")?.count("'apartment chosen'") == 2
     expect read_file("out/shutoff-A-hot.svg") is none
   })
-}
-
-const kitchens_and_baths = """
-  floor 0
-  supply Street
-  valve Main VK VB
-  junction HK HB
-  floor 1
-  junction K1 B1
-  valve VK1 VB1
-  apartment 1
-  floor 2
-  junction K2 B2
-  valve VK2 VB2
-  apartment 2
-  floor 3
-  junction K3 B3
-  valve VK3 VB3
-  apartment 3
-  feeds 1 kitchen bath
-  feeds 2 kitchen bath
-  feeds 3 kitchen bath
-  pipe Street Main HK HB
-  pipe HK VK K1 K2 K3
-  pipe HB VB B1 B2 B3
-  pipe K1 VK1 1:kitchen
-  pipe K2 VK2 2:kitchen
-  pipe K3 VK3 3:kitchen
-  pipe B1 VB1 1:bath
-  pipe B2 VB2 2:bath
-  pipe B3 VB3 3:bath
-  stuck VK2
-  """
-
-test "past a stuck kitchen valve, the neighbors lose just their kitchens" with scenarios {
-  expect_report(kitchens_and_baths, 0, """
-    Building
-    Riser 1 (Floor 0 to Floor 3): HK, VK, K1, K2, K3
-    Riser 2 (Floor 0 to Floor 3): HB, VB, B1, B2, B3
-
-    Shutoff for apartment 1 (Floor 1)
-      Close 2 valves: VK1 (Floor 1), VB1 (Floor 1)
-      No other apartment loses water.
-
-    Shutoff for apartment 2 (Floor 2)
-      Close 2 valves: VK (Floor 0), VB2 (Floor 2)
-      2 other apartments lose some water: 1 (kitchen), 3 (kitchen)
-
-    Shutoff for apartment 3 (Floor 3)
-      Close 2 valves: VK3 (Floor 3), VB3 (Floor 3)
-      No other apartment loses water.
-
-    """)
-}
-
-const street_and_tank = """
-  feeds 1 kitchen bath hot
-  floor 0
-  supply Street Tank
-  valve Main VT V1 V2 V3 V4
-  junction J T
-  apartment 1 2 3 4
-  feeds 2 kitchen hot bath
-  feeds 3 kitchen bath
-  pipe Street Main J
-  pipe Tank VT T
-  pipe J 1:kitchen
-  pipe J V1 1:bath
-  pipe J 1:hot
-  pipe J V2 2:hot 2:kitchen
-  pipe T 2:bath
-  pipe J V3 3:kitchen
-  pipe J V4 4
-  pipe 3:kitchen 3:bath
-  """
-
-test "an apartment that loses every feed is listed apart from one that keeps some" with scenarios {
-  expect_report(street_and_tank, 0, """
-    Building
-
-    Shutoff for apartment 1 (Floor 0)
-      Close 1 valve: Main (Floor 0)
-      2 other apartments lose water: 3, 4
-      1 other apartment loses some water: 2 (kitchen, hot)
-
-    Shutoff for apartment 2 (Floor 0)
-      Close 2 valves: VT (Floor 0), V2 (Floor 0)
-      No other apartment loses water.
-
-    Shutoff for apartment 3 (Floor 0)
-      Close 1 valve: V3 (Floor 0)
-      No other apartment loses water.
-
-    Shutoff for apartment 4 (Floor 0)
-      Close 1 valve: V4 (Floor 0)
-      No other apartment loses water.
-
-    """)
 }
 
 test "a bath repair leaves the kitchens alone" with scenarios {
@@ -628,18 +324,6 @@ test "a feed's notice says what else is off in its apartment" with scenarios {
   })
 }
 
-const unsupplied_bath = """
-  floor 0
-  supply Street
-  valve Main VX
-  junction J
-  apartment 4 5
-  feeds 5 kitchen bath
-  pipe Street Main J 4
-  pipe J 5:kitchen
-  pipe VX 5:bath
-  """
-
 test "a feed with no supply isn't kept, and only fails a job that's for it" with scenarios {
   warning = loose_end_warning("VX (Floor 0)")
   with_records(unsupplied_bath, () => {
@@ -675,17 +359,6 @@ test "a job has to be an apartment or a feed" with scenarios {
     }
   })
 }
-
-const flat_with_feeds = """
-  floor 0
-  supply Street
-  valve VK VB
-  apartment 4
-  feeds 4 kitchen bath
-  pipe Street VK 4:kitchen
-  pipe Street VB 4:bath
-
-  """
 
 test "a pipe to an apartment with feeds is refused" with scenarios {
   expect_refusal(
@@ -772,10 +445,6 @@ fn two_branches_report(first: Str, second: Str) -> Text {
   "{two_branches_heading}\n{notices.join("\n")}"
 }
 
-fn leftover_warning(file: Str, origin: Str = "these records") -> Text {
-  "risers: warning: {file} isn't from {origin}, and may be out of date\n"
-}
-
 test "a picture under an old name is left there, and warned of like any leftover" with scenarios {
   with_records(two_branches("2/1 33", "2/1", "33"), () => {
     write_file("out/shutoff-2%2F1.svg", "<svg/>\n")
@@ -860,10 +529,6 @@ test "a feed's picture never replaces an apartment's" with scenarios {
   })
 }
 
-fn loose_end_warning(place: Str) -> Text {
-  "risers: warning: a pipe may be missing at {place}, which has only one\n"
-}
-
 test "a pipe that's left out gets a warning, though the notice can't know of it" with scenarios {
   text = """
     floor 0
@@ -893,8 +558,6 @@ test "a pipe that's left out gets a warning, though the notice can't know of it"
     }
   })
 }
-
-const maple_house: Str = embed "../examples/maple-house.txt"
 
 test "one job warns of a neighbor's missing pipe" with scenarios {
   with_records(maple_house.replace("Studio VS K3", "Studio VS\npipe K3"), () => {
@@ -948,10 +611,6 @@ test "a second job is refused, however it's written" with scenarios {
     expect result.stderr.starts_with("risers: --only was given twice")
     for stem in ["1", "2-kitchen", "2-bath"] { expect read_file("out/shutoff-{stem}.svg") is none }
   })
-}
-
-fn clash_warning(files: Str) -> Text {
-  "risers: warning: file names clash, so check old links: {files}\n"
 }
 
 test "when a newcomer takes an old picture's name, a warning says who has which" with scenarios {
@@ -1027,61 +686,4 @@ test "every run that isn't refused gives all the warnings, in order" with scenar
     expect run_command("in out --only 6").stderr
       == "risers: there's no apartment or feed called 6\n"
   })
-}
-
-test "a corridor loop is no part of the risers that feed it" with scenarios {
-  expect_report(samples.corridor_loop, 0, """
-    Building
-    Riser 1 (Floor 0 to Floor 1): West0, West
-    Riser 2 (Floor 0 to Floor 1): East0, East
-
-    Shutoff for apartment 1 (Floor 1)
-      Close 1 valve: Main (Floor 0)
-      No other apartment loses water.
-
-    """)
-}
-
-test "a short riser that fits in to the left of another gets the lower number" with scenarios {
-  text = """
-    floor 0
-    supply Street
-    valve Main
-    junction A0
-    floor 1
-    apartment 11 12
-    floor 2
-    junction A2
-    floor 3
-    apartment 31 32
-    pipe Street Main A0 A2
-    pipe A0 11
-    pipe A0 12
-    pipe A2 31
-    pipe A2 32
-    """
-  expect_report(text, 0, """
-    Building
-    Riser 1 (Floor 0 to Floor 1): 11
-    Riser 2 (Floor 0 to Floor 3): A0, A2, 31
-    Riser 3 (Floor 2 to Floor 3): 32
-    Riser 4 (Floor 0 to Floor 1): 12
-
-    Shutoff for apartment 11 (Floor 1)
-      Close 1 valve: Main (Floor 0)
-      3 other apartments lose water: 12, 31, 32
-
-    Shutoff for apartment 12 (Floor 1)
-      Close 1 valve: Main (Floor 0)
-      3 other apartments lose water: 11, 31, 32
-
-    Shutoff for apartment 31 (Floor 3)
-      Close 1 valve: Main (Floor 0)
-      3 other apartments lose water: 11, 12, 32
-
-    Shutoff for apartment 32 (Floor 3)
-      Close 1 valve: Main (Floor 0)
-      3 other apartments lose water: 11, 12, 31
-
-    """)
 }
