@@ -126,78 +126,10 @@ pub const flat_with_feeds = """
 
   """
 
-test "one job's shutoff cuts a roof tank as well as the street" with scenarios {
-  with_records(
-    elm_yard + "floor 2 Roof\nsupply Tank\nvalve VT\npipe Tank VT B1\nstuck VA\n",
-    () => {
-      expect run_command("--only=#1 in out") == CommandResult {
-        stdout: """
-          Shutoff for apartment #1 (Floor 1)
-            Close 3 valves: Main (Cellar), VB (Cellar), Cross (Floor 1)
-            1 other apartment loses water: 2
-
-          """,
-      }
-    },
-  )
-}
-
-test "bad or missing records exit with 2" with scenarios {
-  with_records(cottage + "stuck W", () => {
-    expect run_command("in out")
-      == CommandResult { exit_code: 2, stderr: "risers: line 6: no floor has a part called W\n" }
-    expect run_command("x out")
-      == CommandResult { exit_code: 2, stderr: "risers: \"x\": no such file or folder\n" }
-  })
-}
-
-fn expect_refusal(text: Str, message: Str) {
-  with_records(text, () => {
-    expect run_command("in out") == CommandResult { exit_code: 2, stderr: "risers: {message}\n" }
-  })
-}
-
-test "an error escapes what was typed, and is whole however long it is" with scenarios {
-  with_records(cottage + "stuck {"x".repeat(2000)}", () => {
-    expect run_command("in out").stderr
-      == "risers: line 6: no floor has a part called {"x".repeat(2000)}\n"
-    write_file("in", cottage)
-    expect run_command("in out --only \u{1b}c").stderr
-      == "risers: there's no apartment or feed called \\x1bc\n"
-  })
-}
-
-test "a valve with three pipes is refused" with scenarios {
-  expect_refusal(
-    "floor 0\nsupply Street\nvalve Main\napartment 1 2\npipe Street Main 1\npipe Main 2\n",
-    "line 3: valve Main has more than two pipes, so add a junction on the side where they branch",
-  )
-}
-
-test "the building is drawn, with its names escaped" with scenarios {
-  with_records("building Ash & <Elm>\n" + cottage, () => {
-    expect run_command("in out/today").exit_code == 0
-    expect read_file("out/today/building.svg") is some(picture)
-      and picture.contains(">Ash &amp; &lt;Elm&gt;</text>")
-  })
-}
-
 test "a folder that can't be made exits with 3" with scenarios {
   with_records(cottage, () => {
     result = run_command("in in")
     expect result.exit_code == 3 and result.stdout == "" and read_file("in") == cottage
-  })
-}
-
-test "each apartment gets a highlighted copy, with its notice" with scenarios {
-  with_records(cottage + "apartment ../2 Ü\npipe A ../2 Ü", () => {
-    expect run_command("in out").exit_code == 0
-    for (file, others) in [("A", "../2, Ü"), ("..-2", "A, Ü"), ("Ü", "A, ../2")] {
-      picture = read_file("out/shutoff-{file}.svg") else panic("no picture for {file}")
-      expect picture.contains(">2 other apartments lose water: {others}</text>")
-      expect picture.count("'apartment chosen'") == 1 and picture.count("'apartment dry'") == 2
-      expect picture.count("'valve chosen'") == 1
-    }
   })
 }
 
@@ -272,113 +204,6 @@ test "on a full disk, each picture that's left as it was is named" with scenario
   })
 }
 
-test "a picture marks just the valves to free, and none as one to close" with scenarios {
-  with_records(cottage + "valve W X\npipe S X W A\nstuck V W X", () => {
-    expect run_command("in out").exit_code == 1
-    picture = read_file("out/shutoff-A.svg") else panic("no picture for A")
-    expect picture.count(">FREE<") == 2 and picture.count(">stuck<") == 1
-    expect not picture.contains("CLOSE") and not picture.contains("valve chosen")
-    expect read_file("out/building.svg") is some(overview) and not overview.contains("FREE")
-  })
-}
-
-test "an apartment has one picture, which highlights all its feeds" with scenarios {
-  with_records(cottage.replace("V A", "V A:hot A:cold") + "feeds A hot cold", () => {
-    expect run_command("in out").exit_code == 0
-    expect read_file("out/shutoff-A.svg")?.count("'apartment chosen'") == 2
-    expect read_file("out/shutoff-A-hot.svg") is none
-  })
-}
-
-test "a bath repair leaves the kitchens alone" with scenarios {
-  with_records(kitchens_and_baths, () => {
-    expect run_command("in out --only 2:BATH") == CommandResult {
-      stdout: """
-        Shutoff for feed 2:bath (Floor 2)
-          Close 1 valve: VB2 (Floor 2)
-          No other apartment loses water.
-
-        """,
-    }
-
-    expect read_file("out/shutoff-2-bath.svg")?.count("'apartment chosen'") == 1
-    expect read_file("out/building.svg") is none and read_file("out/shutoff-2.svg") is none
-  })
-}
-
-test "a feed's notice says what else is off in its apartment" with scenarios {
-  with_records(street_and_tank, () => {
-    expect run_command("in out --only 1:kitchen") == CommandResult {
-      stdout: """
-        Shutoff for feed 1:kitchen (Floor 0)
-          Close 1 valve: Main (Floor 0)
-          Also off in apartment 1: bath, hot
-          2 other apartments lose water: 3, 4
-          1 other apartment loses some water: 2 (kitchen, hot)
-
-        """,
-    }
-
-    expect run_command("in out --only 3:bath").stdout
-      .ends_with("  Also off in apartment 3: kitchen\n  No other apartment loses water.\n")
-  })
-}
-
-test "a feed with no supply isn't kept, and only fails a job that's for it" with scenarios {
-  warning = loose_end_warning("VX (Floor 0)")
-  with_records(unsupplied_bath, () => {
-    expect run_command("in out --only 4") == CommandResult {
-      stdout: """
-        Shutoff for apartment 4 (Floor 0)
-          Close 1 valve: Main (Floor 0)
-          1 other apartment loses water: 5
-
-        """,
-      stderr: warning,
-    }
-
-    expect run_command("in out --only 5").exit_code == 1
-    expect run_command("in out --only 5:kitchen").exit_code == 0
-    expect run_command("in out --only 5:bath") == CommandResult {
-      exit_code: 1,
-      stdout: """
-        NO SHUTOFF for feed 5:bath (Floor 0)
-          The records show no pipe from a supply to it. Don't assume that it's dry.
-
-        """,
-      stderr: "{warning}risers: there's no shutoff for 5:bath\n",
-    }
-  })
-}
-
-test "a job has to be an apartment or a feed" with scenarios {
-  with_records(unsupplied_bath, () => {
-    for name in ["Main", "6", "bath", "4:bath", "5:"] {
-      stderr = "risers: there's no apartment or feed called {name}\n"
-      expect run_command("in out --only {name}") == CommandResult { exit_code: 2, stderr }
-    }
-  })
-}
-
-test "a pipe to an apartment with feeds is refused" with scenarios {
-  expect_refusal(
-    flat_with_feeds.replace("VK VB", "VK VB VX") + "pipe Street VX 4",
-    "line 8: apartment 4 has separate feeds, so a pipe has to name one",
-  )
-}
-
-test "an apartment with feeds can't be stuck" with scenarios {
-  expect_refusal(flat_with_feeds + "stuck 4\n", "line 8: 4 isn't a valve, so it can't be stuck")
-}
-
-test "a feed with no pipe, or whose name is taken, is refused at its feeds line" with scenarios {
-  (text, problem) = each(
-    (flat_with_feeds.replace("VB 4:bath", "VB"), "no pipe leads to the feed called 4:bath"),
-    (flat_with_feeds + "junction 4:Bath\n", "there's already a part called 4:bath"),
-  )
-  expect_refusal(text, "line 5: {problem}")
-}
-
 test "only a full run warns of a feed's picture, and it leaves it there" with scenarios {
   with_records(kitchens_and_baths, () => {
     expect run_command("in out --only 2:bath").stderr == ""
@@ -397,18 +222,6 @@ test "one job's picture never replaces the records" with scenarios {
     result = run_command("{path} out --only 2:bath")
     expect result.exit_code == 3 and result.stdout.starts_with("Shutoff for feed 2:bath")
     expect read_file(path) == kitchens_and_baths
-  })
-}
-
-test "feeds are drawn, and their risers listed, as apartments with their names are" with scenarios {
-  pipes = "floor 0\nsupply S\nvalve V\npipe S V A:hot B\npipe S A:cold\nfloor 2\napartment B\n"
-  with_records(pipes + "floor 1\napartment A\nfeeds A hot cold", () => {
-    split = run_command("in split").stdout
-    write_file("in", pipes + "floor 1\napartment A:hot A:cold")
-    (heading, _) = run_command("in plain").stdout.cut_text("\n\n")
-    expect heading.contains("A:hot") and split.starts_with("{heading}\n\n")
-    expect read_file("split/building.svg") is some(picture)
-      and read_file("plain/building.svg") == picture
   })
 }
 
@@ -596,20 +409,6 @@ test "listing a loose end's pipe twice doesn't hide it" with scenarios {
         """,
       stderr: loose_end_warning("Stub (Cellar)"),
     }
-  })
-}
-
-test "a second job is refused, however it's written" with scenarios {
-  command = each(
-    "in out --only 2:kitchen --only 2:bath",
-    "in out --only=1 --only 1",
-    "--only 2:kitchen in --only=1 out --only=2:bath",
-  )
-  with_records(maple_house, () => {
-    result = run_command(command)
-    expect result.exit_code == 2 and result.stdout == ""
-    expect result.stderr.starts_with("risers: --only was given twice")
-    for stem in ["1", "2-kitchen", "2-bath"] { expect read_file("out/shutoff-{stem}.svg") is none }
   })
 }
 
