@@ -1,106 +1,10 @@
-# Runs the built program on a building, and compares all that it saves and prints with the records.
-# What's right is worked out here, by code that shares nothing with the program.
-import os
+# Compares a picture, and the notice that goes with it, with the building and the model.
 import re
-import shutil
-import subprocess
 from collections import Counter, defaultdict
-from functools import cache
-from pathlib import Path
-from unicodedata import category, normalize
 
-from pictures import Picture, as_read, ends_of, find_stretches, is_inside, join_up, overlap
-
-FITTINGS = "valve", "stuck_valve", "junction"
-
-
-class Building:
-    def __init__(self):
-        self.kinds, self.floors, self.pipes, self.neighbors = {}, {}, [], {}
-        self.name, self.floor_names = "Building", {}
-        self.feeds = {}  # For each feed's full name, its apartment and its short name.
-
-    def add(self, kind, name, floor):
-        self.kinds[name], self.floors[name], self.neighbors[name] = kind, floor, []
-        return name
-
-    def add_feed(self, apartment, feed, floor):
-        self.feeds[f"{apartment}:{feed}"] = apartment, feed
-        return self.add("apartment", f"{apartment}:{feed}", floor)
-
-    def apartment_of(self, name):
-        return self.feeds[name][0] if name in self.feeds else name
-
-    def join(self, *names):
-        for a, b in zip(names, names[1:]):
-            self.pipes.append((a, b))
-            self.neighbors[a].append(b)
-            self.neighbors[b].append(a)
-
-    def named(self, *kinds):
-        return {name for name, kind in self.kinds.items() if kind in kinds}
-
-    def reached(self, starts, closed):
-        found, pending = set(), list(starts)
-        while pending:
-            name = pending.pop()
-            if name not in found and name not in closed:
-                found.add(name)
-                pending += self.neighbors[name]
-        return found
-
-    def wet(self, closed=()):
-        return self.reached(self.named("supply"), closed)
-
-    def floor_title(self, floor):
-        return self.floor_names.get(floor, f"Floor {floor}")
-
-    def located(self, name):
-        return f"{name} ({self.floor_title(self.floors[name])})"
-
-    # In the order of the records, once they've been written.
-    def in_order(self, names):
-        return [name for name in self.listed if name in names]
-
-    def loose_ends(self):
-        return [name for name in self.in_order(self.named(*FITTINGS)) if len(self.neighbors[name]) == 1]
-
-    def jobs(self):
-        return [*self.apartments, *self.feeds]
-
-    # The parts that a notice for this apartment or feed has to cut off.
-    def targets(self, job):
-        return self.apartments.get(job, [job])
-
-    def short_names(self, feeds):
-        return [self.feeds[name][1] for name in feeds]
-
-    def all_names(self):
-        return {self.name, *self.floor_names.values(), *self.kinds, *self.apartments, *self.short_names(self.feeds)}
-
-    # The floors are listed in a random order, some pipes are listed twice, and the `feeds` lines go anywhere.
-    def write(self, path, rng):
-        floors = sorted(set(self.floors.values()))
-        rng.shuffle(floors)
-        self.listed = sorted(self.kinds, key=lambda name: floors.index(self.floors[name]))
-        self.apartments = {}
-        for name in self.in_order(self.named("apartment")):
-            self.apartments.setdefault(self.apartment_of(name), []).append(name)
-
-        lines = [("building", self.name)]
-        for floor in floors:
-            lines.append(("floor", floor, self.floor_names.get(floor, "")))
-            here = [name for name in self.listed if self.floors[name] == floor]
-            lines += dict.fromkeys((self.kinds[name].removeprefix("stuck_"), self.apartment_of(name)) for name in here)
-        lines += [("pipe", *pipe) for pipe in self.pipes]
-        lines += [("pipe", b, a) for a, b in self.pipes[::3]]
-        lines += [("stuck", name) for name in sorted(self.named("stuck_valve"))]
-        for apartment, feeds in self.apartments.items():
-            if feeds != [apartment]:
-                lines.insert(rng.randint(0, len(lines)), ("feeds", apartment, *self.short_names(feeds)))
-        with open(path, "w", encoding="utf-8") as records:
-            for line in lines:
-                print(*line, file=records)
+from buildings import FITTINGS
+from model import counted, file_for, find_losses, find_remedy
+from pictures import Picture, ends_of, is_inside, join_up, overlap
 
 
 # Each part is drawn once, as what it is, on its floor. The floors are in order, and on the page.
@@ -222,29 +126,6 @@ def check_colors(building, picture, stretches, targets=(), closed=(), route=(), 
     assert all(picture.legend[MEANINGS[state]] == f"pipe {state}" for state in used)
 
 
-def counted(names, one, many):
-    return f"{len(names)} {one if len(names) == 1 else many}"
-
-
-# Returns the lines of a notice that say who else loses water.
-def find_losses(building, job, closed):
-    kept = building.wet(closed)
-    lost = building.wet() - kept - set(building.targets(job))
-    lines, others = [], {"water": [], "some water": []}
-    for apartment, feeds in building.apartments.items():
-        dry = [name for name in feeds if name in lost]
-        if dry and apartment == building.apartment_of(job):
-            lines.append(f"Also off in apartment {apartment}: {', '.join(building.short_names(dry))}")
-        elif dry and kept.isdisjoint(feeds):
-            others["water"].append(apartment)
-        elif dry:
-            others["some water"].append(f"{apartment} ({', '.join(building.short_names(dry))})")
-    for what, names in others.items():
-        if names:
-            lines.append(f"{counted(names, 'other apartment loses', 'other apartments lose')} {what}: {', '.join(names)}")
-    return lines if any(others.values()) else lines + ["No other apartment loses water."]
-
-
 # Returns the lines that the notice should have under its title. The valves are read from the picture.
 def check_shutoff(building, job, picture, stretches):
     targets = set(building.targets(job))
@@ -259,20 +140,6 @@ def check_shutoff(building, job, picture, stretches):
 
     valves = ", ".join(map(building.located, building.in_order(closed)))
     return [f"Close {counted(closed, 'valve', 'valves')}: {valves}"] + find_losses(building, job, closed)
-
-
-# Returns the valves to free, and the last line of a notice that has no shutoff.
-def find_remedy(building, targets):
-    working, stuck = building.named("valve"), building.named("stuck_valve")
-    valveless = [s for s in building.named("supply") if targets & building.reached([s], working | stuck)]
-    if valveless:
-        sources = ", ".join(map(building.located, building.in_order(valveless)))
-        return set(), f"Freeing valves won't do. Water gets in past no valve at all from: {sources}"
-
-    nearest = {valve for valve in stuck if valve in building.reached(targets, working | stuck - {valve})}
-    needed = {valve for valve in nearest if targets & building.wet(working | nearest - {valve})}
-    valves = ", ".join(map(building.located, building.in_order(needed)))
-    return needed, f"To get a shutoff, free {counted(needed, 'valve', 'valves')}: {valves}"
 
 
 # Like check_shutoff, where there's no shutoff. The route is read from the picture.
@@ -317,96 +184,3 @@ def check_notice(building, job, notice, folder, overview, stretches):
     assert notice == "\n  ".join([title] + lines), (notice, title, lines)
     assert picture.notice.split() == notice.split(), notice
     return verdict == "Shutoff"
-
-
-@cache
-def plain(job):
-    kinds = "".join(category(c)[0] for c in job)
-    kept = {at for run in re.finditer("LM*|N", kinds) for at in range(*run.span())}
-    return "".join(c if at in kept or c in "._~" else "-" for at, c in enumerate(job))
-
-
-def folded(name):
-    return normalize("NFD", name).casefold()
-
-
-# The jobs whose plain names are the same as this one's, which is among them.
-def namesakes(building, job):
-    return [name for name in building.jobs() if folded(plain(name)) == folded(plain(job))]
-
-
-def find_clashes(building):
-    return [names for job in building.jobs() if len(names := namesakes(building, job)) > 1 and names[0] == job]
-
-
-def file_for(building, job):
-    clashing, stem = namesakes(building, job), plain(job)
-    spelled_so = [name for name in clashing if plain(name) == name]
-    apartments = [name for name in clashing if name in building.apartments]
-    if (spelled_so or apartments or clashing) != [job]:
-        stem += "~" + "".join(c for c, shown in zip(job, stem) if shown == "-").encode().hex()
-        while folded(stem) in {folded(plain(name)) for name in building.jobs()}:
-            stem += "~"
-    return f"shutoff-{stem}.svg"
-
-
-def run_program(*args):
-    run = subprocess.run([os.environ["PROGRAM"], *args], capture_output=True, encoding="utf-8")
-    assert run.returncode in (0, 1), run.stderr
-    return run
-
-
-# The warnings are for the whole building, whichever jobs were run.
-def check_stderr_and_exit_code(building, run, left_out):
-    lines = [
-        f"warning: a pipe may be missing at {building.located(name)}, which has only one"
-        for name in building.loose_ends()
-    ]
-    for names in find_clashes(building):
-        files = ", ".join(f"{name} has {file_for(building, name)}" for name in names)
-        lines.append(f"warning: file names clash, so check old links: {files}")
-    if left_out:
-        lines.append(f"there's no shutoff for {', '.join(left_out)}")
-    assert as_read(run.stderr, building.all_names()) == "".join(f"risers: {line}\n" for line in lines), (run.stderr, lines)
-    assert run.returncode == (1 if left_out else 0)
-
-
-# Returns what's printed above the notices, the notices, and the picture of the building.
-def check_run(building, folder, rng):
-    building.write("records", rng)
-    run = run_program("records", folder)
-    heading, *notices = as_read(run.stdout, building.all_names()).removesuffix("\n").split("\n\n")
-    assert len(os.listdir(folder)) - 1 == len(notices) == len(building.apartments)
-
-    overview = Picture(f"{folder}/building.svg", building.all_names())
-    check_parts(building, overview)
-    stretches = find_stretches(overview)
-    check_pipes(building, overview, stretches)
-    check_risers(building, overview, stretches, heading)
-    check_colors(building, overview, stretches)
-
-    left_out = []
-    for apartment, notice in zip(building.apartments, notices):
-        if not check_notice(building, apartment, notice, folder, overview, stretches):
-            left_out.append(apartment)
-    check_stderr_and_exit_code(building, run, left_out)
-    return heading, notices, overview
-
-
-# Tries --only on each apartment and feed, after a full run into `folder`. Returns the feeds' notices.
-def check_jobs(building, folder, notices, overview):
-    stretches = find_stretches(overview)
-    feed_notices = []
-    for index, job in enumerate(building.jobs()):
-        run = run_program("records", "job", "--only", job.swapcase())
-        notice = as_read(run.stdout, building.all_names()).removesuffix("\n")
-        assert os.listdir("job") == [file_for(building, job)]
-        if job in building.feeds:
-            check_notice(building, job, notice, "job", overview, stretches)
-            feed_notices.append(notice)
-        else:
-            assert notice == notices[index], notice
-            assert Path("job", file_for(building, job)).read_bytes() == Path(folder, file_for(building, job)).read_bytes(), job
-        check_stderr_and_exit_code(building, run, [job] if notice.startswith("NO SHUTOFF") else [])
-        shutil.rmtree("job")
-    return feed_notices

@@ -7,7 +7,8 @@ import shutil
 import sys
 from collections import Counter
 
-from checks import Building, check_jobs, check_run
+from buildings import Building
+from runner import check_jobs, check_run
 
 # Patterns for the kinds of notice that have to come up.
 CASES = [

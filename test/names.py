@@ -6,7 +6,9 @@ import shutil
 import sys
 from collections import Counter
 
-from checks import Building, check_jobs, check_run, file_for, find_clashes, folded, plain
+from buildings import Building
+from model import file_for, find_clashes, folded, plain
+from runner import check_jobs, check_run
 
 FIRSTS = ["2", "2", "2", "..", "½"]
 MIDDLES = ["-", "-", "/", ":", "\\", "%", "#", "?", "°", "_", "\u0301"]

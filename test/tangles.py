@@ -9,7 +9,9 @@ import sys
 from collections import Counter
 from unicodedata import bidirectional
 
-from checks import FITTINGS, Building, check_jobs, check_run
+from buildings import FITTINGS, Building
+from model import find_loose_ends
+from runner import check_jobs, check_run
 
 KINDS = ["supply"] + ["junction"] * 8 + ["valve"] * 4 + ["stuck_valve"] * 2 + ["apartment"] * 7
 
@@ -96,7 +98,7 @@ for seed in range(int(sys.argv[1]) if len(sys.argv) > 1 else 570):
     shutil.rmtree("out")
     seen["hops"] += sum(len(line.hops) for line in overview.lines)
     for kind in FITTINGS:
-        seen[f"loose {kind}"] += len(building.named(kind).intersection(building.loose_ends()))
+        seen[f"loose {kind}"] += len(building.named(kind).intersection(find_loose_ends(building)))
     for case in CASES:
         seen[case] += sum(bool(re.search(case, notice)) for notice in notices)
 

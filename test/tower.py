@@ -2,7 +2,8 @@
 # Runs the built program on a tower of 300 apartments, and checks every notice and picture.
 import random
 
-from checks import Building, check_run
+from buildings import Building
+from runner import check_run
 
 RISERS, FLOORS = 6, 25
 
