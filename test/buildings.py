@@ -7,9 +7,11 @@ class Building:
         self.kinds, self.floors, self.pipes, self.neighbors = {}, {}, [], {}
         self.name, self.floor_names = "Building", {}
         self.feeds = {}  # For each feed's full name, its apartment and its short name.
+        self.parts_on = {}  # For each floor, its parts. Both are in the order of the records.
 
     def add(self, kind, name, floor):
         self.kinds[name], self.floors[name], self.neighbors[name] = kind, floor, []
+        self.parts_on.setdefault(floor, []).append(name)
         return name
 
     def add_feed(self, apartment, feed, floor):
@@ -24,6 +26,11 @@ class Building:
             self.pipes.append((a, b))
             self.neighbors[a].append(b)
             self.neighbors[b].append(a)
+
+    def shuffle_floors(self, rng):
+        floors = sorted(self.parts_on)
+        rng.shuffle(floors)
+        self.parts_on = {floor: self.parts_on[floor] for floor in floors}
 
     def named(self, *kinds):
         return {name for name, kind in self.kinds.items() if kind in kinds}
@@ -46,9 +53,16 @@ class Building:
     def located(self, name):
         return f"{name} ({self.floor_title(self.floors[name])})"
 
-    # In the order of the records, once they've been written.
     def in_order(self, names):
-        return [name for name in self.listed if name in names]
+        return [name for here in self.parts_on.values() for name in here if name in names]
+
+    # For each apartment, its feeds or else just itself.
+    @property
+    def apartments(self):
+        apartments = {}
+        for name in self.in_order(self.named("apartment")):
+            apartments.setdefault(self.apartment_of(name), []).append(name)
+        return apartments
 
     def jobs(self):
         return [*self.apartments, *self.feeds]
@@ -63,19 +77,11 @@ class Building:
     def all_names(self):
         return {self.name, *self.floor_names.values(), *self.kinds, *self.apartments, *self.short_names(self.feeds)}
 
-    # The floors are listed in a random order, some pipes are listed twice, and the `feeds` lines go anywhere.
+    # Some pipes are listed twice, and the `feeds` lines go anywhere.
     def write(self, path, rng):
-        floors = sorted(set(self.floors.values()))
-        rng.shuffle(floors)
-        self.listed = sorted(self.kinds, key=lambda name: floors.index(self.floors[name]))
-        self.apartments = {}
-        for name in self.in_order(self.named("apartment")):
-            self.apartments.setdefault(self.apartment_of(name), []).append(name)
-
         lines = [("building", self.name)]
-        for floor in floors:
+        for floor, here in self.parts_on.items():
             lines.append(("floor", floor, self.floor_names.get(floor, "")))
-            here = [name for name in self.listed if self.floors[name] == floor]
             lines += dict.fromkeys((self.kinds[name].removeprefix("stuck_"), self.apartment_of(name)) for name in here)
         lines += [("pipe", *pipe) for pipe in self.pipes]
         lines += [("pipe", b, a) for a, b in self.pipes[::3]]

@@ -67,7 +67,7 @@ def find_clashes(building):
 def file_for(building, job):
     clashing, stem = namesakes(building, job), plain(job)
     spelled_so = [name for name in clashing if plain(name) == name]
-    apartments = [name for name in clashing if name in building.apartments]
+    apartments = [name for name in clashing if name not in building.feeds]
     if (spelled_so or apartments or clashing) != [job]:
         stem += "~" + "".join(c for c, shown in zip(job, stem) if shown == "-").encode().hex()
         while folded(stem) in {folded(plain(name)) for name in building.jobs()}:

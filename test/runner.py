@@ -26,6 +26,7 @@ def check_stderr_and_exit_code(building, run, left_out):
 
 # Returns what's printed above the notices, the notices, and the picture of the building.
 def check_run(building, folder, rng):
+    building.shuffle_floors(rng)
     building.write("records", rng)
     run = run_program("records", folder)
     heading, *notices = as_read(run.stdout, building.all_names()).removesuffix("\n").split("\n\n")
