@@ -1,14 +1,8 @@
 #!/usr/bin/env python3
 # Runs the built program on small houses with a riser for each kind of feed, in full and with --only,
 # and checks every notice and picture.
-import random
-import re
-import shutil
-import sys
-from collections import Counter
-
 from buildings import Building
-from runner import check_jobs, check_run
+from runner import check_random_buildings, count_matches
 
 # Patterns for the kinds of notice that have to come up.
 CASES = [
@@ -48,18 +42,8 @@ def house(rng):
     return building
 
 
-seen = Counter()
-for seed in range(120):
-    rng = random.Random(seed)
-    building = house(rng)
-    try:
-        _, notices, overview = check_run(building, "out", rng)
-        notices += check_jobs(building, "out", notices, overview)
-    except Exception:
-        print(f"building {seed}:\n{open('records', encoding='utf-8').read()}", file=sys.stderr)
-        raise
-    shutil.rmtree("out")
-    for case in CASES:
-        seen[case] += sum(bool(re.search(case, notice)) for notice in notices)
+def count_cases(building, notices, overview):
+    return count_matches(CASES, notices)
 
-assert min(seen.values()) >= 20, f"too few of some kind of case were tried: {seen}"
+
+check_random_buildings([house] * 120, count_cases, at_least=20)

@@ -1,14 +1,9 @@
 #!/usr/bin/env python3
 # Runs the built program on buildings whose plain file names often clash, in full and with --only, and
 # checks that each apartment's and feed's picture is in a file of its own, and each clash is warned of.
-import random
-import shutil
-import sys
-from collections import Counter
-
 from buildings import Building
 from model import file_for, find_clashes, folded, plain
-from runner import check_jobs, check_run
+from runner import check_random_buildings
 
 FIRSTS = ["2", "2", "2", "..", "½"]
 MIDDLES = ["-", "-", "/", ":", "\\", "%", "#", "?", "°", "_", "\u0301"]
@@ -31,25 +26,16 @@ def house(rng):
     return building
 
 
-seen = Counter()
-for seed in range(30):
-    rng = random.Random(seed)
-    building = house(rng)
-    try:
-        _, notices, overview = check_run(building, "out", rng)
-        check_jobs(building, "out", notices, overview)
-        files = {job: file_for(building, job) for job in building.jobs()}
-        assert len(set(map(folded, files.values()))) == len(files), files
-    except Exception:
-        print(f"building {seed}:\n{open('records', encoding='utf-8').read()}", file=sys.stderr)
-        raise
-    shutil.rmtree("out")
+def count_cases(building, notices, overview):
     clashes = find_clashes(building)
-    seen["several clashes"] += len(clashes) > 1
-    seen["a clash of three"] += sum(len(names) > 2 for names in clashes)
-    for job, file in files.items():
-        seen["an apartment's ending"] += job in building.apartments and file != f"shutoff-{plain(job)}.svg"
-        seen["a feed that gives way"] += job == "2:a" and "~" in file
-        seen["a taken ending"] += file.endswith("~.svg")
+    files = {job: file_for(building, job) for job in building.jobs()}
+    return {
+        "several clashes": len(clashes) > 1,
+        "a clash of three": sum(len(names) > 2 for names in clashes),
+        "an apartment's ending": sum(files[job] != f"shutoff-{plain(job)}.svg" for job in building.apartments),
+        "a feed that gives way": "~" in files["2:a"],
+        "a taken ending": sum(file.endswith("~.svg") for file in files.values()),
+    }
 
-assert min(seen.values()) >= 10, f"too few of some kind of case were tried: {seen}"
+
+check_random_buildings([house] * 30, count_cases, at_least=10)

@@ -1,11 +1,15 @@
 # Runs the built program on a building, and has all that it saves and prints checked.
 import os
+import random
+import re
 import shutil
 import subprocess
+import sys
+from collections import Counter
 from pathlib import Path
 
 from checks import check_colors, check_notice, check_parts, check_pipes, check_risers
-from model import file_for, find_warnings
+from model import file_for, find_warnings, folded
 from pictures import Picture, as_read, find_stretches
 
 
@@ -49,18 +53,45 @@ def check_run(building, folder, rng):
 
 # Tries --only on each apartment and feed, after a full run into `folder`. Returns the feeds' notices.
 def check_jobs(building, folder, notices, overview):
+    files = {job: file_for(building, job) for job in building.jobs()}
+    assert len(set(map(folded, files.values()))) == len(files), files
+
     stretches = find_stretches(overview)
     feed_notices = []
     for index, job in enumerate(building.jobs()):
         run = run_program("records", "job", "--only", job.swapcase())
         notice = as_read(run.stdout, building.all_names()).removesuffix("\n")
-        assert os.listdir("job") == [file_for(building, job)]
+        assert os.listdir("job") == [files[job]]
         if job in building.feeds:
             check_notice(building, job, notice, "job", overview, stretches)
             feed_notices.append(notice)
         else:
             assert notice == notices[index], notice
-            assert Path("job", file_for(building, job)).read_bytes() == Path(folder, file_for(building, job)).read_bytes(), job
+            assert Path("job", files[job]).read_bytes() == Path(folder, files[job]).read_bytes(), job
         check_stderr_and_exit_code(building, run, [job] if notice.startswith("NO SHUTOFF") else [])
         shutil.rmtree("job")
     return feed_notices
+
+
+# Each of `makers` makes one building, with its position as the seed. One that has feeds is tried with
+# --only too. `count_cases` says how often each kind of case came up in a building, and each total
+# has to be `at_least` that many.
+def check_random_buildings(makers, count_cases, at_least):
+    seen = Counter()
+    for seed, make in enumerate(makers):
+        rng = random.Random(seed)
+        building = make(rng)
+        try:
+            _, notices, overview = check_run(building, "out", rng)
+            if building.feeds:
+                notices += check_jobs(building, "out", notices, overview)
+        except Exception:
+            print(f"building {seed}:\n{Path('records').read_text(encoding='utf-8')}", file=sys.stderr)
+            raise
+        shutil.rmtree("out")
+        seen.update(count_cases(building, notices, overview))
+    assert min(seen.values()) >= at_least, f"too few of some kind of case were tried: {seen}"
+
+
+def count_matches(patterns, notices):
+    return {pattern: sum(bool(re.search(pattern, notice)) for notice in notices) for pattern in patterns}

@@ -2,16 +2,14 @@
 # Runs the built program on small buildings that are piped at random, and checks every notice and
 # picture. Some have separate feeds, and each of their apartments and feeds is tried with --only too.
 # To search further, give it a larger number of buildings as its argument.
-import random
-import re
-import shutil
 import sys
-from collections import Counter
+from functools import partial
+from itertools import cycle, islice
 from unicodedata import bidirectional
 
 from buildings import FITTINGS, Building
 from model import find_loose_ends
-from runner import check_jobs, check_run
+from runner import check_random_buildings, count_matches
 
 KINDS = ["supply"] + ["junction"] * 8 + ["valve"] * 4 + ["stuck_valve"] * 2 + ["apartment"] * 7
 
@@ -83,23 +81,23 @@ def tangle(rng, supply_count, has_feeds):
     return building
 
 
-seen = Counter()
-for seed in range(int(sys.argv[1]) if len(sys.argv) > 1 else 570):
-    rng = random.Random(seed)
-    supply_count = 4 if 300 <= seed % 570 < 525 else 1  # A tangle seldom has several by chance.
-    building = tangle(rng, supply_count, has_feeds=seed % 570 >= 500)
-    try:
-        _, notices, overview = check_run(building, "out", rng)
-        if building.feeds:
-            notices += check_jobs(building, "out", notices, overview)
-    except Exception:
-        print(f"building {seed}:\n{open('records', encoding='utf-8').read()}", file=sys.stderr)
-        raise
-    shutil.rmtree("out")
-    seen["hops"] += sum(len(line.hops) for line in overview.lines)
-    for kind in FITTINGS:
-        seen[f"loose {kind}"] += len(building.named(kind).intersection(find_loose_ends(building)))
-    for case in CASES:
-        seen[case] += sum(bool(re.search(case, notice)) for notice in notices)
+def count_cases(building, notices, overview):
+    loose_kinds = [building.kinds[name] for name in find_loose_ends(building)]
+    return {
+        "hops": sum(len(line.hops) for line in overview.lines),
+        **{f"loose {kind}": loose_kinds.count(kind) for kind in FITTINGS},
+        **count_matches(CASES, notices),
+    }
 
-assert min(seen.values()) >= 50, f"too few of some kind of case were tried: {seen}"
+
+# How many of each kind of building to try. A longer search goes through them again, with new seeds.
+# Some are given four supplies, since a tangle seldom has several by chance.
+MAKERS = (
+    300 * [partial(tangle, supply_count=1, has_feeds=False)]
+    + 200 * [partial(tangle, supply_count=4, has_feeds=False)]
+    + 25 * [partial(tangle, supply_count=4, has_feeds=True)]
+    + 45 * [partial(tangle, supply_count=1, has_feeds=True)]
+)
+
+count = int(sys.argv[1]) if len(sys.argv) > 1 else len(MAKERS)
+check_random_buildings(islice(cycle(MAKERS), count), count_cases, at_least=50)
