@@ -6,38 +6,35 @@ None.
 ## Rules that must always hold
 1. When I close the valves on a notice, no water reaches any feed that it's for, from any supply or
    through any cross-connection. An apartment with no `feeds` line counts as one feed.
-2. I'm never told to close a stuck valve.
+2. I'm sent to the nearest working valves, and never told to close a stuck one. Each of them is
+   needed, and nobody loses water who could have kept it.
 3. A notice accounts for every other feed that loses water, and for none that keeps it. No apartment
    is on both of its lists.
-4. I'm sent to the nearest valves, each of them is needed, and nobody loses water who could have
-   kept it.
-5. I'm told that there's no shutoff only when no working valves would do it, or no supply leads to
-   one of the feeds. In the first case, I'm shown a way that the water really gets in.
+4. I'm told that there's no shutoff only when no supply leads to one of the feeds, or no working
+   valves would do it. In the second case I'm shown a way that the water really gets in, and I'm told
+   that freeing valves won't do only if there would be no shutoff with every valve working.
+5. If I free the valves that a notice tells me to, there's a shutoff. If I leave out any one of
+   them, there's still none.
 6. Everything is drawn on its stated floor.
 7. Pipes meet in the picture only where they meet in the building, and one that's shown as dry has
    no water.
-8. Every floor, part, feed, pipe and stuck valve in the records counts, or else they're refused.
-9. Each apartment has its own picture, which no other apartment's or feed's replaces.
+8. No riser is drawn to the left of one with a lower number, and each has the same number in the
+   pictures as in the printed list.
+9. Every floor, part, feed, pipe and stuck valve in the records counts, or else they're refused.
 10. My records are never overwritten, even if they have a picture's name.
-11. If I free the valves that a notice tells me to, there's a shutoff. If I leave out any one of
-    them, there's still none.
-12. I'm told that freeing valves won't do only if there would be no shutoff with every valve working.
-13. Which pipe counts as the riser never changes a shutoff, a part's floor, or what's joined in the
-    picture.
-14. An apartment's notice, picture and file name are the same with `--only` as in the full run.
-15. Whatever an apartment or feed is called, its picture is saved straight in the folder that I gave.
-16. I'm warned of exactly the valves and junctions that have one pipe, and of every clash of file
+11. Each apartment has its own picture, which no other apartment's or feed's replaces. Whatever an
+    apartment or feed is called, its picture is saved straight in the folder that I gave.
+12. A job that I ask for is never silently dropped, and an apartment's notice, picture and file name
+    are the same with `--only` as in the full run.
+13. I'm warned of exactly the valves and junctions that have one pipe, and of every clash of file
     names, with or without `--only`.
-17. A job that I ask for is never silently dropped.
-18. No riser is drawn to the left of one with a lower number, and each has the same number in the
-    pictures as in the printed list.
 
 ## Other rules
 - A stuck valve is stuck open. One that's stuck shut is recorded by leaving out one of its pipes.
 - Water can run both ways in every pipe. The program knows nothing of check valves, pressure, or the
   water that's left standing in a closed riser.
-- With no `feeds` line, an apartment's pipes are all joined. So one with two is a cross-connection,
-  and doesn't lose water while it keeps either. The same goes for one feed's pipes.
+- An apartment with two pipes and no `feeds` line is a cross-connection, and doesn't lose water while
+  it keeps either. The same goes for a feed with two pipes.
 - Names are compared without regard to case, and no two parts, apartments or feeds may share one.
 - A feed's full name is spelled as on the `apartment` line, and then as on the `feeds` line. A feed
   can't have feeds of its own.
@@ -50,34 +47,18 @@ None.
 - The records are refused, and nothing is saved, if a part has no pipe, a valve has more than two, or
   the building has no supply or no apartment.
 - A pipe that's listed twice is one pipe.
-- Warnings about the records come before anything is saved or printed, even if the folder then can't
-  be made. A run that exits with 2 gives none.
 - An apartment that no supply leads to gets no shutoff, and is on nobody else's notice.
 - If no supply leads to a feed, its own notice says "to it", as a plain apartment's does. The other
   feeds there can still be shut off one at a time, with `--only`.
 - A nearest valve is left open if the others already cut off all the water that could reach it.
-- A NO SHUTOFF notice gives one shortest way that water gets in, and names its stuck valves from the
-  apartment outward. If feeds tie, the way is to the first listed. Its last line covers every way in.
-- That line names the nearest stuck valves that are needed, and the apartment's picture marks each of
-  them FREE. Nearest means that pipes lead to the valve from the apartment past no other valve.
-  Needed means that there would still be no shutoff if all the other nearest ones were freed.
-- If some way in has no valve at all, that line instead names every supply that has such a way, and
-  nothing is marked FREE.
 - Apart from the stuck valves on the way, a notice's lists are in the order of the records.
   Apartments go by their `apartment` lines, and each one's feeds by its `feeds` line.
 - A name with Hebrew, Arabic or other right-to-left characters is printed and drawn between Unicode's
   invisible isolate marks, with no-break spaces, so that a viewer doesn't mix it up with its neighbors.
 - Only the floors that are listed are drawn, even if their numbers have gaps.
 - A riser that ends on a floor, and is piped there to one that begins, is drawn as one straight riser.
-- Risers are numbered from the left, and of two in the same column the lower comes first. So the
-  numbers can change when the records do.
-- Where several ways lead up from a junction, straight or through valves, the riser follows one that
-  leads on to a junction before a dead end, then the one that climbs highest without ever going down,
-  then the shorter, and then the first listed. Ways that lead down are the mirror image.
-- At such a fork, a way's length and its place in the records are those of its pipe that leaves the
-  floor, and length is counted in listed floors. An apartment or a supply with several pipes counts
-  as a junction, and a junction with only one pipe is a dead end.
-- Headers that branch may be drawn with a few crossings that could have been avoided.
+- Of two risers in the same column, the lower has the lower number. The numbers can change when the
+  records do.
 - The sides of a loop between risers are drawn one above another.
 - In a file's name, a character is one Unicode code point, and a mark that isn't on a letter becomes
   a hyphen. So does a zero-width joiner or non-joiner, but a mark after it is still on its letter.
@@ -86,13 +67,8 @@ None.
 - In a clash, the plain name goes to the apartment that's spelled that way, or else to the only
   apartment among them, or else to nobody. Each of the others adds `~` and the hex UTF-8 of what its
   hyphens stand for, and then more `~` while that's taken.
-- So a picture's name can change when a clashing name is added to the records or removed, and its
-  old name can pass to the newcomer.
 - A clash's warning names just those whose plain names are the same, and not one that's only spelled
   like another's ending. Its file names have no quotes or isolate marks, so that they can be copied.
 - A name that's too long for the disk gets no picture.
 - A picture that can't be saved is named in an error, and any old one of that name stays. The other
-  pictures are still saved, all the notices are printed, and the exit code is 3.
-- Pictures from an earlier run are replaced one at a time, so after a run that's killed some may be
-  old. A `shutoff-*.svg` for an apartment that's no longer listed, or for a feed, gets a warning in a
-  full run, and is never deleted.
+  pictures are still saved, and all the notices are printed.
