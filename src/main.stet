@@ -3,9 +3,9 @@ import cli
 import io
 import unicode
 import ./building { Building }
+import ./drawing/layout { Layout }
 import ./filenames { FileNames }
 import ./jobs { Job }
-import ./drawing/layout { Layout }
 import ./messages
 import ./records
 import ./sheets { Sheet }

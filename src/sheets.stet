@@ -1,10 +1,10 @@
 // Makes what a run has to show: a sheet for the whole building, and one for each job.
 import ./building { Building }
+import ./drawing/layout { Layout }
+import ./drawing/risers
 import ./highlight
 import ./jobs { Job }
-import ./drawing/layout { Layout }
 import ./notice
-import ./drawing/risers
 import ./shutoff
 import ./svg
 

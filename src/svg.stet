@@ -2,12 +2,12 @@
 import markup
 import unicode/wrapping
 import ./building { Building, Kind }
-import ./highlight { Flow, Highlight }
 import ./drawing/layout {
   Layout, Line, Spot, Symbol, box_height, name_size, text_width, valve_radius,
 }
-import ./notice { Notice }
 import ./drawing/risers
+import ./highlight { Flow, Highlight }
+import ./notice { Notice }
 
 const style: Html = embed "style.html"
 

@@ -1,7 +1,7 @@
 import random
 import ../records
-import ./risers
 import ../samples
+import ./risers
 
 const unit = Extent { left: 1, right: 1 }
 

@@ -2,9 +2,9 @@
 import graph
 import random
 import ../building { Pipe }
-import ./ordinary { Block, Distribution }
 import ../records
 import ../samples
+import ./ordinary { Block, Distribution }
 
 fn Line.is_level(self) -> Bool { @from.y == @to.y }
 
