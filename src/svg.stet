@@ -105,19 +105,18 @@ fn draw_floors(building: Building, plan: Layout, width: Int) -> List<Html> {
   shapes
 }
 
-fn draw_pipework(building: Building, plan: Layout, highlight: Highlight) -> List<Html> {
-  var shapes = List<Html>()
-  for line in plan.lines { shapes.push(draw_line(line, highlight.flow_in(line.owner))) }
-  for tee in plan.tees { shapes.push(draw_dot(tee.at, highlight.flow_in(tee.owner))) }
+// The shapes are joined as they come. A list of them all takes much more memory for each picture.
+fn draw_pipework(building: Building, plan: Layout, highlight: Highlight) -> Html {
+  var shapes: Html = ""
+  for line in plan.lines { shapes.add(draw_line(line, highlight.flow_in(line.owner))) }
+  for tee in plan.tees { shapes.add(draw_dot(tee.at, highlight.flow_in(tee.owner))) }
   for index, riser in plan.risers {
-    shapes.push(draw_riser_label(risers.label(index), riser.label))
+    shapes.add(draw_riser_label(risers.label(index), riser.label))
   }
 
   for id, part in building.parts {
     is_chosen = highlight.feeds.has(id) or highlight.valves.has(id) or highlight.to_free.has(id)
-    shapes.push(
-      draw_part(part.kind, part.title(), plan.symbols[id], highlight.flows[id], is_chosen)
-    )
+    shapes.add(draw_part(part.kind, part.title(), plan.symbols[id], highlight.flows[id], is_chosen))
   }
 
   shapes
